@@ -1,0 +1,16 @@
+# Notes
+
+## Open questions
+SPEC.md leaves these open. Each has the answer that the package uses today.
+- **Is a power cut during a trial a failed boot?** Yes. A boot that hangs can't report anything, so a try is spent before the boot starts, and a flat battery looks the same as a crash. A home with poor power could lose a good update, so the caller chooses the number of tries.
+- **Can the running system write to its image?** No. The image is read-only, and people's files belong on another partition.
+- **Can an update change the image's size?** No. The size is fixed when the disk is formatted, so pad a shorter image with zeros.
+- **Who says that an update is genuine?** The caller. The package checks digests, and not signatures.
+
+## Rules that must always hold
+1. The system that I have is untouched until I confirm the update.
+2. Once merging begins, every read gives the new image's bytes, whatever power cuts occur.
+3. An update whose overlay won't fit is refused before anything is written.
+4. An update that keeps failing its trial is discarded, and my old system boots again.
+5. An update that's incomplete, damaged or made for another image is never booted or confirmed.
+6. The image never changes under a running system. Only a boot switches between old and new.
