@@ -1,0 +1,27 @@
+// The disk that the updater works on. simdisk.stet has a simulated one.
+
+pub module
+
+pub const block_size = 4096
+
+// A read, a write or a flush didn't complete. A write that failed may have been partly done.
+pub data DiskError {}
+
+DiskError is Shown {
+  fn text(self) -> Text { "the disk failed" }
+}
+
+// Each transfer is a whole number of blocks, starting at the block `first`.
+//
+// Reads see a write at once, but it's only sure to survive a power cut after a later flush has
+// succeeded. Until then a cut may leave anything in the blocks that it covers. A cut must leave
+// every other block as it was.
+pub port BlockDevice {
+  block_count() readonly -> Size
+  read(first: Int, edit out: [u8]) fails DiskError
+  write(first: Int, bytes: [u8]) fails DiskError
+  flush() fails DiskError
+}
+
+// Returns the number of blocks that it takes to hold this many bytes.
+pub fn blocks_for(bytes: Size) -> Size { bytes.ceil_div(block_size) }
