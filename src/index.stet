@@ -1,0 +1,124 @@
+// The part of an overlay that says where each block is, and in what order to merge them.
+//
+// On the disk it's a list of little-endian u32s:
+//
+//   the number of runs
+//   for each run, its count, and its first source or 0xffffffff for zeros
+//   for each strip of the order, its first block and its last, which may be lower
+//
+// The order is stored, and not worked out again, because the updater that finishes a merge may be
+// a newer version than the one that planned it.
+
+import bitset { BitSet }
+import ./lookup { Block, Lookup, Run, Source }
+
+pub const zeros_mark = u32.max_value()
+
+pub type Index { pub readonly lookup: Lookup, pub readonly order: List<u32> }
+
+// Whether writing the blocks in this order turns the base into the new image.
+pub spec fn is_safe(lookup: Lookup, order: [u32]) -> Bool {
+  (every block in order { block < lookup.block_count })
+    // No block is written twice, or read after it has been overwritten.
+    and (every later in 0..order.size {
+      every earlier in 0..later {
+        order[earlier] != order[later] and not reads(lookup, order[later], order[earlier])
+      }
+    })
+    // No change is left out.
+    and every block in 0..lookup.block_count {
+      reads(lookup, block, block) or any written in order { written == block }
+    }
+}
+
+spec fn reads(lookup: Lookup, block: Int, source: Int) -> Bool {
+  0 <= block < lookup.block_count and lookup.source_of(block) is :disk(found) and found == source
+}
+
+// This is the only way to make an Index, so the planner's order doesn't have to be trusted.
+fn Index.checked(take lookup: Lookup, take order: List<u32>) -> Index? {
+  var written = BitSet.new()
+  for block in order {
+    if block >= lookup.block_count or written.has(block) { return none }
+    if lookup.source_of(block) is :disk(source) and written.has(source) { return none }
+    written.add(block)
+  }
+
+  for block in 0..lookup.block_count {
+    if not written.has(block) and lookup.source_of(block) != :disk(block) { return none }
+  }
+
+  Index { lookup, order }
+}
+
+// The index of an image that has no overlay.
+pub fn Index.unchanged(image_blocks: Block) -> Index {
+  require image_blocks > 0
+
+  Index { lookup: Lookup.new([Run { count: image_blocks, source: :disk(0) }]), order: [] }
+}
+
+pub fn encode(runs: [Run], order: [u32]) -> List<u8> {
+  var bytes = List<u8>()
+  bytes.put_le32(u32(runs.size))
+  for run in runs {
+    bytes.put_le32(u32(run.count))
+    bytes.put_le32(if run.source is :disk(block) { u32(block) } else { zeros_mark })
+  }
+
+  var at: Size = 0
+  while at < order.size {
+    length = strip_length(order[at..])
+    bytes.put_le32(order[at])
+    bytes.put_le32(order[at + length - 1])
+    at += length
+  }
+
+  bytes
+}
+
+// Returns how many of the first blocks count up or down by one.
+fn strip_length(order: [u32]) -> Size {
+  if order.size == 1 { return 1 }
+  step = if order[1] > order[0] { 1 } else { -1 }
+  var length: Size = 1
+  while length < order.size and order[length] == Int(order[0]) + step * length { length += 1 }
+  length
+}
+
+// Returns none unless the bytes are a safe index for an image of this size, with every source
+// below `source_limit`.
+pub fn decode(bytes: [u8], image_blocks: Block, source_limit: Block) -> Index? {
+  runs_end = 4 + 8 * Int(try bytes.le32(0))
+  if runs_end > bytes.size or bytes.size % 8 != 4 { return none }
+  runs = try decode_runs(bytes[4..runs_end], image_blocks, source_limit)
+  Index.checked(Lookup.new(runs), try decode_order(bytes[runs_end..], image_blocks))
+}
+
+fn decode_runs(bytes: [u8], image_blocks: Block, source_limit: Block) -> List<Run>? {
+  var runs = List<Run>(), blocks_left: Int = image_blocks
+  for pair in bytes.chunks(8) {
+    count = Int(pair.load_le32(0))
+    first = Int(pair.load_le32(4))
+    if not 1 <= count <= blocks_left { return none }
+    if first != zeros_mark and first + count > source_limit { return none }
+    runs.push(Run { count, source: if first == zeros_mark { :zeros } else { :disk(first) } })
+    blocks_left -= count
+  }
+
+  if blocks_left == 0 { runs } else { none }
+}
+
+fn decode_order(bytes: [u8], image_blocks: Block) -> List<u32>? {
+  var order = List<u32>()
+  for pair in bytes.chunks(8) {
+    first = Int(pair.load_le32(0))
+    last = Int(pair.load_le32(4))
+    length = (last - first).abs() + 1
+    if length > image_blocks - order.size { return none }
+    step = (last - first).sign()
+    for offset in 0..length { order.push(u32(first + step * offset)) }
+  }
+
+  order
+}
