@@ -1,0 +1,16 @@
+// In blocks.
+pub data Shortage { needed: Size, available: Size }
+
+// Why the updater refused a call. A failure of the disk itself is a DiskError.
+pub type Problem = wrong_base | bad_change(Size) | no_room(Shortage)
+
+Problem is Shown {
+  fn text(self) -> Text {
+    match self {
+      :wrong_base => "the update was made for another image"
+      :bad_change(at) => "change {at} is empty, is outside the image or overlaps another"
+      :no_room(blocks) =>
+        "the overlay needs {blocks.needed} blocks, and {blocks.available} are spare"
+    }
+  }
+}
