@@ -2,11 +2,12 @@
 pub data Shortage { needed: Size, available: Size }
 
 // Why the updater refused a call. A failure of the disk itself is a DiskError.
-pub type Problem = wrong_base | bad_change(Size) | no_room(Shortage)
+pub type Problem = not_formatted | wrong_base | bad_change(Size) | no_room(Shortage)
 
 Problem is Shown {
   fn text(self) -> Text {
     match self {
+      :not_formatted => "the disk has no record of an image"
       :wrong_base => "the update was made for another image"
       :bad_change(at) => "change {at} is empty, is outside the image or overlaps another"
       :no_room(blocks) =>

@@ -1,0 +1,80 @@
+// Keeps the state in two blocks, so that it survives a torn write, or damage to either of them.
+//
+// A save finishes the first copy before it starts the second, and nothing acts on a new state until
+// both have it. Writing the copies in turn would be quicker, but then one bad block could bring
+// back an old state, and a merge that went back a batch would read blocks that it has overwritten.
+//
+// A copy has an 8-byte signature, the CRC-32C of the rest of the block, the size of the encoded
+// State, and then that State. The two numbers are little-endian u32s.
+
+import bytes
+import crc
+import ../device { BlockDevice, block_size }
+import ./problem { Problem }
+import ./state { State }
+
+pub const copies = 2
+
+const signature = "TRIALUPD"
+const checksum_at = 8
+const size_at = 12
+const state_at = 16
+
+// The copies are at `first` and the block after it. If this fails, call `load` before saving again,
+// since the first copy may be the only good one.
+pub fn save(first: Size, state: State) {
+  block = encode(state)
+  write_copy(first, block)
+  write_copy(first + 1, block)
+}
+
+// Returns the last state that was saved, or one whose save was interrupted. Either way, both copies
+// have it when this returns.
+pub fn load(first: Size) -> State {
+  // After a crash with no power cut, what's read here might otherwise still be lost.
+  BlockDevice.flush()
+
+  var block = [u8(0); block_size], first_is_readable = true
+  BlockDevice.read(first, edit block) catch _ { first_is_readable = false }
+  if first_is_readable and decode(block) is some(state) {
+    if not holds(first + 1, block) { write_copy(first + 1, block) }
+    return state
+  }
+
+  BlockDevice.read(first + 1, edit block)
+  state = decode(block) else {
+    if not first_is_readable { fail device.DiskError {} }
+    fail Problem.not_formatted
+  }
+
+  write_copy(first, block)
+  state
+}
+
+// A copy that can't be read is treated as damaged, since writing it again may mend it.
+fn holds(at: Size, expected: [u8]) -> Bool {
+  var block = [u8(0); block_size]
+  BlockDevice.read(at, edit block) catch _ { return false }
+  block[..] == expected
+}
+
+fn write_copy(at: Size, block: [u8]) {
+  BlockDevice.write(at, block)
+  BlockDevice.flush()
+}
+
+fn encode(state: State) -> [u8; block_size] {
+  encoded = bytes.encode(state)
+  var block = [u8(0); block_size]
+  block[..checksum_at].copy_from(signature)
+  block.store_le32(size_at, u32(encoded.size))
+  block[state_at..state_at + encoded.size].copy_from(encoded)
+  block.store_le32(checksum_at, crc.crc32c(0, block[size_at..]))
+  block
+}
+
+fn decode(block: [u8; block_size]) -> State? {
+  if not block.starts_with(signature) { return none }
+  if block.load_le32(checksum_at) != crc.crc32c(0, block[size_at..]) { return none }
+  bytes.try_decode<State>(try block.slice(state_at, state_at + Int(block.load_le32(size_at))))
+}
