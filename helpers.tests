@@ -1,6 +1,8 @@
 // Tests write an image as text, with a character for each block. A dot is a block of zeros.
 import random
-import ./device { block_size }
+import ./device { BlockDevice, block_size }
+import ./simdisk { SimDisk }
+import ./trialupdate { Updater }
 
 // Every sector of every block is different, so that a torn or misplaced one shows.
 pub fn image_of(picture: [u8]) -> List<u8> {
@@ -13,4 +15,18 @@ pub fn image_of(picture: [u8]) -> List<u8> {
   }
 
   image
+}
+
+// A disk that has been formatted with this image.
+pub fn disk_with(picture: [u8], spare_blocks: Size) -> SimDisk {
+  var disk = SimDisk.new(picture.size + spare_blocks + 2, image_of(picture))
+  with BlockDevice = edit disk { _ = Updater.format(picture.size) }
+  disk
+}
+
+// Whether reading the whole image gives this one.
+pub fn shows(updater: Updater, picture: [u8]) -> Bool {
+  var image = List.filled(updater.image_size(), u8(0xee))
+  updater.read(0, edit image)
+  image == image_of(picture)
 }

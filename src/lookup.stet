@@ -64,25 +64,28 @@ pub inline fn Lookup.source_of(self, block: Size) -> Source {
 pub fn Lookup.memory_size(self) -> Size { 8 * @groups.size + 4 * @shifts.size }
 
 // Whether a run that starts at `first` and has `count` blocks could go on with `next`.
-pub fn continues(first: Source, count: Size, next: Source) -> Bool {
+fn continues(first: Source, count: Size, next: Source) -> Bool {
   match first {
     :zeros => next is :zeros
     :disk(start) => next is :disk(block) and block == start + count
   }
 }
 
+// Returns the longest run that begins at `start`, and stops by `end`.
+pub inline fn run_at(start: Size, end: Size, source_of: fn(Size) -> Source) -> Run {
+  source = source_of(start)
+  var count: Size = 1
+  while start + count < end and continues(source, count, source_of(start + count)) { count += 1 }
+  Run { count, source }
+}
+
 // Returns the fewest runs that give each block its source.
 pub fn runs_of(block_count: Size, source_of: fn(Size) -> Source) -> List<Run> {
   var runs = List<Run>(), start: Size = 0
   while start < block_count {
-    source = source_of(start)
-    var count: Size = 1
-    while start + count < block_count and continues(source, count, source_of(start + count)) {
-      count += 1
-    }
-
-    runs.push(Run { count, source })
-    start += count
+    run = run_at(start, block_count, source_of)
+    runs.push(run)
+    start += run.count
   }
 
   runs

@@ -2,12 +2,20 @@
 pub data Shortage { needed: Size, available: Size }
 
 // Why the updater refused a call. A failure of the disk itself is a DiskError.
-pub type Problem = not_formatted | wrong_base | bad_change(Size) | no_room(Shortage)
+pub type Problem =
+  | bad_size
+  | not_formatted
+  | out_of_range
+  | wrong_base
+  | bad_change(Size)
+  | no_room(Shortage)
 
 Problem is Shown {
   fn text(self) -> Text {
     match self {
+      :bad_size => "the image is empty or doesn't fit the disk, or the disk is over 4 TiB"
       :not_formatted => "the disk has no record of an image"
+      :out_of_range => "the read is outside the image"
       :wrong_base => "the update was made for another image"
       :bad_change(at) => "change {at} is empty, is outside the image or overlaps another"
       :no_room(blocks) =>
