@@ -3,6 +3,7 @@ import random
 import ./device { BlockDevice, block_size }
 import ./simdisk { SimDisk }
 import ./trialupdate { Updater }
+import ./update { diff }
 
 // Every sector of every block is different, so that a torn or misplaced one shows.
 pub fn image_of(picture: [u8]) -> List<u8> {
@@ -29,4 +30,11 @@ pub fn shows(updater: Updater, picture: [u8]) -> Bool {
   var image = List.filled(updater.image_size(), u8(0xee))
   updater.read(0, edit image)
   image == image_of(picture)
+}
+
+pub fn stage(edit updater: Updater, from: [u8], to: [u8]) {
+  (update, payload) = diff(image_of(from), image_of(to))
+  updater.begin(update)
+  updater.receive(payload)
+  updater.finish()
 }

@@ -8,14 +8,15 @@ pub module
 import ./device { BlockDevice, DiskError, block_size }
 import ./src/index { Index }
 import ./src/mirror
+import ./src/overlay { Incoming }
+import ./src/plan { Plan }
 import ./src/problem
-import ./src/state { State }
+import ./src/state { Phase, State }
 import ./src/view { View }
-import ./update { Digest }
-
-pub type Shortage = problem.Shortage
+import ./update { Digest, Update }
 
 pub type Problem = problem.Problem
+pub type Shortage = problem.Shortage
 pub type Outcome = state.Outcome
 
 // The number of blocks at the end of the disk that hold the state.
@@ -24,8 +25,27 @@ pub const state_blocks = mirror.copies
 // 4 TiB.
 pub const max_disk_blocks = 1 << 30
 
+// How many times an update may be booted without being confirmed.
+pub type Tries = u8 where it >= 1
+
+pub type Status =
+  | idle(Outcome)    // There's no update, and this is how the last one ended.
+  | receiving(Size)  // This many bytes of the payload are still to come.
+  | staged           // The next boot will try the update.
+  | trial(u8)        // The update is running, and may be booted this many more times.
+  | rejected         // The update is running, and the next boot will discard it.
+  | merging(Size)    // This many blocks are still to be merged.
+
 // Use one Updater for a disk at a time. An older one doesn't see what a newer one does.
-pub unique type Updater { state: State, state_at: Size, view: View }
+pub unique type Updater {
+  state: State,
+  state_at: Size,
+  view: View,
+  incoming: Incoming? = none,
+  // A save failed, so the disk may have either state. Reads stay right as long as nothing more is
+  // written.
+  is_in_doubt: Bool = false,
+}
   claim @state.image_blocks <= @state_at
 
 // Adopts the disk's first blocks as the base image, and reads them all to find its digest. This is
@@ -67,4 +87,63 @@ pub fn Updater.digest(self) -> Digest { @state.base_digest }
 pub fn Updater.read(self, offset: Int, edit out: [u8]) fails DiskError | Problem uses BlockDevice {
   if not 0 <= offset <= @image_size() - out.size { fail Problem.out_of_range }
   @view.read(offset, edit out)
+}
+
+pub fn Updater.status(self) -> Status {
+  if @incoming is some(incoming) { return :receiving(incoming.bytes_left()) }
+  match @state.phase {
+    :idle(outcome) => :idle(outcome)
+    :staged(_, _) => :staged
+    :trial(_, tries_left) => :trial(tries_left)
+    :rejected(_) => :rejected
+    :merging(_, progress) => :merging(@view.index.order.size - progress.merged)
+  }
+}
+
+// Accepts an update if it's for this image and its overlay will fit. It doesn't use the disk, so an
+// update can be refused before its payload is downloaded.
+pub fn Updater.begin(edit self, update: Update, tries: Tries = 3) fails Problem {
+  @check_writable()
+  if @status() is not :idle(_) { fail Problem.wrong_phase }
+  if update.old_digest != @state.base_digest { fail Problem.wrong_base }
+
+  planned = Plan(update.changes, @state.image_blocks)
+  needed = planned.overlay_blocks()
+  available = @spare_blocks()
+  if needed > available { fail Problem.no_room(Shortage { needed, available }) }
+  @incoming = Incoming(planned, @state.image_blocks, update.new_digest, tries)
+}
+
+// Takes the next piece of the payload, which can be any size. If the disk fails, the update is
+// dropped, and has to be begun again.
+pub fn Updater.receive(edit self, payload: [u8]) fails DiskError | Problem uses BlockDevice {
+  if @status() is :receiving(bytes_left) and payload.size > bytes_left {
+    fail Problem.payload_too_long
+  }
+
+  var incoming = @incoming.take() else fail Problem.wrong_phase
+  incoming.receive(payload)
+  @incoming = incoming
+}
+
+// Reads the whole new image through the overlay, and stages the update if that has the right
+// digest. If it hasn't, or the disk fails, the update is dropped.
+pub fn Updater.finish(edit self) fails DiskError | Problem uses BlockDevice {
+  if @status() is :receiving(bytes_left) and bytes_left > 0 { fail Problem.payload_too_short }
+  incoming = @incoming.take() else fail Problem.wrong_phase
+  tries = incoming.tries
+  @enter(:staged(incoming.finish(), tries))
+}
+
+fn Updater.check_writable(self) {
+  if @is_in_doubt { fail Problem.must_reopen }
+}
+
+fn Updater.enter(edit self, phase: Phase) { @save(State { ..@state, phase }) }
+
+fn Updater.save(edit self, next: State) {
+  @is_in_doubt = true
+  mirror.save(@state_at, next)
+  @state = next
+  @is_in_doubt = false
 }

@@ -6,9 +6,14 @@ pub type Problem =
   | bad_size
   | not_formatted
   | out_of_range
+  | wrong_phase
+  | must_reopen
   | wrong_base
   | bad_change(Size)
   | no_room(Shortage)
+  | payload_too_long
+  | payload_too_short
+  | wrong_digest
 
 Problem is Shown {
   fn text(self) -> Text {
@@ -16,10 +21,15 @@ Problem is Shown {
       :bad_size => "the image is empty or doesn't fit the disk, or the disk is over 4 TiB"
       :not_formatted => "the disk has no record of an image"
       :out_of_range => "the read is outside the image"
+      :wrong_phase => "that can't be done at this stage of an update"
+      :must_reopen => "the disk failed while the state was being saved, so open it again"
       :wrong_base => "the update was made for another image"
       :bad_change(at) => "change {at} is empty, is outside the image or overlaps another"
       :no_room(blocks) =>
         "the overlay needs {blocks.needed} blocks, and {blocks.available} are spare"
+      :payload_too_long => "the payload is longer than the replaced blocks"
+      :payload_too_short => "some of the payload hasn't been received"
+      :wrong_digest => "the overlay doesn't give the image that the update promised"
     }
   }
 }

@@ -1,0 +1,99 @@
+// Writes an overlay into the spare blocks, and reads it back. plan.stet has its layout.
+
+import crc
+import ../device { BlockDevice, block_size }
+import ../update { Digest }
+import ./index { Index }
+import ./plan { ImageBlocks, Plan }
+import ./problem { Problem }
+import ./state { Overlay }
+import ./view { View, scan_blocks }
+
+// An overlay whose payload is still arriving. The state doesn't mention it, so a power cut just
+// forgets it.
+pub type Incoming {
+  pub readonly image_blocks: ImageBlocks,
+  pub readonly tries: u8,
+  plan: Plan,
+  new_digest: Digest,
+  written_blocks: Size = 0,
+  // The start of the next block.
+  partial: List<u8> = [],
+}
+
+pub fn Incoming.new(
+  take planned: Plan,
+  image_blocks: ImageBlocks,
+  new_digest: Digest,
+  tries: u8,
+) -> Incoming {
+  Incoming { image_blocks, tries, plan: planned, new_digest }
+}
+
+pub fn Incoming.bytes_left(self) -> Size {
+  (@plan.payload_blocks - @written_blocks) * block_size - @partial.size
+}
+
+pub fn Incoming.receive(edit self, payload: [u8]) {
+  require payload.size <= @bytes_left()
+
+  var rest = payload
+  if not @partial.is_empty() {
+    taken = min(block_size - @partial.size, rest.size)
+    @partial.extend(rest[..taken])
+    rest = rest[taken..]
+    if @partial.size < block_size { return }
+    @append(@partial)
+    @partial.clear()
+  }
+
+  whole = rest.size - rest.size % block_size
+  if whole > 0 { @append(rest[..whole]) }
+  @partial.extend(rest[whole..])
+}
+
+fn Incoming.append(edit self, blocks: [u8]) {
+  BlockDevice.write(@image_blocks + @written_blocks, blocks)
+  @written_blocks += blocks.size / block_size
+}
+
+// Writes the rest of the overlay, and checks that reading through it gives the new image.
+pub fn Incoming.finish(take self) -> Overlay {
+  require @bytes_left() == 0
+
+  stored_blocks = @plan.stored_blocks()
+  planned = index.decode(@plan.index_bytes, @image_blocks, @image_blocks + stored_blocks)
+    else panic("the planned merge isn't safe")
+
+  rescued = copy @plan.rescued
+  for sources in rescued.chunks(scan_blocks) {
+    var blocks = List.filled(sources.size * block_size, u8(0))
+    view.gather(edit blocks, at => :disk(sources[at]))
+    @append(blocks)
+  }
+
+  var padded_index = copy @plan.index_bytes
+  padded_index.grow_to(padded_index.size.round_up(block_size), 0)
+  @append(padded_index)
+  BlockDevice.flush()
+
+  if View(planned).digest() != @new_digest { fail Problem.wrong_digest }
+  Overlay {
+    new_digest: @new_digest,
+    stored_blocks,
+    stored_checksum: checksum_of(@image_blocks, stored_blocks),
+    index_size: @plan.index_bytes.size,
+    index_checksum: crc.crc32c(0, @plan.index_bytes),
+  }
+}
+
+fn checksum_of(first: Size, block_count: Size) -> u32 {
+  var checksum = u32(0), buffer = List.filled(min(scan_blocks, block_count) * block_size, u8(0))
+  for done in 0..block_count by scan_blocks {
+    edit piece = buffer[..min(scan_blocks, block_count - done) * block_size]
+    BlockDevice.read(first + done, edit piece)
+    checksum = crc.crc32c(checksum, piece)
+  }
+
+  checksum
+}
