@@ -11,7 +11,7 @@ import ./src/mirror
 import ./src/overlay { Incoming }
 import ./src/plan { Plan }
 import ./src/problem
-import ./src/state { Phase, State }
+import ./src/state { Phase, Progress, State }
 import ./src/view { View }
 import ./update { Digest, Update }
 
@@ -60,12 +60,45 @@ pub fn Updater.format(image_blocks: Int) -> Updater fails DiskError | Problem us
   Updater { state: fresh, state_at, view: base }
 }
 
-// Opens the image that the running system was booted from.
+// Chooses the image to run. Call it once at each power-on. It spends one of an update's tries, or
+// discards the update if it has none left, or has been rejected or damaged.
+pub fn Updater.boot() -> Updater fails DiskError | Problem uses BlockDevice {
+  var updater = Updater.load()
+
+  // This comes before the overlay is read, so that one that can't be read runs out of tries too.
+  phase = updater.state.phase.after_boot()
+  if phase != updater.state.phase { updater.enter(phase) }
+
+  if phase is :trial(on_trial, _) {
+    match overlay.read_if_intact(on_trial, updater.state.image_blocks) {
+      some(intact) => updater.view = View(intact)
+      none => updater.enter(:idle(:damaged))
+    }
+  } else {
+    updater.restore_view()
+  }
+
+  updater
+}
+
+// Opens the image that the last boot chose, without spending a try.
 pub fn Updater.open() -> Updater fails DiskError | Problem uses BlockDevice {
+  var updater = Updater.load()
+  updater.restore_view()
+  updater
+}
+
+// Returns an updater that shows the base image, whatever its phase.
+fn Updater.load() -> Updater {
   state_at = find_state()
   saved = mirror.load(state_at)
-  if saved.image_blocks > state_at { fail Problem.bad_size }
+  if saved.blocks_in_use() > state_at { fail Problem.bad_size }
   Updater { state: saved, state_at, view: View(Index.unchanged(saved.image_blocks)) }
+}
+
+fn Updater.restore_view(edit self) {
+  live = @state.phase.live_overlay() else return
+  @view = View(overlay.read_index(live, @state.image_blocks) else fail Problem.damaged)
 }
 
 fn find_state() -> Size {
@@ -81,7 +114,9 @@ pub fn Updater.image_size(self) -> Size { @state.image_blocks * block_size }
 pub fn Updater.spare_blocks(self) -> Size { @state_at - @state.image_blocks }
 
 // The digest of the image that `read` gives.
-pub fn Updater.digest(self) -> Digest { @state.base_digest }
+pub fn Updater.digest(self) -> Digest {
+  @state.phase.live_overlay()?.new_digest else @state.base_digest
+}
 
 // Fills `out` with the image's bytes from `offset` onward.
 pub fn Updater.read(self, offset: Int, edit out: [u8]) fails DiskError | Problem uses BlockDevice {
@@ -133,6 +168,23 @@ pub fn Updater.finish(edit self) fails DiskError | Problem uses BlockDevice {
   incoming = @incoming.take() else fail Problem.wrong_phase
   tries = incoming.tries
   @enter(:staged(incoming.finish(), tries))
+}
+
+// Gives up on an update that hasn't been confirmed. If it's running, reads go on giving its image
+// until the next boot.
+pub fn Updater.discard(edit self) fails DiskError | Problem uses BlockDevice {
+  @check_writable()
+  if @incoming.take() is not none { return }
+  @enter(@state.phase.after_discard() else fail Problem.wrong_phase)
+}
+
+// Accepts the update that's running on trial. After this there's no way back to the old image, so
+// it first checks that the overlay is still intact.
+pub fn Updater.confirm(edit self) fails DiskError | Problem uses BlockDevice {
+  @check_writable()
+  :trial(on_trial, _) = @state.phase else fail Problem.wrong_phase
+  if overlay.read_if_intact(on_trial, @state.image_blocks) is none { fail Problem.damaged }
+  @enter(:merging(on_trial, Progress {}))
 }
 
 fn Updater.check_writable(self) {

@@ -87,6 +87,22 @@ pub fn Incoming.finish(take self) -> Overlay {
   }
 }
 
+// Returns none if the index is damaged.
+pub fn read_index(overlay: Overlay, image_blocks: ImageBlocks) -> Index? {
+  index_at = image_blocks + overlay.stored_blocks
+  var bytes = List.filled(overlay.index_size.round_up(block_size), u8(0))
+  BlockDevice.read(index_at, edit bytes)
+  bytes.truncate(overlay.index_size)
+  if crc.crc32c(0, bytes) != overlay.index_checksum { return none }
+  index.decode(bytes, image_blocks, index_at)
+}
+
+// Returns the index, unless it or any stored block has changed since the overlay was staged.
+pub fn read_if_intact(overlay: Overlay, image_blocks: ImageBlocks) -> Index? {
+  if checksum_of(image_blocks, overlay.stored_blocks) != overlay.stored_checksum { return none }
+  read_index(overlay, image_blocks)
+}
+
 fn checksum_of(first: Size, block_count: Size) -> u32 {
   var checksum = u32(0), buffer = List.filled(min(scan_blocks, block_count) * block_size, u8(0))
   for done in 0..block_count by scan_blocks {

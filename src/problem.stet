@@ -14,6 +14,7 @@ pub type Problem =
   | payload_too_long
   | payload_too_short
   | wrong_digest
+  | damaged
 
 Problem is Shown {
   fn text(self) -> Text {
@@ -30,6 +31,7 @@ Problem is Shown {
       :payload_too_long => "the payload is longer than the replaced blocks"
       :payload_too_short => "some of the payload hasn't been received"
       :wrong_digest => "the overlay doesn't give the image that the update promised"
+      :damaged => "the overlay has been damaged"
     }
   }
 }

@@ -1,6 +1,7 @@
 // How far an update has got. This is all that the updater remembers across a power cut.
 
 import bytes { Bytes }
+import ../device { blocks_for }
 import ../update { Digest }
 import ./lookup { Block }
 import ./plan { ImageBlocks }
@@ -31,3 +32,43 @@ pub data Overlay {
 
 // The first `merged` blocks of the index's order are in the base.
 pub data Progress { merged: Block = 0 }
+
+fn Overlay.block_count(self) -> Int { @stored_blocks + blocks_for(@index_size) }
+
+// How many of the disk's first blocks hold something that's still needed.
+pub fn State.blocks_in_use(self) -> Int {
+  @image_blocks + match @phase {
+    :idle(_) => 0
+    :staged(overlay, _) | :trial(overlay, _) | :rejected(overlay) => overlay.block_count()
+    :merging(overlay, _) => overlay.block_count()
+  }
+}
+
+// The overlay that reads go through.
+pub fn Phase.live_overlay(self) -> Overlay? {
+  match self {
+    :idle(_) | :staged(_, _) => none
+    :trial(overlay, _) | :rejected(overlay) | :merging(overlay, _) => overlay
+  }
+}
+
+// A boot that hangs can't report its failure, so each try is spent before it starts.
+pub fn Phase.after_boot(self) -> Phase {
+  match self {
+    :staged(overlay, tries) | :trial(overlay, tries) => {
+      if tries == 0 { :idle(:out_of_tries) } else { :trial(overlay, tries - 1) }
+    }
+    :rejected(_) => :idle(:discarded)
+    :idle(_) | :merging(_, _) => self
+  }
+}
+
+// A system that's running from the overlay needs it until the next boot. Returns none if there's
+// nothing to discard, or it's too late.
+pub fn Phase.after_discard(self) -> Phase? {
+  match self {
+    :staged(_, _) => :idle(:discarded)
+    :trial(overlay, _) | :rejected(overlay) => :rejected(overlay)
+    :idle(_) | :merging(_, _) => none
+  }
+}

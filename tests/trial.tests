@@ -1,0 +1,141 @@
+import sha256
+import ../device { BlockDevice, DiskError }
+import ../helpers { disk_with, image_of, shows, stage }
+import ../simdisk { SimDisk }
+import ../trialupdate { Problem, Updater }
+import ../update { diff }
+
+const old_system = "abcdef"
+const new_system = "baX.cY"
+
+// The overlay has X and Y, a block that breaks the swap, and then the index.
+const stored_at = 6 * 4096
+const index_at = 9 * 4096
+
+fn staged_disk() -> SimDisk {
+  var disk = disk_with(old_system, 4)
+  with BlockDevice = edit disk {
+    var updater = Updater.open()
+    stage(edit updater, old_system, new_system)
+  }
+
+  disk
+}
+
+with BlockDevice = staged_disk()
+
+test "a trial boot reads the new image, and leaves the base alone" {
+  updater = Updater.boot()
+  expect updater.status() == :trial(2) and shows(updater, new_system)
+  expect updater.digest() == sha256.sha256(image_of(new_system))
+  expect BlockDevice.contents.starts_with(image_of(old_system))
+}
+
+test "opening doesn't spend a try" {
+  _ = Updater.boot()
+  for _ in 0..5 { expect Updater.open().status() == :trial(2) }
+  expect shows(Updater.open(), new_system)
+}
+
+test "three boots that aren't confirmed discard the update" {
+  for tries_left in [u8(2), 1, 0] {
+    expect Updater.boot().status() == :trial(tries_left)
+    BlockDevice.cut_power(:lose_all)
+  }
+
+  var updater = Updater.boot()
+  expect updater.status() == :idle(:out_of_tries) and shows(updater, old_system)
+  expect updater.digest() == sha256.sha256(image_of(old_system))
+
+  stage(edit updater, old_system, "Zbcdef")
+  expect shows(Updater.boot(), "Zbcdef")
+}
+
+test "the caller chooses the number of tries, and the last one can be confirmed" {
+  var updater = Updater.open()
+  updater.discard()
+  (update, _) = diff(image_of(old_system), image_of(".bcdef"))
+  updater.begin(update, tries: 1)
+  updater.finish()
+
+  updater = Updater.boot()
+  expect updater.status() == :trial(0)
+  updater.confirm()
+  expect updater.status() == :merging(1)
+}
+
+test "a confirmed update is booted from then on, and can't be discarded" {
+  var updater = Updater.boot()
+  updater.confirm()
+  expect updater.discard() fails Problem.wrong_phase
+  expect updater.confirm() fails Problem.wrong_phase
+  for _ in 0..5 { expect shows(Updater.boot(), new_system) }
+}
+
+test "an update that hasn't been booted can be discarded, but not confirmed" {
+  var updater = Updater.open()
+  expect updater.confirm() fails Problem.wrong_phase
+  updater.discard()
+  expect updater.discard() fails Problem.wrong_phase
+  expect Updater.boot().status() == :idle(:discarded)
+}
+
+test "a download can be abandoned" {
+  var updater = Updater.open()
+  updater.discard()
+  (update, _) = diff(image_of(old_system), image_of(new_system))
+  updater.begin(update)
+  updater.discard()
+  expect updater.finish() fails Problem.wrong_phase
+}
+
+test "a running update that's discarded stays readable until the next boot" {
+  var updater = Updater.boot()
+  updater.discard()
+  expect updater.status() == :rejected
+  expect shows(updater, new_system) and shows(Updater.open(), new_system)
+  expect updater.confirm() fails Problem.wrong_phase
+  expect stage(edit updater, old_system, "Zbcdef") fails Problem.wrong_phase
+
+  updater = Updater.boot()
+  expect updater.status() == :idle(:discarded) and shows(updater, old_system)
+}
+
+test "a damaged overlay isn't booted" {
+  BlockDevice.damage(each(stored_at, index_at - 1, index_at, index_at + 8))
+  updater = Updater.boot()
+  expect updater.status() == :idle(:damaged) and shows(updater, old_system)
+}
+
+test "an overlay that's damaged during its trial can't be confirmed" {
+  var updater = Updater.boot()
+  BlockDevice.damage(each(stored_at, index_at))
+  expect updater.confirm() fails Problem.damaged
+  expect shows(Updater.boot(), old_system)
+}
+
+test "a damaged index is reported, and the half-merged base isn't shown in its place" {
+  var updater = Updater.boot()
+  updater.confirm()
+  BlockDevice.damage(index_at)
+  expect Updater.boot() fails Problem.damaged
+  expect Updater.open() fails Problem.damaged
+}
+
+type UnreadableOverlay {}
+
+UnreadableOverlay is BlockDevice {
+  forward block_count, write, flush
+
+  fn read(self, first: Int, edit out: [u8]) {
+    if stored_at <= first * 4096 <= index_at { fail DiskError {} }
+    BlockDevice.read(first, edit out)
+  }
+}
+
+test "an overlay that can't be read runs out of tries" {
+  with BlockDevice = UnreadableOverlay {} {
+    for _ in 0..3 { expect Updater.boot() fails DiskError {} }
+    expect shows(Updater.boot(), old_system)
+  }
+}
