@@ -38,3 +38,12 @@ pub fn stage(edit updater: Updater, from: [u8], to: [u8]) {
   updater.receive(payload)
   updater.finish()
 }
+
+// Stages an update, boots it and confirms it.
+pub fn confirmed(from: [u8], to: [u8]) -> Updater {
+  var updater = Updater.open()
+  stage(edit updater, from, to)
+  updater = Updater.boot()
+  updater.confirm()
+  updater
+}

@@ -6,6 +6,7 @@
 pub module
 
 import ./device { BlockDevice, DiskError, block_size }
+import ./src/batch
 import ./src/index { Index }
 import ./src/mirror
 import ./src/overlay { Incoming }
@@ -28,6 +29,9 @@ pub const max_disk_blocks = 1 << 30
 // How many times an update may be booted without being confirmed.
 pub type Tries = u8 where it >= 1
 
+// The most blocks to merge in one call, all of which are held in memory.
+pub type BatchBlocks = Int where it >= 1
+
 pub type Status =
   | idle(Outcome)    // There's no update, and this is how the last one ended.
   | receiving(Size)  // This many bytes of the payload are still to come.
@@ -42,6 +46,8 @@ pub unique type Updater {
   state_at: Size,
   view: View,
   incoming: Incoming? = none,
+  // Holds a batch's blocks. It's kept between batches to save allocating it each time.
+  buffer: List<u8> = [],
   // A save failed, so the disk may have either state. Reads stay right as long as nothing more is
   // written.
   is_in_doubt: Bool = false,
@@ -99,6 +105,10 @@ fn Updater.load() -> Updater {
 fn Updater.restore_view(edit self) {
   live = @state.phase.live_overlay() else return
   @view = View(overlay.read_index(live, @state.image_blocks) else fail Problem.damaged)
+  if @state.phase is :merging(_, progress) {
+    if progress.merged > @view.index.order.size { fail Problem.damaged }
+    @view.mark_merged(0, progress.merged)
+  }
 }
 
 fn find_state() -> Size {
@@ -185,6 +195,31 @@ pub fn Updater.confirm(edit self) fails DiskError | Problem uses BlockDevice {
   :trial(on_trial, _) = @state.phase else fail Problem.wrong_phase
   if overlay.read_if_intact(on_trial, @state.image_blocks) is none { fail Problem.damaged }
   @enter(:merging(on_trial, Progress {}))
+}
+
+// Merges the next batch of a confirmed update, and records it. Call it until the status is idle,
+// with any reads in between. After a power cut, the merge goes on from the last recorded batch.
+pub fn Updater.merge_batch(edit self, max_blocks: BatchBlocks = 256) fails DiskError | Problem
+    uses BlockDevice {
+  @check_writable()
+  :merging(confirmed, progress) = @state.phase else fail Problem.wrong_phase
+  next = @view.index.order[progress.merged..].first_items(max_blocks)
+  targets = next[..batch.independent_count(@view.index.lookup, next)].sorted()
+
+  @buffer.grow_to(targets.size * block_size, 0)
+  edit contents = @buffer[..targets.size * block_size]
+  view.gather(edit contents, at => @view.source_of(targets[at]))
+  batch.write_to_base(targets, contents)
+
+  merged = progress.merged + targets.size
+  if merged < @view.index.order.size {
+    @enter(:merging(confirmed, Progress { merged }))
+    @view.mark_merged(progress.merged, merged)
+  } else {
+    @save(State { ..@state, base_digest: confirmed.new_digest, phase: :idle(:installed) })
+    @view = View(Index.unchanged(@state.image_blocks))
+    @buffer = []
+  }
 }
 
 fn Updater.check_writable(self) {

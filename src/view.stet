@@ -1,5 +1,6 @@
 // Reads an image from wherever its blocks are now.
 
+import bitset { BitSet }
 import sha256
 import ../device { BlockDevice, block_size }
 import ../update { Digest }
@@ -9,13 +10,24 @@ import ./lookup { Source }
 // How many blocks a pass over a large part of the disk reads at a time.
 pub const scan_blocks = 64
 
-pub type View { pub readonly index: Index }
+pub type View {
+  pub readonly index: Index,
+  // These are read from the base, since a later batch may have overwritten their sources.
+  merged: BitSet = BitSet.new(),
+}
 
 pub fn View.new(take index: Index) -> View { View { index } }
 
 pub fn View.block_count(self) -> Size { @index.lookup.block_count }
 
-pub inline fn View.source_of(self, block: Size) -> Source { @index.lookup.source_of(block) }
+pub inline fn View.source_of(self, block: Size) -> Source {
+  if @merged.has(block) { :disk(block) } else { @index.lookup.source_of(block) }
+}
+
+// Notes that this part of the index's order is now in the base.
+pub fn View.mark_merged(edit self, from: Size, to: Size) {
+  for block in @index.order[from..to] { @merged.add(block) }
+}
 
 // The offset and the size are in bytes, and needn't be whole blocks.
 pub fn View.read(self, offset: Size, edit out: [u8]) {

@@ -1,0 +1,80 @@
+import sha256
+import ../device { BlockDevice }
+import ../helpers { confirmed, disk_with, image_of, shows, stage }
+import ../trialupdate { Problem, Updater }
+
+const old_system = "abcdefgh"
+
+with BlockDevice = disk_with(old_system, 9)
+
+// Returns the number of batches.
+fn merge_while_reading(edit updater: Updater, new_system: Str, max_blocks: Int) -> Int {
+  var batches = 0
+  while updater.status() is :merging(_) {
+    updater.merge_batch(max_blocks)
+    batches += 1
+    expect shows(updater, new_system)
+  }
+
+  expect updater.status() == :idle(:installed)
+  expect BlockDevice.contents.starts_with(image_of(new_system))
+  batches
+}
+
+test "reads give the new image after every batch" {
+  new_system = each(
+    "abcdefgh",
+    "STUVWXYZ",
+    "........",
+    "aaaaaaaa",
+    "bcdefghX",
+    "Xabcdefg",
+    "defghabc",
+    "hgfedcba",
+    "baX.cYcc",
+  )
+
+  var updater = confirmed(old_system, new_system)
+  _ = merge_while_reading(edit updater, new_system, each(1, 3, Int.max_value()))
+}
+
+test "a merge goes on from its last batch after a boot" {
+  var updater = confirmed(old_system, "VWXYZ..h")
+  for blocks_left in [7, 4, 1] {
+    updater = Updater.boot()
+    expect updater.status() == :merging(blocks_left)
+    updater.merge_batch(3)
+    BlockDevice.cut_power(:lose_all)
+  }
+
+  expect Updater.boot().status() == :idle(:installed)
+}
+
+test "the merged image is the base for the next update" {
+  var updater = confirmed(old_system, "Xabcdefg")
+  _ = merge_while_reading(edit updater, "Xabcdefg", 3)
+  expect updater.digest() == sha256.sha256(image_of("Xabcdefg"))
+  expect stage(edit updater, old_system, "Xabcdefg") fails Problem.wrong_base
+
+  updater = confirmed("Xabcdefg", "abcdefgY")
+  _ = merge_while_reading(edit updater, "abcdefgY", 3)
+}
+
+test "an update can't be merged until it's confirmed" {
+  var updater = Updater.open()
+  expect updater.merge_batch() fails Problem.wrong_phase
+  stage(edit updater, old_system, "Xabcdefg")
+  expect updater.merge_batch() fails Problem.wrong_phase
+  updater = Updater.boot()
+  expect updater.merge_batch() fails Problem.wrong_phase
+  updater.discard()
+  expect updater.merge_batch() fails Problem.wrong_phase
+  expect BlockDevice.contents.starts_with(image_of(old_system))
+}
+
+test "neighboring blocks are merged by one write" {
+  var updater = confirmed(old_system, "abcdabX.")
+  writes = BlockDevice.counts.writes
+  expect merge_while_reading(edit updater, "abcdabX.", 8) == 1
+  expect BlockDevice.counts.writes == writes + 1 + trialupdate.state_blocks
+}
