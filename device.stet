@@ -18,8 +18,13 @@ DiskError is Shown {
 // every other block as it was.
 pub port BlockDevice {
   block_count() readonly -> Size
+
   read(first: Int, edit out: [u8]) fails DiskError
+    require out.size % block_size == 0
+
   write(first: Int, bytes: [u8]) fails DiskError
+    require bytes.size % block_size == 0
+
   flush() fails DiskError
 }
 

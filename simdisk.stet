@@ -15,7 +15,8 @@ type Fate = kept | lost | torn | noise
 
 pub data Counts { reads: Int = 0, writes: Int = 0, flushes: Int = 0 }
 
-pub type SimDisk {
+// It's shared so that several tasks, or a test's helpers, can use one disk.
+pub shared type SimDisk {
   // What a read would see now.
   pub readonly contents: List<u8>,
   // The number of calls of each kind that have succeeded.
@@ -95,7 +96,7 @@ fn SimDisk.empty_cache(edit self) {
   @overwritten.clear()
 }
 
-fn SimDisk.count_down(edit self) {
+fn SimDisk.count_down(edit self) fails DiskError {
   calls = @calls_until_failure else return
   if calls == 0 {
     @is_down = true
@@ -105,9 +106,9 @@ fn SimDisk.count_down(edit self) {
   @calls_until_failure = calls - 1
 }
 
-// Returns where a transfer starts. One that a real disk would reject is a bug in its caller.
+// Returns where a transfer starts. One that's outside the disk is a bug in its caller.
 fn SimDisk.offset_of(self, first: Int, size: Size) -> Size {
-  require size % block_size == 0, 0 <= first <= (@contents.size - size) / block_size
+  require 0 <= first <= (@contents.size - size) / block_size
 
   first * block_size
 }
@@ -115,14 +116,14 @@ fn SimDisk.offset_of(self, first: Int, size: Size) -> Size {
 pub SimDisk is BlockDevice {
   fn block_count(self) -> Size { @contents.size / block_size }
 
-  fn read(edit self, first: Int, edit out: [u8]) {
+  fn read(edit self, first: Int, edit out: [u8]) fails DiskError {
     if @is_down { fail DiskError {} }
     start = @offset_of(first, out.size)
     out.copy_from(@contents[start..start + out.size])
     @counts.reads += 1
   }
 
-  fn write(edit self, first: Int, bytes: [u8]) {
+  fn write(edit self, first: Int, bytes: [u8]) fails DiskError {
     if @is_down { fail DiskError {} }
     start = @offset_of(first, bytes.size)
     for block in first..first + bytes.size / block_size { @unflushed.push(block) }
@@ -132,7 +133,7 @@ pub SimDisk is BlockDevice {
     @counts.writes += 1
   }
 
-  fn flush(edit self) {
+  fn flush(edit self) fails DiskError {
     if @is_down { fail DiskError {} }
     @count_down()
     @empty_cache()

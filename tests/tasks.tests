@@ -1,0 +1,41 @@
+// Shows how tasks can share an updater, so that programs go on reading while it merges.
+import tasks
+import ../device { BlockDevice, DiskError }
+import ../helpers { confirmed, disk_with, shows }
+import ../trialupdate { Problem, Updater }
+
+port System {
+  is_showing(picture: Str) -> Bool fails DiskError | Problem
+
+  // Returns false if there was nothing left to merge.
+  merge_some() -> Bool fails DiskError | Problem
+}
+
+shared type Laptop { updater: Updater }
+
+Laptop is System {
+  fn is_showing(self, picture: Str) -> Bool { shows(@updater, picture) }
+
+  fn merge_some(edit self) -> Bool fails DiskError | Problem {
+    if @updater.status() is not :merging(_) { return false }
+    @updater.merge_batch(2)
+    true
+  }
+}
+
+test "two readers see only the new image while two tasks merge it" {
+  simulate(only: [], () => {
+    with BlockDevice = disk_with("abcdefgh", 6) {
+      with System = Laptop { updater: confirmed("abcdefgh", "Xabcd.hg") } {
+        tasks.each_index(4, task => {
+          for _ in 0..4 {
+            if task < 2 { expect System.is_showing("Xabcd.hg") } else { _ = System.merge_some() }
+            _ = tasks.sleep(1ms)
+          }
+        })
+
+        expect not System.merge_some()
+      }
+    }
+  })
+}
