@@ -6,7 +6,7 @@
 pub module
 
 import ./device { BlockDevice, DiskError, block_size }
-import ./src/batch
+import ./src/batch { Batch }
 import ./src/index { Index }
 import ./src/mirror
 import ./src/overlay { Incoming }
@@ -106,8 +106,10 @@ fn Updater.restore_view(edit self) {
   live = @state.phase.live_overlay() else return
   @view = View(overlay.read_index(live, @state.image_blocks) else fail Problem.damaged)
   if @state.phase is :merging(_, progress) {
-    if progress.merged > @view.index.order.size { fail Problem.damaged }
+    journal_end = progress.merged + progress.journaled
+    if journal_end > @view.index.order.size { fail Problem.damaged }
     @view.mark_merged(0, progress.merged)
+    @view.mark_journaled(progress.merged, journal_end, @state.image_blocks + live.block_count())
   }
 }
 
@@ -203,15 +205,29 @@ pub fn Updater.merge_batch(edit self, max_blocks: BatchBlocks = 256) fails DiskE
     uses BlockDevice {
   @check_writable()
   :merging(confirmed, progress) = @state.phase else fail Problem.wrong_phase
-  next = @view.index.order[progress.merged..].first_items(max_blocks)
-  targets = next[..batch.independent_count(@view.index.lookup, next)].sorted()
+  journal_at = @state.image_blocks + confirmed.block_count()
+  chosen = if progress.journaled > 0 {
+    Batch { count: progress.journaled, needs_journal: false }  // It's there already.
+  } else {
+    next = @view.index.order[progress.merged..].first_items(max_blocks)
+    batch.choose(@view.index.lookup, next, @state_at - journal_at)
+  }
 
-  @buffer.grow_to(targets.size * block_size, 0)
-  edit contents = @buffer[..targets.size * block_size]
-  view.gather(edit contents, at => @view.source_of(targets[at]))
-  batch.write_to_base(targets, contents)
+  merged = progress.merged + chosen.count
+  targets = @view.index.order[progress.merged..merged].sorted()
 
-  merged = progress.merged + targets.size
+  size = targets.size * block_size
+  @buffer.grow_to(size, 0)
+  view.gather(edit @buffer[..size], at => @view.source_of(targets[at]))
+
+  if chosen.needs_journal {
+    BlockDevice.write(journal_at, @buffer[..size])
+    BlockDevice.flush()
+    @enter(:merging(confirmed, Progress { ..progress, journaled: chosen.count }))
+    @view.mark_journaled(progress.merged, merged, journal_at)
+  }
+
+  batch.write_to_base(targets, @buffer[..size])
   if merged < @view.index.order.size {
     @enter(:merging(confirmed, Progress { merged }))
     @view.mark_merged(progress.merged, merged)

@@ -30,17 +30,18 @@ pub data Overlay {
   index_checksum: u32,
 }
 
-// The first `merged` blocks of the index's order are in the base.
-pub data Progress { merged: Block = 0 }
+// The first `merged` blocks of the index's order are in the base. The new bytes of the next
+// `journaled` are in the journal, which follows the overlay.
+pub data Progress { merged: Block = 0, journaled: Block = 0 }
 
-fn Overlay.block_count(self) -> Int { @stored_blocks + blocks_for(@index_size) }
+pub fn Overlay.block_count(self) -> Int { @stored_blocks + blocks_for(@index_size) }
 
 // How many of the disk's first blocks hold something that's still needed.
 pub fn State.blocks_in_use(self) -> Int {
   @image_blocks + match @phase {
     :idle(_) => 0
     :staged(overlay, _) | :trial(overlay, _) | :rejected(overlay) => overlay.block_count()
-    :merging(overlay, _) => overlay.block_count()
+    :merging(overlay, progress) => overlay.block_count() + progress.journaled
   }
 }
 

@@ -14,6 +14,9 @@ pub type View {
   pub readonly index: Index,
   // These are read from the base, since a later batch may have overwritten their sources.
   merged: BitSet = BitSet.new(),
+  // The blocks that are in the journal, in ascending order, and where it starts.
+  journaled: List<u32> = [],
+  journal_at: Size = 0,
 }
 
 pub fn View.new(take index: Index) -> View { View { index } }
@@ -21,12 +24,25 @@ pub fn View.new(take index: Index) -> View { View { index } }
 pub fn View.block_count(self) -> Size { @index.lookup.block_count }
 
 pub inline fn View.source_of(self, block: Size) -> Source {
-  if @merged.has(block) { :disk(block) } else { @index.lookup.source_of(block) }
+  if @merged.has(block) { return :disk(block) }
+  if not @journaled.is_empty() {
+    slot = @journaled.partition_point(other => other < block)
+    if slot < @journaled.size and @journaled[slot] == block { return :disk(@journal_at + slot) }
+  }
+
+  @index.lookup.source_of(block)
 }
 
 // Notes that this part of the index's order is now in the base.
 pub fn View.mark_merged(edit self, from: Size, to: Size) {
   for block in @index.order[from..to] { @merged.add(block) }
+  @journaled.clear()
+}
+
+// Notes that this part of the index's order is in the journal.
+pub fn View.mark_journaled(edit self, from: Size, to: Size, journal_at: Size) {
+  @journaled = @index.order[from..to].sorted()
+  @journal_at = journal_at
 }
 
 // The offset and the size are in bytes, and needn't be whole blocks.

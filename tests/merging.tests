@@ -78,3 +78,30 @@ test "neighboring blocks are merged by one write" {
   expect merge_while_reading(edit updater, "abcdabX.", 8) == 1
   expect BlockDevice.counts.writes == writes + 1 + trialupdate.state_blocks
 }
+
+test "a shift is merged in whole batches through the journal" {
+  new_system = each("Xabcdefg", "bcdefghX")
+  var updater = confirmed(old_system, new_system)
+  expect merge_while_reading(edit updater, new_system, 4) == 2
+}
+
+test "with no room for a journal, it's merged a block at a time" {
+  with BlockDevice = disk_with(old_system, 2) {
+    var updater = confirmed(old_system, "Xabcdefg")
+    expect merge_while_reading(edit updater, "Xabcdefg", 4) == 8
+  }
+}
+
+test "a batch in the journal is finished whole, even if the next call asks for less" {
+  var updater = confirmed(old_system, "Xabcdefg")
+
+  // The journal and the two copies of the state are each written and flushed.
+  BlockDevice.fail_after(6)
+  expect updater.merge_batch(5) fails device.DiskError {}
+  BlockDevice.cut_power(:mixed(each(u32(0), 1, 2)))
+
+  updater = Updater.boot()
+  expect updater.status() == :merging(8) and shows(updater, "Xabcdefg")
+  updater.merge_batch(1)
+  expect updater.status() == :merging(3) and shows(updater, "Xabcdefg")
+}
