@@ -125,6 +125,9 @@ pub fn Updater.image_size(self) -> Size { @state.image_blocks * block_size }
 // The most blocks that an overlay can take.
 pub fn Updater.spare_blocks(self) -> Size { @state_at - @state.image_blocks }
 
+// The bytes of memory that the lookup table takes.
+pub fn Updater.lookup_size(self) -> Size { @view.index.lookup.memory_size() }
+
 // The digest of the image that `read` gives.
 pub fn Updater.digest(self) -> Digest {
   @state.phase.live_overlay()?.new_digest else @state.base_digest

@@ -105,3 +105,17 @@ test "a batch in the journal is finished whole, even if the next call asks for l
   updater.merge_batch(1)
   expect updater.status() == :merging(3) and shows(updater, "Xabcdefg")
 }
+
+// Every pass over the disk takes several pieces at this size.
+test "two large regions can swap" {
+  first = List.filled_by(100, block => u8(50 + block))
+  second = List.filled_by(100, block => u8(150 + block))
+  with BlockDevice = disk_with(first + second, 101) {
+    var updater = confirmed(first + second, second + first)
+    expect updater.lookup_size() == 7 * 8 + 2 * 4
+    updater.merge_batch()
+    expect shows(updater, second + first)
+    updater.merge_batch()
+    expect updater.status() == :idle(:installed) and shows(updater, second + first)
+  }
+}
