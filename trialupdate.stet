@@ -53,10 +53,24 @@ pub unique type Updater {
   is_in_doubt: Bool = false,
 }
   claim @state.image_blocks <= @state_at
+  claim if @incoming is some(incoming) { incoming.image_blocks == @state.image_blocks }
+  // Only a merge writes to the base image.
+  claim every pub method except [merge_batch] {
+    before BlockDevice.write(first, _) { first >= old @state.image_blocks }
+  }
+  // Only a confirmation starts a merge, in memory or on the disk.
+  claim every pub method except [confirm] {
+    if @state.phase is :merging(_, _) { old @state.phase is :merging(_, _) }
+  }
+  claim every pub method except [confirm, merge_batch] {
+    before mirror.save(_, saved) { saved.phase is not :merging(_, _) }
+  }
 
 // Adopts the disk's first blocks as the base image, and reads them all to find its digest. This is
 // for a disk that has just been imaged, since it forgets any update, even one that's half merged.
 pub fn Updater.format(image_blocks: Int) -> Updater fails DiskError | Problem uses BlockDevice {
+  claim before BlockDevice.write(first, _) { first >= image_blocks }
+
   state_at = find_state()
   if not 1 <= image_blocks <= state_at { fail Problem.bad_size }
 
@@ -69,6 +83,22 @@ pub fn Updater.format(image_blocks: Int) -> Updater fails DiskError | Problem us
 // Chooses the image to run. Call it once at each power-on. It spends one of an update's tries, or
 // discards the update if it has none left, or has been rejected or damaged.
 pub fn Updater.boot() -> Updater fails DiskError | Problem uses BlockDevice {
+  claim before BlockDevice.write(first, _) { is_state_block(first) }
+
+  // It never confirms an update, and never gives up on one that has been confirmed.
+  claim before mirror.save(_, saved) {
+    saved.phase is not :merging(_, _)
+      and last mirror.load returned found
+      and found.phase is not :merging(_, _)
+  }
+
+  // It only boots on trial once it has saved that there's one try fewer.
+  claim if succeeds and result.state.phase is :trial(_, tries_left) {
+    last mirror.load returned found
+      and tries_left == found.phase.boots_allowed() - 1
+      and any mirror.save(_, saved) returned _ { saved.phase == result.state.phase }
+  }
+
   var updater = Updater.load()
 
   // This comes before the overlay is read, so that one that can't be read runs out of tries too.
@@ -89,6 +119,9 @@ pub fn Updater.boot() -> Updater fails DiskError | Problem uses BlockDevice {
 
 // Opens the image that the last boot chose, without spending a try.
 pub fn Updater.open() -> Updater fails DiskError | Problem uses BlockDevice {
+  claim before BlockDevice.write(first, _) { is_state_block(first) }
+  claim mirror.save never called
+
   var updater = Updater.load()
   updater.restore_view()
   updater
@@ -119,6 +152,10 @@ fn find_state() -> Size {
   disk_blocks - state_blocks
 }
 
+spec fn is_state_block(block: Int) -> Bool {
+  last BlockDevice.block_count returned disk_blocks and block >= disk_blocks - state_blocks
+}
+
 // In bytes.
 pub fn Updater.image_size(self) -> Size { @state.image_blocks * block_size }
 
@@ -135,6 +172,8 @@ pub fn Updater.digest(self) -> Digest {
 
 // Fills `out` with the image's bytes from `offset` onward.
 pub fn Updater.read(self, offset: Int, edit out: [u8]) fails DiskError | Problem uses BlockDevice {
+  claim never uses BlockDevice.write
+
   if not 0 <= offset <= @image_size() - out.size { fail Problem.out_of_range }
   @view.read(offset, edit out)
 }
@@ -153,6 +192,12 @@ pub fn Updater.status(self) -> Status {
 // Accepts an update if it's for this image and its overlay will fit. It doesn't use the disk, so an
 // update can be refused before its payload is downloaded.
 pub fn Updater.begin(edit self, update: Update, tries: Tries = 3) fails Problem {
+  claim never uses BlockDevice
+  claim if fails { identical(self, old self) }
+  claim if succeeds {
+    @incoming is some(accepted) and accepted.plan.overlay_blocks() <= @spare_blocks()
+  }
+
   @check_writable()
   if @status() is not :idle(_) { fail Problem.wrong_phase }
   if update.old_digest != @state.base_digest { fail Problem.wrong_base }
@@ -196,6 +241,14 @@ pub fn Updater.discard(edit self) fails DiskError | Problem uses BlockDevice {
 // Accepts the update that's running on trial. After this there's no way back to the old image, so
 // it first checks that the overlay is still intact.
 pub fn Updater.confirm(edit self) fails DiskError | Problem uses BlockDevice {
+  claim before mirror.save(_, _) {
+    old @state.phase is :trial(_, _) and last overlay.read_if_intact returned some(_)
+  }
+
+  claim if @state.phase is :merging(_, _) {
+    old @state.phase is :merging(_, _) or mirror.save returned _
+  }
+
   @check_writable()
   :trial(on_trial, _) = @state.phase else fail Problem.wrong_phase
   if overlay.read_if_intact(on_trial, @state.image_blocks) is none { fail Problem.damaged }
@@ -206,6 +259,8 @@ pub fn Updater.confirm(edit self) fails DiskError | Problem uses BlockDevice {
 // with any reads in between. After a power cut, the merge goes on from the last recorded batch.
 pub fn Updater.merge_batch(edit self, max_blocks: BatchBlocks = 256) fails DiskError | Problem
     uses BlockDevice {
+  claim before BlockDevice.write(_, _) { old @state.phase is :merging(_, _) }
+
   @check_writable()
   :merging(confirmed, progress) = @state.phase else fail Problem.wrong_phase
   journal_at = @state.image_blocks + confirmed.block_count()
@@ -235,7 +290,7 @@ pub fn Updater.merge_batch(edit self, max_blocks: BatchBlocks = 256) fails DiskE
     @enter(:merging(confirmed, Progress { merged }))
     @view.mark_merged(progress.merged, merged)
   } else {
-    @save(State { ..@state, base_digest: confirmed.new_digest, phase: :idle(:installed) })
+    @save(confirmed.new_digest, :idle(:installed))
     @view = View(Index.unchanged(@state.image_blocks))
     @buffer = []
   }
@@ -245,9 +300,10 @@ fn Updater.check_writable(self) {
   if @is_in_doubt { fail Problem.must_reopen }
 }
 
-fn Updater.enter(edit self, phase: Phase) { @save(State { ..@state, phase }) }
+fn Updater.enter(edit self, phase: Phase) { @save(@state.base_digest, phase) }
 
-fn Updater.save(edit self, next: State) {
+fn Updater.save(edit self, base_digest: Digest, phase: Phase) {
+  next = State { ..@state, base_digest, phase }
   @is_in_doubt = true
   mirror.save(@state_at, next)
   @state = next

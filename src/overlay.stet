@@ -14,7 +14,7 @@ import ./view { View, scan_blocks }
 pub type Incoming {
   pub readonly image_blocks: ImageBlocks,
   pub readonly tries: u8,
-  plan: Plan,
+  pub readonly plan: Plan,
   new_digest: Digest,
   written_blocks: Size = 0,
   // The start of the next block.

@@ -53,8 +53,21 @@ pub fn Phase.live_overlay(self) -> Overlay? {
   }
 }
 
+// How many more times an update can be booted if it's never confirmed.
+pub spec fn Phase.boots_allowed(self) -> Int {
+  if self is :staged(_, tries) | :trial(_, tries) { tries } else { 0 }
+}
+
 // A boot that hangs can't report its failure, so each try is spent before it starts.
 pub fn Phase.after_boot(self) -> Phase {
+  claim if @boots_allowed() > 0 {
+    result is :trial(_, _) and result.boots_allowed() == @boots_allowed() - 1
+  } else if self is :merging(_, _) {
+    result == self
+  } else {
+    result is :idle(_)
+  }
+
   match self {
     :staged(overlay, tries) | :trial(overlay, tries) => {
       if tries == 0 { :idle(:out_of_tries) } else { :trial(overlay, tries - 1) }
