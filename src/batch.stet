@@ -9,12 +9,20 @@
 // left, so it never causes an update to be refused.
 
 import ../device { BlockDevice, block_size }
+import ./index { reads }
 import ./lookup { Lookup }
 
 pub data Batch { count: Size, needs_journal: Bool }
 
 // Chooses how many of the next blocks in the order to merge.
 pub fn choose(places: Lookup, next: [u32], journal_room: Size) -> Batch {
+  claim min(1, next.size) <= result.count <= next.size
+  claim if result.needs_journal {
+    result.count <= journal_room
+  } else {
+    is_independent(places, next[..result.count])
+  }
+
   direct = independent_count(places, next)
   journaled = min(next.size, journal_room)
 
@@ -26,10 +34,29 @@ pub fn choose(places: Lookup, next: [u32], journal_room: Size) -> Batch {
   }
 }
 
+// Whether none of the blocks is the source of an earlier one. A safe order rules out the reverse.
+spec fn is_independent(places: Lookup, blocks: [u32]) -> Bool {
+  every later in 0..blocks.size {
+    every earlier in 0..later {
+      blocks[later] >= places.block_count or not reads(places, blocks[earlier], blocks[later])
+    }
+  }
+}
+
 // Returns how many of the first blocks can be written without overwriting one of their sources.
 fn independent_count(places: Lookup, blocks: [u32]) -> Size {
+  claim min(1, blocks.size) <= result <= blocks.size
+  claim is_independent(places, blocks[..result])
+
   var sources = Set<Int>()
   for at, block in blocks {
+    invariant is_independent(places, blocks[..at])
+    invariant every earlier in 0..at {
+      every source in 0..places.block_count {
+        if reads(places, blocks[earlier], source) { sources.has(source) }
+      }
+    }
+
     if sources.has(block) { return at }
     if places.source_of(block) is :disk(source) and source < places.block_count {
       sources.add(source)

@@ -31,14 +31,20 @@ pub spec fn is_safe(lookup: Lookup, order: [u32]) -> Bool {
     }
 }
 
-spec fn reads(lookup: Lookup, block: Int, source: Int) -> Bool {
+pub spec fn reads(lookup: Lookup, block: Int, source: Int) -> Bool {
   0 <= block < lookup.block_count and lookup.source_of(block) is :disk(found) and found == source
 }
 
-// This is the only way to make an Index, so the planner's order doesn't have to be trusted.
+// Every overlay's index is checked here, so the planner's order doesn't have to be trusted.
 fn Index.checked(take lookup: Lookup, take order: List<u32>) -> Index? {
+  claim if result is some(index) { is_safe(index.lookup, index.order) }
+
   var written = BitSet.new()
-  for block in order {
+  for at, block in order {
+    invariant every other: Int {
+      written.has(other) == any i in 0..at { order[i] == other }
+    }
+
     if block >= lookup.block_count or written.has(block) { return none }
     if lookup.source_of(block) is :disk(source) and written.has(source) { return none }
     written.add(block)
@@ -89,6 +95,8 @@ fn strip_length(order: [u32]) -> Size {
 // Returns none unless the bytes are a safe index for an image of this size, with every source
 // below `source_limit`.
 pub fn decode(bytes: [u8], image_blocks: Block, source_limit: Block) -> Index? {
+  claim if result is some(index) { is_safe(index.lookup, index.order) }
+
   runs_end = 4 + 8 * Int(try bytes.le32(0))
   if runs_end > bytes.size or bytes.size % 8 != 4 { return none }
   runs = try decode_runs(bytes[4..runs_end], image_blocks, source_limit)
