@@ -53,7 +53,10 @@ pub unique type Updater {
   is_in_doubt: Bool = false,
 }
   claim @state.image_blocks <= @state_at
-  claim if @incoming is some(incoming) { incoming.image_blocks == @state.image_blocks }
+  // An update that has been accepted fits in the spare blocks.
+  claim if @incoming is some(incoming) {
+    incoming.image_blocks == @state.image_blocks and incoming.end() <= @state_at
+  }
   // Only a merge writes to the base image.
   claim every pub method except [merge_batch] {
     before BlockDevice.write(first, _) { first >= old @state.image_blocks }
@@ -194,9 +197,6 @@ pub fn Updater.status(self) -> Status {
 pub fn Updater.begin(edit self, update: Update, tries: Tries = 3) fails Problem {
   claim never uses BlockDevice
   claim if fails { identical(self, old self) }
-  claim if succeeds {
-    @incoming is some(accepted) and accepted.plan.overlay_blocks() <= @spare_blocks()
-  }
 
   @check_writable()
   if @status() is not :idle(_) { fail Problem.wrong_phase }
@@ -212,6 +212,8 @@ pub fn Updater.begin(edit self, update: Update, tries: Tries = 3) fails Problem 
 // Takes the next piece of the payload, which can be any size. If the disk fails, the update is
 // dropped, and has to be begun again.
 pub fn Updater.receive(edit self, payload: [u8]) fails DiskError | Problem uses BlockDevice {
+  claim before BlockDevice.write(first, bytes) { first + bytes.size / block_size <= old @state_at }
+
   if @status() is :receiving(bytes_left) and payload.size > bytes_left {
     fail Problem.payload_too_long
   }
@@ -224,6 +226,11 @@ pub fn Updater.receive(edit self, payload: [u8]) fails DiskError | Problem uses 
 // Reads the whole new image through the overlay, and stages the update if that has the right
 // digest. If it hasn't, or the disk fails, the update is dropped.
 pub fn Updater.finish(edit self) fails DiskError | Problem uses BlockDevice {
+  // The overlay never runs into the state, which is only written once the overlay is finished.
+  claim before BlockDevice.write(first, bytes) {
+    first + bytes.size / block_size <= old @state_at or Incoming.finish returned _
+  }
+
   if @status() is :receiving(bytes_left) and bytes_left > 0 { fail Problem.payload_too_short }
   incoming = @incoming.take() else fail Problem.wrong_phase
   tries = incoming.tries

@@ -14,7 +14,7 @@ import ./view { View, scan_blocks }
 pub type Incoming {
   pub readonly image_blocks: ImageBlocks,
   pub readonly tries: u8,
-  pub readonly plan: Plan,
+  plan: Plan,
   new_digest: Digest,
   written_blocks: Size = 0,
   // The start of the next block.
@@ -30,12 +30,23 @@ pub fn Incoming.new(
   Incoming { image_blocks, tries, plan: planned, new_digest }
 }
 
+// The block after the overlay's last.
+pub spec fn Incoming.end(self) -> Int {
+  @image_blocks
+    + @plan.payload_blocks
+    + @plan.rescued.size
+    + @plan.index_bytes.size.ceil_div(block_size)
+}
+
 pub fn Incoming.bytes_left(self) -> Size {
   (@plan.payload_blocks - @written_blocks) * block_size - @partial.size
 }
 
 pub fn Incoming.receive(edit self, payload: [u8]) {
   require payload.size <= @bytes_left()
+  claim before BlockDevice.write(first, bytes) {
+    first + bytes.size / block_size <= (old self).end()
+  }
 
   var rest = payload
   if not @partial.is_empty() {
@@ -60,21 +71,25 @@ fn Incoming.append(edit self, blocks: [u8]) {
 // Writes the rest of the overlay, and checks that reading through it gives the new image.
 pub fn Incoming.finish(take self) -> Overlay {
   require @bytes_left() == 0
+  claim before BlockDevice.write(first, bytes) {
+    first + bytes.size / block_size <= (old self).end()
+  }
 
   stored_blocks = @plan.stored_blocks()
   planned = index.decode(@plan.index_bytes, @image_blocks, @image_blocks + stored_blocks)
     else panic("the planned merge isn't safe")
 
-  rescued = copy @plan.rescued
-  for sources in rescued.chunks(scan_blocks) {
+  rescued_at = @image_blocks + @plan.payload_blocks
+  for done in 0..@plan.rescued.size by scan_blocks {
+    sources = @plan.rescued[done..].first_items(scan_blocks)
     var blocks = List.filled(sources.size * block_size, u8(0))
     view.gather(edit blocks, at => :disk(sources[at]))
-    @append(blocks)
+    BlockDevice.write(rescued_at + done, blocks)
   }
 
   var padded_index = copy @plan.index_bytes
   padded_index.grow_to(padded_index.size.round_up(block_size), 0)
-  @append(padded_index)
+  BlockDevice.write(@image_blocks + stored_blocks, padded_index)
   BlockDevice.flush()
 
   if View(planned).digest() != @new_digest { fail Problem.wrong_digest }
