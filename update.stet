@@ -2,6 +2,7 @@
 
 pub module
 
+import bytes { Bytes }
 import sha256
 import xxh
 import ./device { block_size }
@@ -20,6 +21,8 @@ pub data Change { first: Int, count: Int, content: Content }
 // travel separately as the update's payload, in the order of their changes.
 pub data Update { old_digest: Digest, new_digest: Digest, changes: List<Change> }
 
+pub Update is Bytes
+
 // Returns the update that turns one image into the other, and its payload. A block is only replaced
 // if it's neither zeros nor found in the old image.
 pub fn diff(old_image: [u8], new_image: [u8]) -> (Update, List<u8>) {
@@ -33,19 +36,20 @@ pub fn diff(old_image: [u8], new_image: [u8]) -> (Update, List<u8>) {
 
   var changes = List<Change>(), payload = List<u8>()
   for block in 0..block_count {
-    bytes = new_image.chunk(block, block_size)
-    if bytes == old_image.chunk(block, block_size) { continue }
+    contents = new_image.chunk(block, block_size)
+    if contents == old_image.chunk(block, block_size) { continue }
 
     // Where the old image has a block twice, prefer the one that makes the last copy longer.
     continuation = changes.last()?.continuation(block)
-    content: Content = if bytes == zero_block[..] {
+    content: Content = if contents == zero_block[..] {
       :zeroed
-    } else if continuation is some(:copied(source)) and holds(old_image, source, bytes) {
+    } else if continuation is some(:copied(source)) and holds(old_image, source, contents) {
       :copied(source)
-    } else if old_blocks.get(xxh.xxh64(bytes)) is some(source) and holds(old_image, source, bytes) {
+    } else if old_blocks.get(xxh.xxh64(contents)) is some(source)
+        and holds(old_image, source, contents) {
       :copied(source)
     } else {
-      payload.extend(bytes)
+      payload.extend(contents)
       :replaced
     }
 
@@ -62,8 +66,8 @@ pub fn diff(old_image: [u8], new_image: [u8]) -> (Update, List<u8>) {
 
 const zero_block = [u8(0); block_size]
 
-fn holds(image: [u8], block: Int, bytes: [u8]) -> Bool {
-  image.slice(block * block_size, (block + 1) * block_size) == bytes
+fn holds(image: [u8], block: Int, contents: [u8]) -> Bool {
+  image.slice(block * block_size, (block + 1) * block_size) == contents
 }
 
 // Returns the content that `block` would need in order to join the end of this change.

@@ -54,3 +54,7 @@ test "applying the update gives the new image" (blocks: Pairs) {
   (update, payload) = diff(old_image, new_image)
   expect apply(update, payload, old_image) == new_image
 }
+
+test "an update can be sent as bytes" (update: Update) {
+  expect bytes.try_decode<Update>(bytes.encode(update)) == update
+}
