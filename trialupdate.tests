@@ -1,5 +1,5 @@
 import sha256
-import ./helpers { disk_with, image_of, shows }
+import ./helpers { confirmed, disk_with, image_of, shows }
 import ./simdisk { SimDisk }
 
 test "formatting adopts the image that's on the disk" with BlockDevice = disk_with("abcd", 3) {
@@ -29,4 +29,20 @@ test "a read outside the image is refused" with BlockDevice = disk_with("ab", 3)
   expect updater.read(each(-1, 8191, Int.max_value()), edit out) fails Problem.out_of_range
   updater.read(8190, edit out)
   expect out == [0, 'b']
+}
+
+test "a state that needs more room than the disk has is refused" {
+  with BlockDevice = disk_with("abcd", 3) {
+    mirror.save(7, State { ..Updater.open().state, image_blocks: 8 })
+    expect Updater.boot() fails Problem.bad_size
+  }
+}
+
+test "so is one that has merged more than the update changes" {
+  with BlockDevice = disk_with("abcd", 3) {
+    var updater = confirmed("abcd", "Xbcd")
+    :merging(confirmed_overlay, _) = updater.state.phase else panic("it isn't merging")
+    updater.enter(:merging(confirmed_overlay, Progress { merged: 1, journaled: 1 }))
+    expect Updater.boot() fails Problem.damaged
+  }
 }
