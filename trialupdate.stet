@@ -73,6 +73,8 @@ pub unique type Updater {
 // for a disk that has just been imaged, since it forgets any update, even one that's half merged.
 pub fn Updater.format(image_blocks: Int) -> Updater fails DiskError | Problem uses BlockDevice {
   claim before BlockDevice.write(first, _) { first >= image_blocks }
+  claim before mirror.save(_, saved) { saved.phase is :idle(_) }
+  claim if succeeds { result.state.phase is :idle(_) }
 
   state_at = find_state()
   if not 1 <= image_blocks <= state_at { fail Problem.bad_size }
@@ -93,6 +95,11 @@ pub fn Updater.boot() -> Updater fails DiskError | Problem uses BlockDevice {
     saved.phase is not :merging(_, _)
       and last mirror.load returned found
       and found.phase is not :merging(_, _)
+  }
+
+  claim if succeeds {
+    last mirror.load returned found
+      and (result.state.phase is :merging(_, _)) == (found.phase is :merging(_, _))
   }
 
   // It only boots on trial once it has saved that there's one try fewer.
@@ -124,6 +131,7 @@ pub fn Updater.boot() -> Updater fails DiskError | Problem uses BlockDevice {
 pub fn Updater.open() -> Updater fails DiskError | Problem uses BlockDevice {
   claim before BlockDevice.write(first, _) { is_state_block(first) }
   claim mirror.save never called
+  claim if succeeds { last mirror.load returned found and result.state == found }
 
   var updater = Updater.load()
   updater.restore_view()
