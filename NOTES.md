@@ -14,3 +14,11 @@ SPEC.md leaves these open. Each has the answer that the package uses today.
 4. An update that keeps failing its trial is discarded, and my old system boots again.
 5. An update that's incomplete, damaged or made for another image is never booted or confirmed.
 6. The image never changes under a running system. Only a boot switches between old and new.
+
+## Other rules
+- A download isn't resumed. A power cut or a disk error before `finish` returns may drop the update, and the status then gives the outcome of the one before. So does discarding it while it's being received.
+- There's one update at a time. Another is refused until the first has been merged or discarded.
+- An update that's discarded while it's running is read until the next boot, and can't be confirmed.
+- A copy always gets the old image's bytes, even if the update changes its source too.
+- If the index is damaged during a merge, `boot` and `open` fail, since neither image can be read. The disk then has to be imaged again.
+- A batch that a power cut left in the journal is finished whole, even if `max_blocks` is now smaller.
