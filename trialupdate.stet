@@ -57,6 +57,12 @@ pub unique type Updater {
   claim if @incoming is some(incoming) {
     incoming.image_blocks == @state.image_blocks and incoming.end() <= @state_at
   }
+  // Once a save has failed, nothing more is written.
+  claim if @incoming is not none { @state.phase is :idle(_) and not @is_in_doubt }
+  claim every pub method { @is_in_doubt == (old @is_in_doubt or mirror.save failed _) }
+  claim every pub method {
+    before BlockDevice.write(_, _) { not old @is_in_doubt and mirror.save never failed }
+  }
   // Only a merge writes to the base image.
   claim every pub method except [merge_batch] {
     before BlockDevice.write(first, _) { first >= old @state.image_blocks }
@@ -315,9 +321,15 @@ fn Updater.check_writable(self) {
   if @is_in_doubt { fail Problem.must_reopen }
 }
 
-fn Updater.enter(edit self, phase: Phase) { @save(@state.base_digest, phase) }
+fn Updater.enter(edit self, phase: Phase) {
+  require @incoming is none
+
+  @save(@state.base_digest, phase)
+}
 
 fn Updater.save(edit self, base_digest: Digest, phase: Phase) {
+  require @incoming is none
+
   next = State { ..@state, base_digest, phase }
   @is_in_doubt = true
   mirror.save(@state_at, next)

@@ -1,0 +1,58 @@
+// After a save has failed, the disk may have either state, so the updater may only read.
+import ../device { BlockDevice, DiskError }
+import ../helpers { confirmed, disk_with, image_of, shows, stage }
+import ../trialupdate { Problem, Updater }
+import ../update { diff }
+
+const old_system = "abcdef"
+const new_system = "Xabcde"
+
+// A save writes and flushes each of the two copies.
+const calls_in_a_save = 4
+
+with BlockDevice = disk_with(old_system, 8)
+
+fn expect_only_reads(edit updater: Updater, picture: Str) {
+  BlockDevice.recover()
+  counts = BlockDevice.counts
+  (update, payload) = diff(image_of(old_system), image_of(new_system))
+  expect updater.begin(update) fails Problem.must_reopen
+  expect updater.confirm() fails Problem.must_reopen
+  expect updater.discard() fails Problem.must_reopen
+  expect updater.merge_batch() fails Problem.must_reopen
+  expect updater.receive(payload) fails Problem.wrong_phase
+  expect updater.finish() fails Problem.wrong_phase
+  expect BlockDevice.counts == counts
+  expect shows(updater, picture)
+}
+
+test "a staged update whose discarding failed can only be read" {
+  var updater = Updater.open()
+  stage(edit updater, old_system, new_system)
+  BlockDevice.fail_after(each(0..calls_in_a_save))
+  expect updater.discard() fails DiskError {}
+  expect_only_reads(edit updater, old_system)
+}
+
+test "so can a trial whose confirmation or discarding failed" {
+  var updater = Updater.open()
+  stage(edit updater, old_system, new_system)
+  updater = Updater.boot()
+  BlockDevice.fail_after(each(0..calls_in_a_save))
+  if each(true, false) {
+    expect updater.confirm() fails DiskError {}
+  } else {
+    expect updater.discard() fails DiskError {}
+  }
+
+  expect_only_reads(edit updater, new_system)
+}
+
+test "so can a merge that failed to record its journal, its batch or its end" {
+  var updater = confirmed(old_system, new_system)
+
+  // The journal is written and flushed before the first save, and the base before the second.
+  BlockDevice.fail_after(each(2, 4 + calls_in_a_save) + each(0..calls_in_a_save))
+  expect updater.merge_batch(each(3, 6)) fails DiskError {}
+  expect_only_reads(edit updater, new_system)
+}
