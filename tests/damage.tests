@@ -1,0 +1,49 @@
+// Damages an update at each stage before it's confirmed.
+import ../device { BlockDevice, block_size }
+import ../helpers { disk_with, shows, stage }
+import ../trialupdate { Problem, Updater }
+
+// The image and the overlay are each checked in three pieces. The update replaces the first 130
+// blocks, copies the next 10 from the start of the base, and leaves the last 10 alone.
+const image_blocks = 150
+const stored_blocks = 130
+const old_system = List.filled_by(image_blocks, block => u8(100 + block))
+
+const new_system =
+  List.filled_by(stored_blocks, block => u8(1 + block % 40)) + old_system[..10] + old_system[140..]
+
+// The first and last byte of each piece, and then the index.
+const overlay_offsets = [0, 64, 128].flat_map(piece => {
+  [piece * block_size, min(piece + 64, stored_blocks) * block_size - 1]
+}) + [stored_blocks * block_size]
+
+with BlockDevice = disk_with(old_system, stored_blocks + 1)
+
+fn stage_update() {
+  var updater = Updater.open()
+  stage(edit updater, old_system, new_system)
+}
+
+fn damage_overlay(offset: Size) { BlockDevice.damage(image_blocks * block_size + offset) }
+
+test "a large overlay that's intact is booted and confirmed" {
+  stage_update()
+  var updater = Updater.boot()
+  expect shows(updater, new_system) and shows(Updater.open(), new_system)
+  updater.confirm()
+}
+
+test "damage to any piece of it stops the trial boot" {
+  stage_update()
+  damage_overlay(each(overlay_offsets))
+  updater = Updater.boot()
+  expect updater.status() == :idle(:damaged) and shows(updater, old_system)
+}
+
+test "damage to any piece of it stops the confirmation" {
+  stage_update()
+  var updater = Updater.boot()
+  damage_overlay(each(overlay_offsets))
+  expect updater.confirm() fails Problem.damaged
+  expect shows(Updater.boot(), old_system)
+}
