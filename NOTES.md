@@ -20,5 +20,6 @@ SPEC.md leaves these open. Each has the answer that the package uses today.
 - There's one update at a time. Another is refused until the first has been merged or discarded.
 - An update that's discarded while it's running is read until the next boot, and can't be confirmed.
 - A copy always gets the old image's bytes, even if the update changes its source too.
+- `open` fails with `damaged` if an unconfirmed update that the last boot chose has been damaged. The next boot discards it.
 - If the index is damaged during a merge, `boot` and `open` fail, since neither image can be read. The disk then has to be imaged again.
 - A batch that a power cut left in the journal is finished whole, even if `max_blocks` is now smaller.

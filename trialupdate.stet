@@ -115,6 +115,10 @@ pub fn Updater.boot() -> Updater fails DiskError | Problem uses BlockDevice {
       and any mirror.save(_, saved) returned _ { saved.phase == result.state.phase }
   }
 
+  claim if succeeds and result.state.phase is :trial(running, _) {
+    last overlay.read_if_intact(running) returned some(_)
+  }
+
   var updater = Updater.load()
 
   // This comes before the overlay is read, so that one that can't be read runs out of tries too.
@@ -133,11 +137,15 @@ pub fn Updater.boot() -> Updater fails DiskError | Problem uses BlockDevice {
   updater
 }
 
-// Opens the image that the last boot chose, without spending a try.
+// Opens the image that the last boot chose, without spending a try. That boot may have failed
+// before its check, so an update that hasn't been confirmed is checked again.
 pub fn Updater.open() -> Updater fails DiskError | Problem uses BlockDevice {
   claim before BlockDevice.write(first, _) { is_state_block(first) }
   claim mirror.save never called
   claim if succeeds { last mirror.load returned found and result.state == found }
+  claim if succeeds and result.state.phase is :trial(running, _) | :rejected(running) {
+    last overlay.read_if_intact(running) returned some(_)
+  }
 
   var updater = Updater.load()
   updater.restore_view()
@@ -154,7 +162,15 @@ fn Updater.load() -> Updater {
 
 fn Updater.restore_view(edit self) {
   live = @state.phase.live_overlay() else return
-  @view = View(overlay.read_index(live, @state.image_blocks) else fail Problem.damaged)
+
+  // A confirmed update has no old image to go back to, so only its index has to be intact.
+  found = if @state.phase is :merging(_, _) {
+    overlay.read_index(live, @state.image_blocks)
+  } else {
+    overlay.read_if_intact(live, @state.image_blocks)
+  }
+
+  @view = View(found else fail Problem.damaged)
   if @state.phase is :merging(_, progress) {
     journal_end = progress.merged + progress.journaled
     if journal_end > @view.index.order.size { fail Problem.damaged }

@@ -1,5 +1,5 @@
 // Damages an update at each stage before it's confirmed.
-import ../device { BlockDevice, block_size }
+import ../device { BlockDevice, DiskError, block_size }
 import ../helpers { disk_with, shows, stage }
 import ../trialupdate { Problem, Updater }
 
@@ -45,5 +45,34 @@ test "damage to any piece of it stops the confirmation" {
   var updater = Updater.boot()
   damage_overlay(each(overlay_offsets))
   expect updater.confirm() fails Problem.damaged
+  expect shows(Updater.boot(), old_system)
+}
+
+test "a boot that fails before it has discarded a damaged overlay doesn't let it be opened" {
+  stage_update()
+  damage_overlay(each(0, stored_blocks * block_size))
+
+  // A flush, and then two saves: one spends a try, and the other discards the update.
+  calls = each(0..9)
+  BlockDevice.fail_after(calls)
+  expect Updater.boot() fails DiskError {}
+  BlockDevice.recover()
+
+  if 1 <= calls <= 4 {
+    expect Updater.open() fails Problem.damaged
+  } else {
+    expect shows(Updater.open(), old_system)
+  }
+
+  updater = Updater.boot()
+  expect updater.status() == :idle(:damaged) and shows(updater, old_system)
+}
+
+test "an overlay that's damaged while it runs can't be opened, even once it's rejected" {
+  stage_update()
+  var updater = Updater.boot()
+  if each(false, true) { updater.discard() }
+  damage_overlay(0)
+  expect Updater.open() fails Problem.damaged
   expect shows(Updater.boot(), old_system)
 }
