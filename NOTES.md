@@ -3,6 +3,7 @@
 ## Open questions
 SPEC.md leaves these open. Each has the answer that the package uses today.
 - **Is a power cut during a trial a failed boot?** Yes. A boot that hangs can't report anything, so a try is spent before the boot starts, and a flat battery looks the same as a crash. A home with poor power could lose a good update, so the caller chooses the number of tries.
+- **Is an update damaged if the base that it reads is?** Yes, since its copied and unchanged blocks come from there. So until it's confirmed, each `boot`, `open` and `confirm` that would run it reads the whole new image, which takes as long as `finish` does. Checking only in `confirm` would make trial boots quick, but would boot a damaged image.
 - **Can the running system write to its image?** No. The image is read-only, and people's files belong on another partition.
 - **Can an update change the image's size?** No. The size is fixed when the disk is formatted, so pad a shorter image with zeros.
 - **Who says that an update is genuine?** The caller. The package checks digests, and not signatures.

@@ -127,7 +127,7 @@ pub fn Updater.boot() -> Updater fails DiskError | Problem uses BlockDevice {
 
   if phase is :trial(on_trial, _) {
     match overlay.read_if_intact(on_trial, updater.state.image_blocks) {
-      some(intact) => updater.view = View(intact)
+      some(intact) => updater.view = intact
       none => updater.enter(:idle(:damaged))
     }
   } else {
@@ -161,21 +161,20 @@ fn Updater.load() -> Updater {
 }
 
 fn Updater.restore_view(edit self) {
-  live = @state.phase.live_overlay() else return
-
-  // A confirmed update has no old image to go back to, so only its index has to be intact.
-  found = if @state.phase is :merging(_, _) {
-    overlay.read_index(live, @state.image_blocks)
-  } else {
-    overlay.read_if_intact(live, @state.image_blocks)
-  }
-
-  @view = View(found else fail Problem.damaged)
-  if @state.phase is :merging(_, progress) {
-    journal_end = progress.merged + progress.journaled
-    if journal_end > @view.index.order.size { fail Problem.damaged }
-    @view.mark_merged(0, progress.merged)
-    @view.mark_journaled(progress.merged, journal_end, @state.image_blocks + live.block_count())
+  match @state.phase {
+    :idle(_) | :staged(_, _) => {}
+    :trial(running, _) | :rejected(running) => {
+      @view = overlay.read_if_intact(running, @state.image_blocks) else fail Problem.damaged
+    }
+    // There's no old image to go back to, so only the index has to be intact.
+    :merging(confirmed, progress) => {
+      @view = View(overlay.read_index(confirmed, @state.image_blocks) else fail Problem.damaged)
+      journal_end = progress.merged + progress.journaled
+      if journal_end > @view.index.order.size { fail Problem.damaged }
+      @view.mark_merged(0, progress.merged)
+      journal_at = @state.image_blocks + confirmed.block_count()
+      @view.mark_journaled(progress.merged, journal_end, journal_at)
+    }
   }
 }
 
@@ -276,7 +275,7 @@ pub fn Updater.discard(edit self) fails DiskError | Problem uses BlockDevice {
 }
 
 // Accepts the update that's running on trial. After this there's no way back to the old image, so
-// it first checks that the overlay is still intact.
+// it first checks that reading through the overlay still gives the new one.
 pub fn Updater.confirm(edit self) fails DiskError | Problem uses BlockDevice {
   claim before mirror.save(_, _) {
     old @state.phase is :trial(_, _) and last overlay.read_if_intact returned some(_)

@@ -112,10 +112,18 @@ pub fn read_index(overlay: Overlay, image_blocks: ImageBlocks) -> Index? {
   index.decode(bytes, image_blocks, index_at)
 }
 
-// Returns the index, unless it or any stored block has changed since the overlay was staged.
-pub fn read_if_intact(overlay: Overlay, image_blocks: ImageBlocks) -> Index? {
+// Returns a view through the overlay, unless that no longer gives the new image. Copied and
+// unchanged blocks come from the base, so once the quick checksums have passed, it reads them all.
+pub fn read_if_intact(overlay: Overlay, image_blocks: ImageBlocks) -> View? {
+  claim if succeeds and result is some(intact) {
+    last View.digest(checked) returned digest
+      and digest == overlay.new_digest
+      and identical(checked, intact)
+  }
+
   if checksum_of(image_blocks, overlay.stored_blocks) != overlay.stored_checksum { return none }
-  read_index(overlay, image_blocks)
+  shown = View(try read_index(overlay, image_blocks))
+  if shown.digest() == overlay.new_digest { shown } else { none }
 }
 
 fn checksum_of(first: Size, block_count: Size) -> u32 {

@@ -31,7 +31,7 @@ Problem is Shown {
       :payload_too_long => "the payload is longer than the replaced blocks"
       :payload_too_short => "some of the payload hasn't been received"
       :wrong_digest => "the overlay doesn't give the image that the update promised"
-      :damaged => "the overlay has been damaged"
+      :damaged => "the overlay, or a part of the base that it reads, has been damaged"
     }
   }
 }

@@ -1,6 +1,7 @@
-// Damages an update at each stage before it's confirmed.
+// Damages an update, or the base that it reads, at each stage before it's confirmed.
+import sha256
 import ../device { BlockDevice, DiskError, block_size }
-import ../helpers { disk_with, shows, stage }
+import ../helpers { disk_with, image_of, shows, stage }
 import ../trialupdate { Problem, Updater }
 
 // The image and the overlay are each checked in three pieces. The update replaces the first 130
@@ -75,4 +76,43 @@ test "an overlay that's damaged while it runs can't be opened, even once it's re
   damage_overlay(0)
   expect Updater.open() fails Problem.damaged
   expect shows(Updater.boot(), old_system)
+}
+
+// A block that's copied, and the first and last that are left alone.
+const needed_base_blocks = [3, 140, 149]
+
+test "damage to a base block that the new image reads stops the trial boot" {
+  stage_update()
+  if each(false, true) { _ = Updater.boot() }
+  BlockDevice.damage(each(needed_base_blocks) * block_size)
+  expect Updater.boot().status() == :idle(:damaged)
+}
+
+test "and it stops the confirmation, with nothing written" {
+  stage_update()
+  var updater = Updater.boot()
+  BlockDevice.damage(each(needed_base_blocks) * block_size)
+  writes = BlockDevice.counts.writes
+  expect updater.confirm() fails Problem.damaged
+  expect BlockDevice.counts.writes == writes
+  expect Updater.boot().status() == :idle(:damaged)
+}
+
+test "and it can't be opened after a boot that failed" {
+  stage_update()
+  BlockDevice.damage(each(needed_base_blocks) * block_size)
+  BlockDevice.fail_after(each(1..5))
+  expect Updater.boot() fails DiskError {}
+  BlockDevice.recover()
+  expect Updater.open() fails Problem.damaged
+}
+
+test "damage to a base block that the new image doesn't read is mended by the update" {
+  stage_update()
+  BlockDevice.damage(each(10, 139) * block_size)
+  var updater = Updater.boot()
+  updater.confirm()
+  while updater.status() is :merging(_) { updater.merge_batch() }
+  expect BlockDevice.contents.starts_with(image_of(new_system))
+  expect updater.digest() == sha256.sha256(image_of(new_system))
 }
