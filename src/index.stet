@@ -10,7 +10,7 @@
 // a newer version than the one that planned it.
 
 import bitset { BitSet }
-import ./lookup { Block, Lookup, Run, Source }
+import ./lookup { Block, Lookup, Run, Source, blocks_in, ends_by }
 
 pub const zeros_mark = u32.max_value()
 
@@ -32,7 +32,7 @@ pub spec fn is_safe(lookup: Lookup, order: [u32]) -> Bool {
 }
 
 pub spec fn reads(lookup: Lookup, block: Int, source: Int) -> Bool {
-  0 <= block < lookup.block_count and lookup.source_of(block) is :disk(found) and found == source
+  0 <= block < lookup.block_count and lookup.place(block) == source
 }
 
 // Every overlay's index is checked here, so the planner's order doesn't have to be trusted.
@@ -60,6 +60,8 @@ fn Index.checked(take lookup: Lookup, take order: List<u32>) -> Index? {
 // The index of an image that has no overlay.
 pub fn Index.unchanged(image_blocks: Block) -> Index {
   require image_blocks > 0
+  claim result.lookup.block_count == image_blocks and result.order.is_empty()
+  claim every block in 0..image_blocks { result.lookup.place(block) == block }
 
   Index { lookup: Lookup.new([Run { count: image_blocks, source: :disk(0) }]), order: [] }
 }
@@ -104,8 +106,14 @@ pub fn decode(bytes: [u8], image_blocks: Block, source_limit: Block) -> Index? {
 }
 
 fn decode_runs(bytes: [u8], image_blocks: Block, source_limit: Block) -> List<Run>? {
+  claim if result is some(runs) {
+    blocks_in(runs) == image_blocks and ends_by(runs, source_limit)
+  }
+
   var runs = List<Run>(), blocks_left: Int = image_blocks
   for pair in bytes.chunks(8) {
+    invariant blocks_in(runs) + blocks_left == image_blocks and ends_by(runs, source_limit)
+
     count = Int(pair.load_le32(0))
     first = Int(pair.load_le32(4))
     if not 1 <= count <= blocks_left { return none }

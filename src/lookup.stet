@@ -4,6 +4,8 @@
 // marks where the runs start, so counting the bits up to a block gives its run. That takes two bits
 // for each block and four bytes for each run, however long the run is.
 
+part proofs/lookup
+
 // The distance between two blocks has to fit in an i32. This is 8 TiB, less one block.
 pub const max_disk_blocks = (1 << 31) - 1
 
@@ -14,6 +16,34 @@ pub type Source = zeros | disk(Block)
 
 // The next `count` blocks of the image. They're all zeros, or on the disk from `source` onward.
 pub data Run { count: Int, source: Source } where 1 <= count <= max_disk_blocks
+
+// Claims describe a source by its place, which is its block on the disk, or this for zeros.
+pub const nowhere = -1
+
+pub spec fn Source.place(self) -> Int {
+  if self is :disk(block) { block } else { nowhere }
+}
+
+pub spec fn Run.place(self, offset: Int) -> Int {
+  if @source is :disk(first) { first + offset } else { nowhere }
+}
+
+pub spec fn blocks_in(runs: [Run]) -> Int { runs.sum(run => run.count) }
+
+pub spec fn ends_by(runs: [Run], limit: Int) -> Bool {
+  every run in runs { run.place(run.count - 1) < limit }
+}
+
+// The plain version of the table, which searches the runs for the one that has the block.
+pub spec fn place_in(runs: [Run], block: Int) -> Int {
+  last = runs.last() else return nowhere
+  earlier = runs[..runs.size - 1]
+  if block < blocks_in(earlier) {
+    place_in(earlier, block)
+  } else {
+    last.place(block - blocks_in(earlier))
+  }
+}
 
 const group_size = 32
 
@@ -28,32 +58,62 @@ pub type Lookup {
   // For each run, what to add to one of its blocks to get that block's source.
   shifts: List<i32>,
 }
+  claim @block_count <= max_disk_blocks and is_table(@groups, @shifts, @block_count)
+
+pub spec fn Lookup.place(self, block: Int) -> Int { place_by_table(@groups, @shifts, block) }
 
 pub fn Lookup.new(runs: [Run]) -> Lookup {
+  proved require blocks_in(runs) <= max_disk_blocks and ends_by(runs, max_disk_blocks)
+  claim result.block_count == blocks_in(runs)
+  claim every block in 0..result.block_count { result.place(block) == place_in(runs, block) }
+
   block_count = runs.sum(run => run.count)
   var groups = List.filled(block_count.ceil_div(group_size), Group {})
   var shifts = List<i32>(), start = 0
-  for run in runs {
+  spec var run_of: [Int] = []
+  for at, run in runs {
+    invariant start == blocks_in(runs[..at]) and run_of.size == start and shifts.size == at
+    invariant runs_before(run_of, start) == at
+    invariant marks(groups, run_of)
+    invariant gives(shifts, run_of, runs[..at])
+
+    spec groups_before = groups
+    spec shifts_before = shifts
     groups[start / group_size].starts |= u32(1) << (start % group_size)
     shifts.push(match run.source {
       :zeros => zeros_shift
       :disk(block) => i32(block - start)
     })
 
+    spec longer = run_of + range_list(0, run.count).map(_ => at)
+    proof marks_next_run(groups_before, groups, run_of, longer)
+    proof gives_next_run(shifts_before, shifts, run_of, longer, runs[..at + 1])
+    spec run_of = longer
     start += run.count
   }
 
-  var earlier_runs = u32(0)
-  for edit group in groups {
-    group.earlier_runs = earlier_runs
-    earlier_runs += u32(group.starts.count_ones())
-  }
-
+  spec marked = groups
+  count_earlier_runs(edit groups)
+  proof counts_give_runs(marked, groups, run_of)
   Lookup { block_count, groups, shifts }
+}
+
+fn count_earlier_runs(edit groups: [Group]) {
+  claim is_counted(groups, old groups, groups.size)
+
+  var earlier_runs = u32(0)
+  for at in 0..groups.size {
+    invariant is_counted(groups, old groups, at) and earlier_runs == runs_before_group(groups, at)
+
+    groups[at].earlier_runs = earlier_runs
+    earlier_runs += u32(groups[at].starts.count_ones())
+  }
 }
 
 pub inline fn Lookup.source_of(self, block: Size) -> Source {
   require block < @block_count
+  claim result.place() == @place(block)
+  claim never panics
 
   group = @groups[block / group_size]
   starts_so_far = group.starts <<% (group_size - 1 - block % group_size)
