@@ -15,10 +15,16 @@ import ./lookup { Block, Lookup, Run, Source, blocks_in, ends_by }
 pub const zeros_mark = u32.max_value()
 
 pub type Index { pub readonly lookup: Lookup, pub readonly order: List<u32> }
+  claim is_safe(@lookup, @order)
 
 // Whether writing the blocks in this order turns the base into the new image.
 pub spec fn is_safe(lookup: Lookup, order: [u32]) -> Bool {
-  (every block in order { block < lookup.block_count })
+  opaque
+
+  // A block that's rewritten from itself would be lost if that write were torn.
+  (every block in order {
+    block < lookup.block_count and not reads(lookup, block, block)
+  })
     // No block is written twice, or read after it has been overwritten.
     and (every later in 0..order.size {
       every earlier in 0..later {
@@ -35,9 +41,13 @@ pub spec fn reads(lookup: Lookup, block: Int, source: Int) -> Bool {
   0 <= block < lookup.block_count and lookup.place(block) == source
 }
 
+pub spec fn Index.reads_below(self, limit: Int) -> Bool {
+  every block in 0..@lookup.block_count { @lookup.place(block) < limit }
+}
+
 // Every overlay's index is checked here, so the planner's order doesn't have to be trusted.
 fn Index.checked(take lookup: Lookup, take order: List<u32>) -> Index? {
-  claim if result is some(index) { is_safe(index.lookup, index.order) }
+  claim if result is some(index) { index.lookup == lookup and index.order == order }
 
   var written = BitSet.new()
   for at, block in order {
@@ -46,8 +56,8 @@ fn Index.checked(take lookup: Lookup, take order: List<u32>) -> Index? {
     }
 
     if block >= lookup.block_count or written.has(block) { return none }
-    if lookup.source_of(block) is :disk(source) and written.has(source) { return none }
     written.add(block)
+    if lookup.source_of(block) is :disk(source) and written.has(source) { return none }
   }
 
   for block in 0..lookup.block_count {
@@ -97,11 +107,14 @@ fn strip_length(order: [u32]) -> Size {
 // Returns none unless the bytes are a safe index for an image of this size, with every source
 // below `source_limit`.
 pub fn decode(bytes: [u8], image_blocks: Block, source_limit: Block) -> Index? {
-  claim if result is some(index) { is_safe(index.lookup, index.order) }
+  claim if result is some(index) {
+    index.lookup.block_count == image_blocks and index.reads_below(source_limit)
+  }
 
   runs_end = 4 + 8 * Int(try bytes.le32(0))
   if runs_end > bytes.size or bytes.size % 8 != 4 { return none }
   runs = try decode_runs(bytes[4..runs_end], image_blocks, source_limit)
+  proof lookup.places_end_by(runs, source_limit)
   Index.checked(Lookup.new(runs), try decode_order(bytes[runs_end..], image_blocks))
 }
 

@@ -31,6 +31,10 @@ test "an unsafe order is refused" {
   expect not is_accepted(encode(runs, [1, 2, 3, 4, 5]))
 }
 
+test "so is an order that rewrites an unchanged block, which a power cut could then tear" {
+  expect not is_accepted(encode(runs, [0, 1, 2, 3, 4]))
+}
+
 test "an index that doesn't suit the disk is refused" {
   bytes = encode(runs, [1, 2, 3, 4])
   expect decode(bytes, 4, 6) is none and decode(bytes, 6, 6) is none

@@ -156,3 +156,8 @@ proof fn counts_give_runs(marked: [Group], groups: [Group], run_of: [Int]) {
     count_gives_run(marked, groups, run_of, block)
   }
 }
+
+pub proof fn places_end_by(runs: [Run], limit: Int) {
+  require ends_by(runs, limit)
+  claim every block in 0..blocks_in(runs) { place_in(runs, block) < limit }
+}
