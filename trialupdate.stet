@@ -169,11 +169,8 @@ fn Updater.restore_view(edit self) {
     // There's no old image to go back to, so only the index has to be intact.
     :merging(confirmed, progress) => {
       @view = View(overlay.read_index(confirmed, @state.image_blocks) else fail Problem.damaged)
-      journal_end = progress.merged + progress.journaled
-      if journal_end > @view.index.order.size { fail Problem.damaged }
-      @view.mark_merged(0, progress.merged)
-      journal_at = @state.image_blocks + confirmed.block_count()
-      @view.mark_journaled(progress.merged, journal_end, journal_at)
+      if progress.merged + progress.journaled > @view.index.order.size { fail Problem.damaged }
+      @view.advance(progress, @state.image_blocks + confirmed.block_count())
     }
   }
 }
@@ -205,6 +202,11 @@ pub fn Updater.digest(self) -> Digest {
 // Fills `out` with the image's bytes from `offset` onward.
 pub fn Updater.read(self, offset: Int, edit out: [u8]) fails DiskError | Problem uses BlockDevice {
   claim never uses BlockDevice.write
+  claim every disk: List<u8> {
+    if succeeds and view.was_read_from(disk) {
+      every at, byte in out { byte == @view.byte(disk, offset + at) }
+    }
+  }
 
   if not 0 <= offset <= @image_size() - out.size { fail Problem.out_of_range }
   @view.read(offset, edit out)
@@ -317,14 +319,15 @@ pub fn Updater.merge_batch(edit self, max_blocks: BatchBlocks = 256) fails DiskE
   if chosen.needs_journal {
     BlockDevice.write(journal_at, @buffer[..size])
     BlockDevice.flush()
-    @enter(:merging(confirmed, Progress { ..progress, journaled: chosen.count }))
-    @view.mark_journaled(progress.merged, merged, journal_at)
+    journaled = Progress { ..progress, journaled: chosen.count }
+    @enter(:merging(confirmed, journaled))
+    @view.advance(journaled, journal_at)
   }
 
   batch.write_to_base(targets, @buffer[..size])
   if merged < @view.index.order.size {
     @enter(:merging(confirmed, Progress { merged }))
-    @view.mark_merged(progress.merged, merged)
+    @view.advance(Progress { merged }, journal_at)
   } else {
     @save(confirmed.new_digest, :idle(:installed))
     @view = View(Index.unchanged(@state.image_blocks))

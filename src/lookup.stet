@@ -133,9 +133,22 @@ fn continues(first: Source, count: Size, next: Source) -> Bool {
 
 // Returns the longest run that begins at `start`, and stops by `end`.
 pub inline fn run_at(start: Size, end: Size, source_of: fn(Size) -> Source) -> Run {
+  require start < end
+  claim start + result.count <= end
+  claim every at in start..start + result.count {
+    source_of(at).place() == result.place(at - start)
+  }
+
   source = source_of(start)
   var count: Size = 1
-  while start + count < end and continues(source, count, source_of(start + count)) { count += 1 }
+  while start + count < end and continues(source, count, source_of(start + count)) {
+    invariant every at in start..start + count {
+      source_of(at).place() == if source is :disk(first) { first + at - start } else { nowhere }
+    }
+
+    count += 1
+  }
+
   Run { count, source }
 }
 

@@ -5,18 +5,60 @@ import sha256
 import ../device { BlockDevice, block_size }
 import ../update { Digest }
 import ./index { Index }
-import ./lookup { Source }
+import ./lookup { Source, nowhere }
+import ./state { Progress }
 
 // How many blocks a pass over a large part of the disk reads at a time.
 pub const scan_blocks = 64
 
 pub type View {
   pub readonly index: Index,
+  pub readonly progress: Progress = Progress {},
+  pub readonly journal_at: Size = 0,
   // These are read from the base, since a later batch may have overwritten their sources.
   merged: BitSet = BitSet.new(),
-  // The blocks that are in the journal, in ascending order, and where it starts.
+  // The blocks that are in the journal, in ascending order.
   journaled: List<u32> = [],
-  journal_at: Size = 0,
+}
+  claim @progress.merged + @progress.journaled <= @index.order.size
+  claim every block: Int {
+    @merged.has(block) == is_merged(@index, @progress.merged, block)
+  }
+  claim @journaled == journal_of(@index, @progress)
+
+pub spec fn is_merged(index: Index, merged: Int, block: Int) -> Bool {
+  any at, other in index.order { at < merged and other == block }
+}
+
+pub spec fn journal_of(index: Index, progress: Progress) -> [u32] {
+  end = progress.merged + progress.journaled
+  if end <= index.order.size { index.order[progress.merged..end].sorted() } else { [] }
+}
+
+// Where a block of the new image is, once a merge has got this far.
+pub spec fn place_at(index: Index, progress: Progress, journal_at: Int, block: Int) -> Int {
+  if is_merged(index, progress.merged, block) { return block }
+  slot = journal_of(index, progress).find_where(other => other == block)
+    else return index.lookup.place(block)
+  journal_at + slot
+}
+
+pub spec fn View.place(self, block: Int) -> Int { place_at(@index, @progress, @journal_at, block) }
+
+// Whether every read so far has given what a disk with these contents has.
+pub spec fn was_read_from(disk: [u8]) -> Bool {
+  every BlockDevice.read(first, got) returned _ { appears_at(disk, got, first * block_size) }
+}
+
+// A byte of the block that's at this place.
+pub spec fn byte_at(disk: [u8], place: Int, offset: Int) -> u8 {
+  at = place * block_size + offset
+  if place != nowhere and 0 <= at < disk.size { disk[at] } else { 0 }
+}
+
+// A byte of the image that this view shows of a disk.
+pub spec fn View.byte(self, disk: [u8], position: Int) -> u8 {
+  byte_at(disk, @place(position / block_size), position % block_size)
 }
 
 pub fn View.new(take index: Index) -> View { View { index } }
@@ -24,6 +66,9 @@ pub fn View.new(take index: Index) -> View { View { index } }
 pub fn View.block_count(self) -> Size { @index.lookup.block_count }
 
 pub inline fn View.source_of(self, block: Size) -> Source {
+  require block < @block_count()
+  claim result.place() == @place(block)
+
   if @merged.has(block) { return :disk(block) }
   if not @journaled.is_empty() {
     slot = @journaled.partition_point(other => other < block)
@@ -33,21 +78,25 @@ pub inline fn View.source_of(self, block: Size) -> Source {
   @index.lookup.source_of(block)
 }
 
-// Notes that this part of the index's order is now in the base.
-pub fn View.mark_merged(edit self, from: Size, to: Size) {
-  for block in @index.order[from..to] { @merged.add(block) }
-  @journaled.clear()
-}
+// Notes that the merge has got this far.
+pub fn View.advance(edit self, progress: Progress, journal_at: Size) {
+  require @progress.merged <= progress.merged <= @index.order.size - progress.journaled
+  claim @index == old @index and @progress == progress and @journal_at == journal_at
 
-// Notes that this part of the index's order is in the journal.
-pub fn View.mark_journaled(edit self, from: Size, to: Size, journal_at: Size) {
-  @journaled = @index.order[from..to].sorted()
+  for block in @index.order[@progress.merged..progress.merged] { @merged.add(block) }
+  @journaled = @index.order[progress.merged..progress.merged + progress.journaled].sorted()
+  @progress = progress
   @journal_at = journal_at
 }
 
 // The offset and the size are in bytes, and needn't be whole blocks.
 pub fn View.read(self, offset: Size, edit out: [u8]) {
   require offset + out.size <= @block_count() * block_size
+  claim every disk: List<u8> {
+    if succeeds and was_read_from(disk) {
+      every at, byte in out { byte == @byte(disk, offset + at) }
+    }
+  }
 
   head = min(offset.round_up(block_size) - offset, out.size)
   tail = head + (out.size - head) / block_size * block_size
@@ -57,6 +106,12 @@ pub fn View.read(self, offset: Size, edit out: [u8]) {
 }
 
 fn View.read_part(self, offset: Size, edit out: [u8]) {
+  claim every disk: List<u8> {
+    if succeeds and was_read_from(disk) {
+      every at, byte in out { byte == @byte(disk, offset + at) }
+    }
+  }
+
   var block = [u8(0); block_size]
   @read_blocks(offset / block_size, edit block)
   start = offset % block_size
@@ -64,6 +119,13 @@ fn View.read_part(self, offset: Size, edit out: [u8]) {
 }
 
 fn View.read_blocks(self, first: Size, edit out: [u8]) {
+  require out.size % block_size == 0
+  claim every disk: List<u8> {
+    if succeeds and was_read_from(disk) {
+      every at, byte in out { byte == @byte(disk, first * block_size + at) }
+    }
+  }
+
   gather(edit out, at => @source_of(first + at))
 }
 
@@ -81,9 +143,27 @@ pub fn View.digest(self) -> Digest {
 
 // Fills each block of `out` from its source. Sources that are side by side share one disk read.
 pub inline fn gather(edit out: [u8], source_of: fn(Size) -> Source) {
+  require out.size % block_size == 0
+  claim every disk: List<u8> {
+    if succeeds and was_read_from(disk) {
+      every at, byte in out {
+        byte == byte_at(disk, source_of(at / block_size).place(), at % block_size)
+      }
+    }
+  }
+
   block_count = out.size / block_size
   var start: Size = 0
   while start < block_count {
+    invariant start <= block_count
+    invariant every disk: List<u8> {
+      if was_read_from(disk) {
+        every at in 0..start * block_size {
+          out[at] == byte_at(disk, source_of(at / block_size).place(), at % block_size)
+        }
+      }
+    }
+
     run = lookup.run_at(start, block_count, source_of)
     edit piece = out[start * block_size..(start + run.count) * block_size]
     match run.source {
