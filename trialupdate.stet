@@ -63,6 +63,15 @@ pub unique type Updater {
   claim every pub method {
     before BlockDevice.write(_, _) { not old @is_in_doubt and mirror.save never failed }
   }
+  // Reads always go by the saved state, and between boots only a merge changes where they go.
+  claim every pub method {
+    if (old self).is_sound() { @is_sound() }
+  }
+  claim every pub method except [merge_batch] { identical(@view, old @view) }
+  // An overlay that's staged or running isn't written to.
+  claim every pub method except [merge_batch] {
+    before BlockDevice.write(first, _) { old @state.phase is :idle(_) or first >= old @state_at }
+  }
   // Only a merge writes to the base image.
   claim every pub method except [merge_batch] {
     before BlockDevice.write(first, _) { first >= old @state.image_blocks }
@@ -75,12 +84,18 @@ pub unique type Updater {
     before mirror.save(_, saved) { saved.phase is not :merging(_, _) }
   }
 
+// This is true between calls. It isn't a claim on the type, since a call saves the state first and
+// changes the view afterward.
+spec fn Updater.is_sound(self) -> Bool {
+  @view.suits(@state) and @state.blocks_in_use() <= @state_at
+}
+
 // Adopts the disk's first blocks as the base image, and reads them all to find its digest. This is
 // for a disk that has just been imaged, since it forgets any update, even one that's half merged.
 pub fn Updater.format(image_blocks: Int) -> Updater fails DiskError | Problem uses BlockDevice {
   claim before BlockDevice.write(first, _) { first >= image_blocks }
   claim before mirror.save(_, saved) { saved.phase is :idle(_) }
-  claim if succeeds { result.state.phase is :idle(_) }
+  claim if succeeds { result.state.phase is :idle(_) and result.is_sound() }
 
   state_at = find_state()
   if not 1 <= image_blocks <= state_at { fail Problem.bad_size }
@@ -95,6 +110,7 @@ pub fn Updater.format(image_blocks: Int) -> Updater fails DiskError | Problem us
 // discards the update if it has none left, or has been rejected or damaged.
 pub fn Updater.boot() -> Updater fails DiskError | Problem uses BlockDevice {
   claim before BlockDevice.write(first, _) { is_state_block(first) }
+  claim if succeeds { result.is_sound() }
 
   // It never confirms an update, and never gives up on one that has been confirmed.
   claim before mirror.save(_, saved) {
@@ -141,6 +157,7 @@ pub fn Updater.boot() -> Updater fails DiskError | Problem uses BlockDevice {
 // before its check, so an update that hasn't been confirmed is checked again.
 pub fn Updater.open() -> Updater fails DiskError | Problem uses BlockDevice {
   claim before BlockDevice.write(first, _) { is_state_block(first) }
+  claim if succeeds { result.is_sound() }
   claim mirror.save never called
   claim if succeeds { last mirror.load returned found and result.state == found }
   claim if succeeds and result.state.phase is :trial(running, _) | :rejected(running) {
@@ -170,7 +187,7 @@ fn Updater.restore_view(edit self) {
     :merging(confirmed, progress) => {
       @view = View(overlay.read_index(confirmed, @state.image_blocks) else fail Problem.damaged)
       if progress.merged + progress.journaled > @view.index.order.size { fail Problem.damaged }
-      @view.advance(progress, @state.image_blocks + confirmed.block_count())
+      @view.advance(progress, @state.journal_at(confirmed))
     }
   }
 }
@@ -301,7 +318,7 @@ pub fn Updater.merge_batch(edit self, max_blocks: BatchBlocks = 256) fails DiskE
 
   @check_writable()
   :merging(confirmed, progress) = @state.phase else fail Problem.wrong_phase
-  journal_at = @state.image_blocks + confirmed.block_count()
+  journal_at = @state.journal_at(confirmed)
   chosen = if progress.journaled > 0 {
     Batch { count: progress.journaled, needs_journal: false }  // It's there already.
   } else {

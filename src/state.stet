@@ -36,6 +36,9 @@ pub data Progress { merged: Block = 0, journaled: Block = 0 }
 
 pub fn Overlay.block_count(self) -> Int { @stored_blocks + blocks_for(@index_size) }
 
+// The block after the overlay's last.
+pub fn State.journal_at(self, overlay: Overlay) -> Int { @image_blocks + overlay.block_count() }
+
 // How many of the disk's first blocks hold something that's still needed.
 pub fn State.blocks_in_use(self) -> Int {
   @image_blocks + match @phase {

@@ -6,7 +6,7 @@ import ../device { BlockDevice, block_size }
 import ../update { Digest }
 import ./index { Index }
 import ./lookup { Source, nowhere }
-import ./state { Progress }
+import ./state { Progress, State }
 
 // How many blocks a pass over a large part of the disk reads at a time.
 pub const scan_blocks = 64
@@ -44,6 +44,18 @@ pub spec fn place_at(index: Index, progress: Progress, journal_at: Int, block: I
 }
 
 pub spec fn View.place(self, block: Int) -> Int { place_at(@index, @progress, @journal_at, block) }
+
+// Whether this is the view that a saved state calls for.
+pub spec fn View.suits(self, saved: State) -> Bool {
+  @block_count() == saved.image_blocks and match saved.phase {
+    :idle(_) | :staged(_, _) => every block in 0..saved.image_blocks { @place(block) == block }
+    :trial(overlay, _) | :rejected(overlay) =>
+      @progress == Progress {} and @index.reads_below(saved.journal_at(overlay))
+    :merging(overlay, progress) => @progress == progress
+      and @index.reads_below(saved.journal_at(overlay))
+      and (progress.journaled == 0 or @journal_at == saved.journal_at(overlay))
+  }
+}
 
 // Whether every read so far has given what a disk with these contents has.
 pub spec fn was_read_from(disk: [u8]) -> Bool {
