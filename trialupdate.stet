@@ -6,7 +6,7 @@
 pub module
 
 import ./device { BlockDevice, DiskError, block_size }
-import ./src/batch { Batch }
+import ./src/batch { Batch, spares }
 import ./src/index { Index }
 import ./src/mirror
 import ./src/overlay { Incoming }
@@ -316,6 +316,18 @@ pub fn Updater.merge_batch(edit self, max_blocks: BatchBlocks = 256) fails DiskE
     uses BlockDevice {
   claim before BlockDevice.write(_, _) { old @state.phase is :merging(_, _) }
 
+  // A write can't hurt the image, however it ends, since it's clear of every block that the last
+  // saved state needs.
+  claim before BlockDevice.write(first, bytes) {
+    if (old self).is_sound() {
+      if mirror.save returned _ {
+        last mirror.save(_, saved) returned _ and spares(old @view.index, saved, first, bytes)
+      } else {
+        spares(old @view.index, old @state, first, bytes)
+      }
+    }
+  }
+
   @check_writable()
   :merging(confirmed, progress) = @state.phase else fail Problem.wrong_phase
   journal_at = @state.journal_at(confirmed)
@@ -329,6 +341,16 @@ pub fn Updater.merge_batch(edit self, max_blocks: BatchBlocks = 256) fails DiskE
   merged = progress.merged + chosen.count
   targets = @view.index.order[progress.merged..merged].sorted()
 
+  spec planned = @view.index
+  prove targets == batch.targets_of(planned, progress.merged, chosen.count)
+  proof batch.targets_are_unread(planned, progress, chosen.count, journal_at)
+  proof batch.places_are_in_use(planned, progress, journal_at)
+  proof batch.places_are_in_use(
+    planned,
+    Progress { ..progress, journaled: chosen.count },
+    journal_at,
+  )
+
   size = targets.size * block_size
   @buffer.grow_to(size, 0)
   view.gather(edit @buffer[..size], at => @view.source_of(targets[at]))
@@ -339,6 +361,13 @@ pub fn Updater.merge_batch(edit self, max_blocks: BatchBlocks = 256) fails DiskE
     journaled = Progress { ..progress, journaled: chosen.count }
     @enter(:merging(confirmed, journaled))
     @view.advance(journaled, journal_at)
+  }
+
+  prove if (old self).is_sound() {
+    @state.phase is :merging(same, now)
+      and same == confirmed
+      and @state.image_blocks == planned.lookup.block_count
+      and batch.is_unread(planned, now, journal_at, targets)
   }
 
   batch.write_to_base(targets, @buffer[..size])

@@ -8,9 +8,13 @@
 // saved in a journal, which becomes its source. The journal takes whatever space the overlay has
 // left, so it never causes an update to be refused.
 
+part proofs/batch
+
 import ../device { BlockDevice, block_size }
-import ./index { reads }
+import ./index { Index, reads }
 import ./lookup { Lookup }
+import ./state { Progress, State }
+import ./view { is_merged, journal_of, place_at }
 
 pub data Batch { count: Size, needs_journal: Bool }
 
@@ -66,9 +70,29 @@ fn independent_count(places: Lookup, blocks: [u32]) -> Size {
   blocks.size
 }
 
+// Whether a write leaves alone the overlay, and every block that a read would use in this state.
+pub spec fn spares(index: Index, saved: State, first: Int, bytes: [u8]) -> Bool {
+  end = first + bytes.size / block_size
+  saved.phase is :merging(confirmed, progress)
+    and (end <= saved.image_blocks or first >= saved.journal_at(confirmed))
+    and every block in 0..saved.image_blocks {
+      not first <= place_at(index, progress, saved.journal_at(confirmed), block) < end
+    }
+}
+
+pub spec fn is_among(blocks: [u32], block: Int) -> Bool {
+  opaque
+
+  any other in blocks { other == block }
+}
+
 // Writes each block of `contents` to its target, and flushes. Neighbors share one disk write.
 pub fn write_to_base(targets: [u32], contents: [u8]) {
   require contents.size == targets.size * block_size
+  claim before BlockDevice.write(first, bytes) {
+    end = first + bytes.size / block_size
+    is_among(targets, end - 1) and every place in first..end { is_among(targets, place) }
+  }
 
   var start: Size = 0
   while start < targets.size {

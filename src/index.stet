@@ -10,12 +10,13 @@
 // a newer version than the one that planned it.
 
 import bitset { BitSet }
-import ./lookup { Block, Lookup, Run, Source, blocks_in, ends_by }
+import ./lookup { Block, Lookup, Run, Source, blocks_in, ends_by, max_disk_blocks }
 
 pub const zeros_mark = u32.max_value()
 
 pub type Index { pub readonly lookup: Lookup, pub readonly order: List<u32> }
   claim is_safe(@lookup, @order)
+  claim @order.size <= @lookup.block_count < max_disk_blocks
 
 // Whether writing the blocks in this order turns the base into the new image.
 pub spec fn is_safe(lookup: Lookup, order: [u32]) -> Bool {
@@ -47,6 +48,7 @@ pub spec fn Index.reads_below(self, limit: Int) -> Bool {
 
 // Every overlay's index is checked here, so the planner's order doesn't have to be trusted.
 fn Index.checked(take lookup: Lookup, take order: List<u32>) -> Index? {
+  proved require order.size <= lookup.block_count < max_disk_blocks
   claim if result is some(index) { index.lookup == lookup and index.order == order }
 
   var written = BitSet.new()

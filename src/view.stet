@@ -37,6 +37,8 @@ pub spec fn journal_of(index: Index, progress: Progress) -> [u32] {
 
 // Where a block of the new image is, once a merge has got this far.
 pub spec fn place_at(index: Index, progress: Progress, journal_at: Int, block: Int) -> Int {
+  opaque
+
   if is_merged(index, progress.merged, block) { return block }
   slot = journal_of(index, progress).find_where(other => other == block)
     else return index.lookup.place(block)
