@@ -328,6 +328,16 @@ pub fn Updater.merge_batch(edit self, max_blocks: BatchBlocks = 256) fails DiskE
     }
   }
 
+  // A state is only saved once the disk is sure to show the same image in that state.
+  claim before mirror.save(_, _) { batch.is_flushed() }
+  claim before mirror.save(_, saved) {
+    every disk: List<u8> {
+      if (old self).is_sound() and view.was_read_from(disk) {
+        batch.keeps_image(old @view, disk, saved)
+      }
+    }
+  }
+
   @check_writable()
   :merging(confirmed, progress) = @state.phase else fail Problem.wrong_phase
   journal_at = @state.journal_at(confirmed)
@@ -343,6 +353,8 @@ pub fn Updater.merge_batch(edit self, max_blocks: BatchBlocks = 256) fails DiskE
 
   spec planned = @view.index
   prove targets == batch.targets_of(planned, progress.merged, chosen.count)
+  proof batch.journal_moves_targets(planned, progress.merged, chosen.count, journal_at)
+  proof batch.merge_moves_targets(planned, progress.merged, chosen.count, journal_at)
   proof batch.targets_are_unread(planned, progress, chosen.count, journal_at)
   proof batch.places_are_in_use(planned, progress, journal_at)
   proof batch.places_are_in_use(
@@ -354,6 +366,16 @@ pub fn Updater.merge_batch(edit self, max_blocks: BatchBlocks = 256) fails DiskE
   size = targets.size * block_size
   @buffer.grow_to(size, 0)
   view.gather(edit @buffer[..size], at => @view.source_of(targets[at]))
+  prove every disk: List<u8> {
+    if view.was_read_from(disk) {
+      every slot, target in targets {
+        every offset in 0..block_size {
+          view.byte_at(@buffer[..size], slot, offset)
+            == view.byte_at(disk, (old @view).place(target), offset)
+        }
+      }
+    }
+  }
 
   if chosen.needs_journal {
     BlockDevice.write(journal_at, @buffer[..size])
