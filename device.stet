@@ -28,5 +28,11 @@ pub port BlockDevice {
   flush() fails DiskError
 }
 
+// Whether every write so far is sure to survive a power cut.
+internal spec fn is_flushed() -> Bool {
+  BlockDevice.write never failed
+    and after BlockDevice.write(_, _) returned _ { BlockDevice.flush returned _ }
+}
+
 // Returns the number of blocks that it takes to hold this many bytes.
 pub fn blocks_for(bytes: Size) -> Size { bytes.ceil_div(block_size) }

@@ -63,6 +63,21 @@ pub unique type Updater {
   claim every pub method {
     before BlockDevice.write(_, _) { not old @is_in_doubt and mirror.save never failed }
   }
+  // The state in memory is the last one that was saved, and it's saved clear of all that it needs.
+  claim every pub method {
+    if mirror.save never called {
+      @state == old @state
+    } else {
+      @is_in_doubt or (last mirror.save(_, saved) returned _ and saved == @state)
+    }
+  }
+  claim every pub method {
+    before mirror.save(at, saved) {
+      at == old @state_at
+        and saved.image_blocks == old @state.image_blocks
+        and (not (old self).is_sound() or saved.blocks_in_use() <= at)
+    }
+  }
   // Reads always go by the saved state, and between boots only a merge changes where they go.
   claim every pub method {
     if (old self).is_sound() { @is_sound() }
@@ -90,6 +105,17 @@ spec fn Updater.is_sound(self) -> Bool {
   @view.suits(@state) and @state.blocks_in_use() <= @state_at
 }
 
+// Whether the overlay that reads go through is the saved state's, and has just passed its check.
+spec fn Updater.has_checked_overlay(self) -> Bool {
+  match @state.phase {
+    :idle(_) | :staged(_, _) => true
+    :trial(running, _) | :rejected(running) =>
+      last overlay.read_if_intact(running) returned some(intact) and identical(intact, @view)
+    :merging(confirmed, _) =>
+      last overlay.read_index(confirmed) returned some(intact) and intact == @view.index
+  }
+}
+
 // Adopts the disk's first blocks as the base image, and reads them all to find its digest. This is
 // for a disk that has just been imaged, since it forgets any update, even one that's half merged.
 pub fn Updater.format(image_blocks: Int) -> Updater fails DiskError | Problem uses BlockDevice {
@@ -110,7 +136,7 @@ pub fn Updater.format(image_blocks: Int) -> Updater fails DiskError | Problem us
 // discards the update if it has none left, or has been rejected or damaged.
 pub fn Updater.boot() -> Updater fails DiskError | Problem uses BlockDevice {
   claim before BlockDevice.write(first, _) { is_state_block(first) }
-  claim if succeeds { result.is_sound() }
+  claim if succeeds { result.is_sound() and result.has_checked_overlay() }
 
   // It never confirms an update, and never gives up on one that has been confirmed.
   claim before mirror.save(_, saved) {
@@ -129,10 +155,6 @@ pub fn Updater.boot() -> Updater fails DiskError | Problem uses BlockDevice {
     last mirror.load returned found
       and tries_left == found.phase.boots_allowed() - 1
       and any mirror.save(_, saved) returned _ { saved.phase == result.state.phase }
-  }
-
-  claim if succeeds and result.state.phase is :trial(running, _) {
-    last overlay.read_if_intact(running) returned some(_)
   }
 
   var updater = Updater.load()
@@ -157,12 +179,9 @@ pub fn Updater.boot() -> Updater fails DiskError | Problem uses BlockDevice {
 // before its check, so an update that hasn't been confirmed is checked again.
 pub fn Updater.open() -> Updater fails DiskError | Problem uses BlockDevice {
   claim before BlockDevice.write(first, _) { is_state_block(first) }
-  claim if succeeds { result.is_sound() }
+  claim if succeeds { result.is_sound() and result.has_checked_overlay() }
   claim mirror.save never called
   claim if succeeds { last mirror.load returned found and result.state == found }
-  claim if succeeds and result.state.phase is :trial(running, _) | :rejected(running) {
-    last overlay.read_if_intact(running) returned some(_)
-  }
 
   var updater = Updater.load()
   updater.restore_view()
@@ -219,6 +238,7 @@ pub fn Updater.digest(self) -> Digest {
 // Fills `out` with the image's bytes from `offset` onward.
 pub fn Updater.read(self, offset: Int, edit out: [u8]) fails DiskError | Problem uses BlockDevice {
   claim never uses BlockDevice.write
+  claim (fails Problem) == (offset < 0 or offset + out.size > @image_size())
   claim every disk: List<u8> {
     if succeeds and view.was_read_from(disk) {
       every at, byte in out { byte == @view.byte(disk, offset + at) }
@@ -296,8 +316,10 @@ pub fn Updater.discard(edit self) fails DiskError | Problem uses BlockDevice {
 // Accepts the update that's running on trial. After this there's no way back to the old image, so
 // it first checks that reading through the overlay still gives the new one.
 pub fn Updater.confirm(edit self) fails DiskError | Problem uses BlockDevice {
-  claim before mirror.save(_, _) {
-    old @state.phase is :trial(_, _) and last overlay.read_if_intact returned some(_)
+  claim before mirror.save(_, saved) {
+    old @state.phase is :trial(running, _)
+      and last overlay.read_if_intact(running) returned some(_)
+      and saved.phase == :merging(running, Progress {})
   }
 
   claim if @state.phase is :merging(_, _) {
@@ -329,13 +351,27 @@ pub fn Updater.merge_batch(edit self, max_blocks: BatchBlocks = 256) fails DiskE
   }
 
   // A state is only saved once the disk is sure to show the same image in that state.
-  claim before mirror.save(_, _) { batch.is_flushed() }
+  claim before mirror.save(_, _) { device.is_flushed() }
   claim before mirror.save(_, saved) {
     every disk: List<u8> {
       if (old self).is_sound() and view.was_read_from(disk) {
         batch.keeps_image(old @view, disk, saved)
       }
     }
+  }
+
+  // The merge keeps to the update that was confirmed, and ends with its digest.
+  claim before mirror.save(_, saved) {
+    old @state.phase is :merging(confirmed, _) and match saved.phase {
+      :merging(same, _) => same == confirmed
+      else => saved.phase is :idle(:installed) and saved.base_digest == confirmed.new_digest
+    }
+  }
+
+  // Only the disk can stop it from getting further.
+  claim if old @state.phase is :merging(_, earlier) and not old @is_in_doubt {
+    fails DiskError
+      or (succeeds and if @state.phase is :merging(_, later) { later.merged > earlier.merged })
   }
 
   @check_writable()

@@ -10,7 +10,7 @@
 
 part proofs/batch
 
-import ../device { BlockDevice, block_size }
+import ../device { BlockDevice, block_size, is_flushed }
 import ./index { Index, reads }
 import ./lookup { Block, Lookup }
 import ./state { Progress, State }
@@ -109,10 +109,6 @@ pub spec fn keeps_image(shown: View, disk: [u8], saved: State) -> Bool {
       only_got(place, offset, byte_at(disk, shown.place(block), offset))
     }
   }
-}
-
-pub spec fn is_flushed() -> Bool {
-  after BlockDevice.write(_, _) returned _ { BlockDevice.flush returned _ }
 }
 
 pub spec fn is_among(blocks: [u32], block: Int) -> Bool {

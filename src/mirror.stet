@@ -9,7 +9,7 @@
 
 import bytes
 import crc
-import ../device { BlockDevice, block_size }
+import ../device { BlockDevice, block_size, is_flushed }
 import ./problem { Problem }
 import ./state { State }
 
@@ -23,6 +23,14 @@ const state_at = 16
 // The copies are at `first` and the block after it. If this fails, call `load` before saving again,
 // since the first copy may be the only good one.
 pub fn save(first: Size, state: State) {
+  // At most one copy is ever at risk, and both are safe when it returns.
+  claim before BlockDevice.write(at, block) {
+    at == first + BlockDevice.write.calls.size and block.size == block_size and is_flushed()
+  }
+
+  claim every BlockDevice.write(at, _) returned _ { at >= first }
+  claim if succeeds { BlockDevice.write.calls.size == copies and is_flushed() }
+
   block = encode(state)
   write_copy(first, block)
   write_copy(first + 1, block)
