@@ -7,7 +7,6 @@ pub module
 
 import ./device { BlockDevice, DiskError, block_size }
 import ./src/batch { Batch, spares }
-import ./src/index { Index }
 import ./src/mirror
 import ./src/overlay { Incoming }
 import ./src/plan { Plan }
@@ -126,7 +125,7 @@ pub fn Updater.format(image_blocks: Int) -> Updater fails DiskError | Problem us
   state_at = find_state()
   if not 1 <= image_blocks <= state_at { fail Problem.bad_size }
 
-  base = View(Index.unchanged(image_blocks))
+  base = View.of_base(image_blocks)
   fresh = State { image_blocks, base_digest: base.digest(), phase: :idle(:no_update) }
   mirror.save(state_at, fresh)
   Updater { state: fresh, state_at, view: base }
@@ -193,10 +192,14 @@ fn Updater.load() -> Updater {
   state_at = find_state()
   saved = mirror.load(state_at)
   if saved.blocks_in_use() > state_at { fail Problem.bad_size }
-  Updater { state: saved, state_at, view: View(Index.unchanged(saved.image_blocks)) }
+  Updater { state: saved, state_at, view: View.of_base(saved.image_blocks) }
 }
 
 fn Updater.restore_view(edit self) {
+  proved require @view.block_count() == @state.image_blocks and @view.shows_base()
+  claim identical(self, Updater { ..old self, view: @view })
+  claim if succeeds { @view.suits(@state) and @has_checked_overlay() }
+
   match @state.phase {
     :idle(_) | :staged(_, _) => {}
     :trial(running, _) | :rejected(running) => {
@@ -341,21 +344,29 @@ pub fn Updater.merge_batch(edit self, max_blocks: BatchBlocks = 256) fails DiskE
   // A write can't hurt the image, however it ends, since it's clear of every block that the last
   // saved state needs.
   claim before BlockDevice.write(first, bytes) {
+    count = bytes.size / block_size
     if (old self).is_sound() {
       if mirror.save returned _ {
-        last mirror.save(_, saved) returned _ and spares(old @view.index, saved, first, bytes)
+        last mirror.save(_, saved) returned _ and spares(old @view.index, saved, first, count)
       } else {
-        spares(old @view.index, old @state, first, bytes)
+        spares(old @view.index, old @state, first, count)
       }
     }
   }
 
   // A state is only saved once the disk is sure to show the same image in that state.
+  claim before BlockDevice.read(_, _) { BlockDevice.write never called }
   claim before mirror.save(_, _) { device.is_flushed() }
+  claim before mirror.save(_, saved) {
+    if (old self).is_sound() { batch.has_moved(old @view, saved) }
+  }
+
   claim before mirror.save(_, saved) {
     every disk: List<u8> {
       if (old self).is_sound() and view.was_read_from(disk) {
-        batch.keeps_image(old @view, disk, saved)
+        every BlockDevice.write(first, bytes) returned _ {
+          batch.agrees(old @view, disk, saved, first, bytes)
+        }
       }
     }
   }
@@ -387,54 +398,77 @@ pub fn Updater.merge_batch(edit self, max_blocks: BatchBlocks = 256) fails DiskE
   merged = progress.merged + chosen.count
   targets = @view.index.order[progress.merged..merged].sorted()
 
-  spec planned = @view.index
-  prove targets == batch.targets_of(planned, progress.merged, chosen.count)
-  proof batch.journal_moves_targets(planned, progress.merged, chosen.count, journal_at)
-  proof batch.merge_moves_targets(planned, progress.merged, chosen.count, journal_at)
-  proof batch.targets_are_unread(planned, progress, chosen.count, journal_at)
-  proof batch.places_are_in_use(planned, progress, journal_at)
-  proof batch.places_are_in_use(
-    planned,
-    Progress { ..progress, journaled: chosen.count },
-    journal_at,
-  )
+  spec shown = @view
+  spec is_sound = @is_sound()
+  prove targets == batch.targets_of(shown.index, progress.merged, chosen.count)
+  prove if is_sound {
+    shown.progress == progress and batch.is_next(shown, targets.size, journal_at)
+  }
+
+  proof batch.targets_are_unread(shown.index, progress, chosen.count, journal_at)
+  proof batch.safe_writes(shown.index, @state, targets)
 
   size = targets.size * block_size
   @buffer.grow_to(size, 0)
   view.gather(edit @buffer[..size], at => @view.source_of(targets[at]))
+  spec contents = @buffer[..size]
   prove every disk: List<u8> {
-    if view.was_read_from(disk) {
-      every slot, target in targets {
-        every offset in 0..block_size {
-          view.byte_at(@buffer[..size], slot, offset)
-            == view.byte_at(disk, (old @view).place(target), offset)
-        }
-      }
-    }
+    if view.was_read_from(disk) { batch.is_gathered(shown, disk, targets, contents) }
   }
 
   if chosen.needs_journal {
     BlockDevice.write(journal_at, @buffer[..size])
     BlockDevice.flush()
     journaled = Progress { ..progress, journaled: chosen.count }
+    spec next_state = State { ..@state, phase: :merging(confirmed, journaled) }
+    proof if is_sound {
+      batch.journal_step(shown, next_state, targets, contents, journal_at)
+    }
+
+    proof batch.safe_writes(shown.index, next_state, targets)
     @enter(:merging(confirmed, journaled))
     @view.advance(journaled, journal_at)
   }
 
-  prove if (old self).is_sound() {
+  prove if is_sound {
     @state.phase is :merging(same, now)
       and same == confirmed
-      and @state.image_blocks == planned.lookup.block_count
-      and batch.is_unread(planned, now, journal_at, targets)
+      and @state.image_blocks == shown.block_count()
+      and batch.is_unread(shown.index, now, journal_at, targets)
   }
 
   batch.write_to_base(targets, @buffer[..size])
+  prove if is_sound {
+    every BlockDevice.write(first, bytes) returned _ {
+      first >= journal_at or batch.is_part(first, bytes, targets, contents)
+    }
+  }
+
+  prove every place: Int {
+    if batch.is_among(targets, place) { batch.was_written(place) }
+  }
+
   if merged < @view.index.order.size {
+    spec next_state = State { ..@state, phase: :merging(confirmed, Progress { merged }) }
+    proof if is_sound {
+      batch.merge_step(shown, next_state, targets, contents, journal_at)
+    }
+
     @enter(:merging(confirmed, Progress { merged }))
     @view.advance(Progress { merged }, journal_at)
   } else {
+    spec next_state = State {
+      ..@state,
+      base_digest: confirmed.new_digest,
+      phase: :idle(:installed),
+    }
+
+    proof if is_sound {
+      batch.merge_step(shown, next_state, targets, contents, journal_at)
+    }
+
     @save(confirmed.new_digest, :idle(:installed))
-    @view = View(Index.unchanged(@state.image_blocks))
+    @view = View.of_base(@state.image_blocks)
     @buffer = []
   }
 }

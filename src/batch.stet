@@ -40,6 +40,8 @@ pub fn choose(places: Lookup, next: [u32], journal_room: Size) -> Batch {
 
 // Whether none of the blocks is the source of an earlier one. A safe order rules out the reverse.
 spec fn is_independent(places: Lookup, blocks: [u32]) -> Bool {
+  opaque
+
   every later in 0..blocks.size {
     every earlier in 0..later {
       blocks[later] >= places.block_count or not reads(places, blocks[earlier], blocks[later])
@@ -70,9 +72,11 @@ fn independent_count(places: Lookup, blocks: [u32]) -> Size {
   blocks.size
 }
 
-// Whether a write leaves alone the overlay, and every block that a read would use in this state.
-pub spec fn spares(index: Index, saved: State, first: Int, bytes: [u8]) -> Bool {
-  end = first + bytes.size / block_size
+// Whether writing `count` blocks leaves alone the overlay, and all that's read in this state.
+pub spec fn spares(index: Index, saved: State, first: Int, count: Int) -> Bool {
+  opaque
+
+  end = first + count
   saved.phase is :merging(confirmed, progress)
     and (end <= saved.image_blocks or first >= saved.journal_at(confirmed))
     and every block in 0..saved.image_blocks {
@@ -88,74 +92,48 @@ pub spec fn was_written(place: Int) -> Bool {
   any BlockDevice.write(first, bytes) returned _ { covers(first, bytes, place) }
 }
 
-// Whether each write to this place so far has put this byte at this offset.
-pub spec fn only_got(place: Int, offset: Int, byte: u8) -> Bool {
-  every BlockDevice.write(first, bytes) returned _ {
-    if covers(first, bytes, place) { byte_at(bytes, place - first, offset) == byte }
-  }
-}
-
 // Where a block of the new image is, in a state that a merge saves.
 pub spec fn saved_place(index: Index, saved: State, block: Int) -> Int {
+  opaque
+
   :merging(confirmed, progress) = saved.phase else return block
   place_at(index, progress, saved.journal_at(confirmed), block)
 }
 
-// Whether the writes so far leave each byte that `shown` had on `disk` where `saved` looks for it.
-pub spec fn keeps_image(shown: View, disk: [u8], saved: State) -> Bool {
-  every block in 0..shown.block_count() {
-    place = saved_place(shown.index, saved, block)
-    (place == shown.place(block) or was_written(place)) and every offset in 0..block_size {
-      only_got(place, offset, byte_at(disk, shown.place(block), offset))
-    }
-  }
-}
-
-pub spec fn is_among(blocks: [u32], block: Int) -> Bool {
+// Whether a write has the right bytes for each place in it that `saved` would read. The right ones
+// are those that `shown` had on `disk`.
+pub spec fn agrees(shown: View, disk: [u8], saved: State, first: Int, bytes: [u8]) -> Bool {
   opaque
 
-  any other in blocks { other == block }
-}
-
-pub spec fn is_distinct(blocks: [u32]) -> Bool {
-  every later in 0..blocks.size {
-    every earlier in 0..later { blocks[earlier] != blocks[later] }
+  every block in 0..shown.block_count() {
+    place = saved_place(shown.index, saved, block)
+    if covers(first, bytes, place) {
+      every offset in 0..block_size {
+        byte_at(bytes, place - first, offset) == byte_at(disk, shown.place(block), offset)
+      }
+    }
   }
 }
 
-// Whether the first `count` targets have been written, and no place has got any other bytes.
-pub spec fn has_written(targets: [u32], contents: [u8], count: Int) -> Bool {
-  (every slot, target in targets { slot >= count or was_written(target) })
-    and every BlockDevice.write(first, bytes) returned _ {
-      is_part(first, bytes, targets, contents)
-    }
-}
-
-// Whether a write gives some of the targets their blocks of `contents`, and touches nothing else.
-pub spec fn is_part(first: Int, bytes: [u8], targets: [u32], contents: [u8]) -> Bool {
-  (every place: Int {
-    if covers(first, bytes, place) { is_among(targets, place) }
-  })
-    and every slot, target in targets {
-      if covers(first, bytes, target) {
-        every offset in 0..block_size {
-          byte_at(bytes, target - first, offset) == byte_at(contents, slot, offset)
-        }
-      }
-    }
+// Whether each block stays where it was in `saved`, unless its new place has been written.
+pub spec fn has_moved(shown: View, saved: State) -> Bool {
+  every block in 0..shown.block_count() {
+    place = saved_place(shown.index, saved, block)
+    place == shown.place(block) or was_written(place)
+  }
 }
 
 // Writes each block of `contents` to its target, and flushes. Neighbors share one disk write.
 pub fn write_to_base(targets: [u32], contents: [u8]) {
   require contents.size == targets.size * block_size
+  proved require is_distinct(targets)
   claim before BlockDevice.write(first, bytes) {
-    end = first + bytes.size / block_size
-    is_among(targets, end - 1) and every place in first..end { is_among(targets, place) }
+    are_among(targets, first, bytes.size / block_size)
   }
 
-  proved require is_distinct(targets)
-  claim if succeeds { is_flushed() }
-  claim if succeeds { has_written(targets, contents, targets.size) }
+  claim if succeeds {
+    has_written(targets, contents, targets.size) and is_flushed()
+  }
 
   var start: Size = 0
   while start < targets.size {

@@ -6,7 +6,7 @@ import ../update { Digest }
 import ./index { Index }
 import ./plan { ImageBlocks, Plan }
 import ./problem { Problem }
-import ./state { Overlay }
+import ./state { Overlay, Progress }
 import ./view { View, scan_blocks }
 
 // An overlay whose payload is still arriving. The state doesn't mention it, so a power cut just
@@ -102,8 +102,16 @@ pub fn Incoming.finish(take self) -> Overlay {
   }
 }
 
+// Whether it covers the image, and reads only from the base and the overlay's stored blocks.
+spec fn is_index_of(found: Index, overlay: Overlay, image_blocks: Int) -> Bool {
+  found.lookup.block_count == image_blocks
+    and found.reads_below(image_blocks + overlay.stored_blocks)
+}
+
 // Returns none if the index is damaged.
 pub fn read_index(overlay: Overlay, image_blocks: ImageBlocks) -> Index? {
+  claim if succeeds and result is some(intact) { is_index_of(intact, overlay, image_blocks) }
+
   index_at = image_blocks + overlay.stored_blocks
   var bytes = List.filled(overlay.index_size.round_up(block_size), u8(0))
   BlockDevice.read(index_at, edit bytes)
@@ -115,6 +123,10 @@ pub fn read_index(overlay: Overlay, image_blocks: ImageBlocks) -> Index? {
 // Returns a view through the overlay, unless that no longer gives the new image. Copied and
 // unchanged blocks come from the base, so once the quick checksums have passed, it reads them all.
 pub fn read_if_intact(overlay: Overlay, image_blocks: ImageBlocks) -> View? {
+  claim if succeeds and result is some(intact) {
+    intact.progress == Progress {} and is_index_of(intact.index, overlay, image_blocks)
+  }
+
   claim if succeeds and result is some(intact) {
     last View.digest(checked) returned digest
       and digest == overlay.new_digest

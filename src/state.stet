@@ -1,7 +1,7 @@
 // How far an update has got. This is all that the updater remembers across a power cut.
 
 import bytes { Bytes }
-import ../device { blocks_for }
+import ../device { block_size, blocks_for }
 import ../update { Digest }
 import ./lookup { Block }
 import ./plan { ImageBlocks }
@@ -34,7 +34,11 @@ pub data Overlay {
 // `journaled` are in the journal, which follows the overlay.
 pub data Progress { merged: Block = 0, journaled: Block = 0 }
 
-pub fn Overlay.block_count(self) -> Int { @stored_blocks + blocks_for(@index_size) }
+pub fn Overlay.block_count(self) -> Int {
+  claim @index_size <= (result - @stored_blocks) * block_size < @index_size + block_size
+
+  @stored_blocks + blocks_for(@index_size)
+}
 
 // The block after the overlay's last.
 pub fn State.journal_at(self, overlay: Overlay) -> Int { @image_blocks + overlay.block_count() }

@@ -5,7 +5,7 @@ import sha256
 import ../device { BlockDevice, block_size }
 import ../update { Digest }
 import ./index { Index }
-import ./lookup { Source, nowhere }
+import ./lookup { Block, Source, nowhere }
 import ./state { Progress, State }
 
 // How many blocks a pass over a large part of the disk reads at a time.
@@ -47,10 +47,14 @@ pub spec fn place_at(index: Index, progress: Progress, journal_at: Int, block: I
 
 pub spec fn View.place(self, block: Int) -> Int { place_at(@index, @progress, @journal_at, block) }
 
+pub spec fn View.shows_base(self) -> Bool {
+  every block in 0..@block_count() { @place(block) == block }
+}
+
 // Whether this is the view that a saved state calls for.
 pub spec fn View.suits(self, saved: State) -> Bool {
   @block_count() == saved.image_blocks and match saved.phase {
-    :idle(_) | :staged(_, _) => every block in 0..saved.image_blocks { @place(block) == block }
+    :idle(_) | :staged(_, _) => @shows_base()
     :trial(overlay, _) | :rejected(overlay) =>
       @progress == Progress {} and @index.reads_below(saved.journal_at(overlay))
     :merging(overlay, progress) => @progress == progress
@@ -76,6 +80,14 @@ pub spec fn View.byte(self, disk: [u8], position: Int) -> u8 {
 }
 
 pub fn View.new(take index: Index) -> View { View { index } }
+
+// The view of an image that has no overlay.
+pub fn View.of_base(image_blocks: Block) -> View {
+  require image_blocks > 0
+  claim result.block_count() == image_blocks and result.shows_base()
+
+  View(Index.unchanged(image_blocks))
+}
 
 pub fn View.block_count(self) -> Size { @index.lookup.block_count }
 

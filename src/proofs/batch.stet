@@ -2,6 +2,50 @@
 
 part of batch
 
+pub spec fn is_among(blocks: [u32], block: Int) -> Bool {
+  opaque
+
+  any other in blocks { other == block }
+}
+
+pub spec fn are_among(blocks: [u32], first: Int, count: Int) -> Bool {
+  opaque
+
+  count > 0 and every block in first..first + count { is_among(blocks, block) }
+}
+
+pub spec fn is_distinct(blocks: [u32]) -> Bool {
+  opaque
+
+  every later in 0..blocks.size {
+    every earlier in 0..later { blocks[earlier] != blocks[later] }
+  }
+}
+
+// Whether the first `count` targets have been written, and no place has got any other bytes.
+pub spec fn has_written(targets: [u32], contents: [u8], count: Int) -> Bool {
+  (every slot, target in targets { slot >= count or was_written(target) })
+    and every BlockDevice.write(first, bytes) returned _ {
+      is_part(first, bytes, targets, contents)
+    }
+}
+
+// Whether a write gives some of the targets their blocks of `contents`, and touches nothing else.
+pub spec fn is_part(first: Int, bytes: [u8], targets: [u32], contents: [u8]) -> Bool {
+  opaque
+
+  (every place: Int {
+    if covers(first, bytes, place) { is_among(targets, place) }
+  })
+    and every slot, target in targets {
+      if covers(first, bytes, target) {
+        every offset in 0..block_size {
+          byte_at(bytes, target - first, offset) == byte_at(contents, slot, offset)
+        }
+      }
+    }
+}
+
 // The next `count` blocks of the order, in ascending order.
 pub spec fn targets_of(index: Index, merged: Int, count: Int) -> [u32] {
   require 0 <= merged <= merged + count <= index.order.size
@@ -18,7 +62,7 @@ proof fn targets_are_next(index: Index, merged: Int, count: Int) {
 }
 
 // Nothing is read from beyond the journal.
-pub proof fn places_are_in_use(index: Index, progress: Progress, journal_at: Int) {
+proof fn places_are_in_use(index: Index, progress: Progress, journal_at: Int) {
   claim if index.lookup.block_count <= journal_at and index.reads_below(journal_at) {
     every block in 0..index.lookup.block_count {
       place_at(index, progress, journal_at, block) < journal_at + progress.journaled
@@ -55,14 +99,44 @@ pub proof fn targets_are_unread(index: Index, progress: Progress, count: Size, j
   targets_are_next(index, merged, count)
 }
 
+// It's safe to write beyond what a state uses, or to targets that it doesn't read.
+pub proof fn safe_writes(index: Index, saved: State, targets: [u32]) {
+  require every block: Int {
+    if is_among(targets, block) { block < index.lookup.block_count }
+  }
+
+  claim if saved.phase is :merging(confirmed, progress)
+      and index.lookup.block_count == saved.image_blocks
+      and index.reads_below(saved.journal_at(confirmed)) {
+    every first: Int {
+      every count: Int {
+        if first >= saved.blocks_in_use()
+            or (are_among(targets, first, count)
+              and is_unread(index, progress, saved.journal_at(confirmed), targets)) {
+          spares(index, saved, first, count)
+        }
+      }
+    }
+  }
+
+  if saved.phase is :merging(confirmed, progress) {
+    places_are_in_use(index, progress, saved.journal_at(confirmed))
+  }
+
+  prove every first: Int {
+    every count: Int {
+      if are_among(targets, first, count) { is_among(targets, first + count - 1) }
+    }
+  }
+}
+
 // A block in the journal is read from its slot there, and no other block moves.
-pub proof fn journal_moves_targets(index: Index, merged: Block, count: Size, journal_at: Int) {
+proof fn journal_moves_targets(index: Index, merged: Block, count: Size, journal_at: Int) {
   spec targets = targets_of(index, merged, count)
   spec journaled = Progress { merged, journaled: count }
 
   require merged + count <= index.order.size
 
-  claim is_distinct(targets)
   claim every slot, target in targets {
     place_at(index, journaled, journal_at, target) == journal_at + slot
   }
@@ -77,7 +151,7 @@ pub proof fn journal_moves_targets(index: Index, merged: Block, count: Size, jou
 }
 
 // A merged block is read from the base, and no other block moves.
-pub proof fn merge_moves_targets(index: Index, merged: Block, count: Size, journal_at: Int) {
+proof fn merge_moves_targets(index: Index, merged: Block, count: Size, journal_at: Int) {
   spec targets = targets_of(index, merged, count)
   spec after = Progress { merged: merged + count }
 
@@ -101,6 +175,103 @@ pub proof fn merge_moves_targets(index: Index, merged: Block, count: Size, journ
   targets_are_next(index, merged, count)
 }
 
+// Whether `contents` has the bytes that `shown` has on `disk` for each of the targets.
+pub spec fn is_gathered(shown: View, disk: [u8], targets: [u32], contents: [u8]) -> Bool {
+  opaque
+
+  every slot, target in targets {
+    every offset in 0..block_size {
+      byte_at(contents, slot, offset) == byte_at(disk, shown.place(target), offset)
+    }
+  }
+}
+
+// Whether the next `count` blocks can be merged from this view, whose journal is empty or has them.
+pub spec fn is_next(shown: View, count: Int, journal_at: Int) -> Bool {
+  shown.progress.merged + count <= shown.index.order.size
+    and shown.block_count() <= journal_at
+    and shown.index.reads_below(journal_at)
+    and (shown.progress.journaled == 0
+      or (shown.progress.journaled == count and shown.journal_at == journal_at))
+}
+
+// Writing a batch to the journal leads to the state in which it's journaled.
+pub proof fn journal_step(shown: View, saved: State, targets: [u32], contents: [u8], at: Int) {
+  spec merged = shown.progress.merged
+
+  require is_next(shown, targets.size, at), shown.progress.journaled == 0
+  require targets == targets_of(shown.index, merged, targets.size)
+  require contents.size == targets.size * block_size
+  require saved.phase is :merging(confirmed, progress)
+    and saved.journal_at(confirmed) == at
+    and progress.merged == merged
+    and progress.journaled == targets.size
+
+  claim every block in 0..shown.block_count() {
+    place = saved_place(shown.index, saved, block)
+    place == shown.place(block) or covers(at, contents, place)
+  }
+
+  claim every disk: List<u8> {
+    if is_gathered(shown, disk, targets, contents) { agrees(shown, disk, saved, at, contents) }
+  }
+
+  journal_moves_targets(shown.index, merged, targets.size, at)
+  places_are_in_use(shown.index, shown.progress, at)
+  prove every block in 0..shown.block_count() {
+    place = saved_place(shown.index, saved, block)
+    (place == shown.place(block) and place < at)
+      or (at <= place < at + targets.size and targets[place - at] == block)
+  }
+}
+
+// Writing a batch to the base leads to the state in which it's merged, whatever the journal has.
+pub proof fn merge_step(shown: View, saved: State, targets: [u32], contents: [u8], at: Int) {
+  spec merged = shown.progress.merged
+  spec after = Progress { merged: merged + targets.size }
+
+  require is_next(shown, targets.size, at)
+  require targets == targets_of(shown.index, merged, targets.size)
+  require match saved.phase {
+    :merging(confirmed, progress) => progress == after and saved.journal_at(confirmed) == at
+    else => after.merged == shown.index.order.size
+  }
+
+  claim every block in 0..shown.block_count() {
+    place = saved_place(shown.index, saved, block)
+    place == shown.place(block) or is_among(targets, place)
+  }
+
+  claim every disk: List<u8> {
+    every first: Int {
+      every bytes: List<u8> {
+        if is_gathered(shown, disk, targets, contents)
+            and (first >= at or is_part(first, bytes, targets, contents)) {
+          agrees(shown, disk, saved, first, bytes)
+        }
+      }
+    }
+  }
+
+  merge_moves_targets(shown.index, merged, targets.size, at)
+  journal_moves_targets(shown.index, merged, targets.size, at)
+  targets_are_unread(shown.index, shown.progress, targets.size, at)
+  places_are_in_use(shown.index, after, at)
+  prove every block in 0..shown.block_count() {
+    saved_place(shown.index, saved, block) == place_at(shown.index, after, at, block)
+  }
+
+  prove every block in 0..shown.block_count() {
+    place = saved_place(shown.index, saved, block)
+    place < at
+      and if is_among(targets, block) {
+        place == block
+      } else {
+        place == shown.place(block) and not is_among(targets, place)
+      }
+  }
+}
+
 proof fn neighbors_are_a_part(targets: [u32], contents: [u8], start: Int, end: Int) {
   spec first = targets[start]
   spec bytes = contents[start * block_size..end * block_size]
@@ -108,7 +279,7 @@ proof fn neighbors_are_a_part(targets: [u32], contents: [u8], start: Int, end: I
   require 0 <= start < end <= targets.size, contents.size == targets.size * block_size
   require is_distinct(targets), every slot in start..end { targets[slot] == first + slot - start }
 
-  claim is_part(first, bytes, targets, contents)
+  claim is_part(first, bytes, targets, contents) and are_among(targets, first, end - start)
 
   prove every place in first..first + end - start { targets[start + place - first] == place }
   prove every slot, target in targets {
