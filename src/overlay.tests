@@ -11,3 +11,16 @@ test "the checksum is of all the blocks, however many pieces they're read in" {
   covered = BlockDevice.contents[2 * block_size..(2 + count) * block_size]
   expect checksum_of(2, count) == crc.crc32c(0, covered)
 }
+
+test "an overlay with a wrong checksum is refused before the image is read" {
+  staged = Overlay {
+    new_digest: [0; 32],
+    stored_blocks: 1,
+    stored_checksum: checksum_of(2, 1) ^ 1,
+    index_size: 12,
+    index_checksum: 0,
+  }
+
+  reads = BlockDevice.counts.reads
+  expect read_if_intact(staged, 2) is none and BlockDevice.counts.reads == reads + 1
+}

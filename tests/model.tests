@@ -178,6 +178,7 @@ fn live_through(seed: Int) {
       model = take_step(edit updater, model, edit rng)
       expect model.agrees_with(updater.status())
       expect shows(updater, model.visible())
+      expect updater.digest() == sha256.sha256(image_of(model.visible()))
       if model.stage is not :merging {
         expect BlockDevice.contents.starts_with(image_of(model.base))
       }

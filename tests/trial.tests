@@ -2,6 +2,7 @@ import sha256
 import ../device { BlockDevice, DiskError }
 import ../helpers { disk_with, image_of, shows, stage }
 import ../simdisk { SimDisk }
+import ../src/plan { Plan }
 import ../trialupdate { Problem, Updater }
 import ../update { diff }
 
@@ -120,6 +121,19 @@ test "a damaged index is reported, and the half-merged base isn't shown in its p
   BlockDevice.damage(index_at)
   expect Updater.boot() fails Problem.damaged
   expect Updater.open() fails Problem.damaged
+}
+
+test "so is damage to any byte of it, even one that leaves a safe index" {
+  var updater = Updater.boot()
+  updater.confirm()
+  (update, _) = diff(image_of(old_system), image_of(new_system))
+  for offset in 0..Plan(update.changes, old_system.size).index_bytes.size {
+    BlockDevice.damage(index_at + offset)
+    expect Updater.boot() fails Problem.damaged
+    BlockDevice.damage(index_at + offset)  // This flips the bit back.
+  }
+
+  expect shows(Updater.boot(), new_system)
 }
 
 type UnreadableOverlay {}
