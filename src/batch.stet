@@ -56,6 +56,7 @@ fn independent_count(places: Lookup, blocks: [u32]) -> Size {
 
   var sources = Set<Int>()
   for at, block in blocks {
+    // The blocks so far can go together, and `sources` has all that they read from the base.
     invariant is_independent(places, blocks[..at])
     invariant every earlier in 0..at {
       every source in 0..places.block_count {
@@ -137,6 +138,7 @@ pub fn write_to_base(targets: [u32], contents: [u8]) {
 
   var start: Size = 0
   while start < targets.size {
+    // The targets before `start` are done.
     invariant start <= targets.size and has_written(targets, contents, start)
 
     end = start + lookup.run_at(start, targets.size, at => :disk(targets[at])).count

@@ -74,6 +74,8 @@ pub fn Lookup.new(runs: [Run]) -> Lookup {
   for at, run in runs {
     invariant start == blocks_in(runs[..at]) and run_of.size == start and shifts.size == at
     invariant runs_before(run_of, start) == at
+
+    // The bits and the shifts are right for the runs so far.
     invariant marks(groups, run_of)
     invariant gives(shifts, run_of, runs[..at])
 

@@ -53,14 +53,6 @@ pub spec fn targets_of(index: Index, merged: Int, count: Int) -> [u32] {
   index.order[merged..merged + count].sorted()
 }
 
-proof fn targets_are_next(index: Index, merged: Int, count: Int) {
-  require 0 <= merged <= merged + count <= index.order.size
-  claim every block: Int {
-    is_among(targets_of(index, merged, count), block)
-      == any at in merged..merged + count { index.order[at] == block }
-  }
-}
-
 // Nothing is read from beyond the journal.
 proof fn places_are_in_use(index: Index, progress: Progress, journal_at: Int) {
   claim if index.lookup.block_count <= journal_at and index.reads_below(journal_at) {
@@ -95,8 +87,6 @@ pub proof fn targets_are_unread(index: Index, progress: Progress, count: Size, j
   claim if is_independent(index.lookup, index.order[merged..merged + count]) {
     is_unread(index, Progress { merged }, journal_at, targets)
   }
-
-  targets_are_next(index, merged, count)
 }
 
 // It's safe to write beyond what a state uses, or to targets that it doesn't read.
@@ -118,16 +108,6 @@ pub proof fn safe_writes(index: Index, saved: State, targets: [u32]) {
       }
     }
   }
-
-  if saved.phase is :merging(confirmed, progress) {
-    places_are_in_use(index, progress, saved.journal_at(confirmed))
-  }
-
-  prove every first: Int {
-    every count: Int {
-      if are_among(targets, first, count) { is_among(targets, first + count - 1) }
-    }
-  }
 }
 
 // A block in the journal is read from its slot there, and no other block moves.
@@ -146,8 +126,6 @@ proof fn journal_moves_targets(index: Index, merged: Block, count: Size, journal
       or place_at(index, journaled, journal_at, block)
         == place_at(index, Progress { merged }, journal_at, block)
   }
-
-  targets_are_next(index, merged, count)
 }
 
 // A merged block is read from the base, and no other block moves.
@@ -171,8 +149,6 @@ proof fn merge_moves_targets(index: Index, merged: Block, count: Size, journal_a
       place_at(index, after, journal_at, block) == block
     }
   }
-
-  targets_are_next(index, merged, count)
 }
 
 // Whether `contents` has the bytes that `shown` has on `disk` for each of the targets.
@@ -215,14 +191,6 @@ pub proof fn journal_step(shown: View, saved: State, targets: [u32], contents: [
   claim every disk: List<u8> {
     if is_gathered(shown, disk, targets, contents) { agrees(shown, disk, saved, at, contents) }
   }
-
-  journal_moves_targets(shown.index, merged, targets.size, at)
-  places_are_in_use(shown.index, shown.progress, at)
-  prove every block in 0..shown.block_count() {
-    place = saved_place(shown.index, saved, block)
-    (place == shown.place(block) and place < at)
-      or (at <= place < at + targets.size and targets[place - at] == block)
-  }
 }
 
 // Writing a batch to the base leads to the state in which it's merged, whatever the journal has.
@@ -255,7 +223,6 @@ pub proof fn merge_step(shown: View, saved: State, targets: [u32], contents: [u8
 
   merge_moves_targets(shown.index, merged, targets.size, at)
   journal_moves_targets(shown.index, merged, targets.size, at)
-  targets_are_unread(shown.index, shown.progress, targets.size, at)
   places_are_in_use(shown.index, after, at)
   prove every block in 0..shown.block_count() {
     saved_place(shown.index, saved, block) == place_at(shown.index, after, at, block)

@@ -86,11 +86,6 @@ spec fn adds_run(run_of: [Int], longer: [Int]) -> Bool {
   }
 }
 
-proof fn sets_one_bit(starts: u32, bit: Int, other: Int) {
-  require 0 <= bit < group_size, 0 <= other < group_size
-  claim has_bit(starts | (u32(1) << bit), other) == (other == bit or has_bit(starts, other))
-}
-
 proof fn counts_one_more_bit(starts: u32, bit: Int) {
   require 0 <= bit < group_size
   claim starts_up_to(starts, bit)
@@ -113,12 +108,6 @@ proof fn marks_next_run(before: [Group], groups: [Group], run_of: [Int], longer:
   }
 
   claim marks(groups, longer)
-
-  prove every block in 0..groups.size * group_size {
-    is_start(groups, block) == (block == start or is_start(before, block))
-  } by {
-    sets_one_bit(before[block / group_size].starts, start % group_size, block % group_size)
-  }
 }
 
 proof fn gives_next_run(before: [i32], shifts: [i32], run_of: [Int], longer: [Int], runs: [Run]) {
