@@ -21,6 +21,6 @@ test "an overlay with a wrong checksum is refused before the image is read" {
     index_checksum: 0,
   }
 
-  reads = BlockDevice.counts.reads
-  expect read_if_intact(staged, 2) is none and BlockDevice.counts.reads == reads + 1
+  expect read_if_intact(staged, 2) is none
+  expect BlockDevice.read.calls.map(call => call.args.first) == [2, 2]  // Once for each checksum.
 }
