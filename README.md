@@ -40,14 +40,14 @@ This prints `idle(installed), and the first byte is 2`. demo/main.stet goes on t
 | Call | What it does |
 |-|-|
 | `Updater.format(image_blocks)` | Adopts the disk's first blocks as the base image, and forgets any update. |
-| `Updater.boot()` | Chooses the image to run. It spends one of an update's tries, or discards the update. |
-| `Updater.open()` | Opens the image that the last boot chose, without spending a try. |
+| `Updater.boot()` | Chooses the image to run. It spends one of an update's tries and checks the new image, or discards the update. |
+| `Updater.open()` | Opens the image that the last boot chose, without spending a try. It checks an unconfirmed one again. |
 | `read(offset, edit out)` | Reads any bytes of that image. |
 | `status()`, `digest()` | Say how far an update has got or how the last one ended, and give the image's SHA-256. |
 | `begin(update, tries = 3)` | Accepts an update, unless it's malformed, is for another image or won't fit. |
 | `receive(payload)` | Takes the replaced blocks' bytes, in pieces of any size. |
 | `finish()` | Checks the whole new image against its digest, and stages it for the next boot. |
-| `confirm()` | Accepts the update that's on trial. There's no way back after this. |
+| `confirm()` | Checks and accepts the update that's on trial. There's no way back after this. |
 | `discard()` | Gives up on an update that hasn't been confirmed. |
 | `merge_batch(max_blocks = 256)` | Merges the next batch. |
 
@@ -69,24 +69,42 @@ bench/main.stet takes an image's size in MiB. These are its results for 4096, on
 
 | Update | Lookup table | Random block read, base | Through the overlay | `finish` | Trial boot | Merge |
 |-|-|-|-|-|-|-|
-| 5% replaced, and most of the rest shifted | 281 KiB | 0.5 µs | 0.5 µs | 3.7 s | 28 ms | 1.7 s |
-| Everything shifted by one block | 256 KiB | 0.6 µs | 0.5 µs | 4.0 s | 5 ms | 2.0 s |
-| Every block shuffled | 4.2 MiB | 0.5 µs | 0.7 µs | 4.2 s | 90 ms | 2.2 s |
+| 5% replaced, and most of the rest shifted | 281 KiB | 0.5 µs | 0.5 µs | 3.7 s | 4.9 s | 1.7 s |
+| Everything shifted by one block | 256 KiB | 0.6 µs | 0.5 µs | 4.0 s | 4.1 s | 2.0 s |
+| Every block shuffled | 4.2 MiB | 0.5 µs | 0.7 µs | 4.2 s | 4.2 s | 2.2 s |
+
+A trial boot reads the whole new image to check its digest, since most of it comes from the base. So do `confirm`, and `open` until the update is confirmed or gone. Other boots read only the state and, during a merge, the index.
 
 ## What's proved
-- Only `merge_batch` writes to the base image, and only during a merge. `boot` and `open` write only to the disk's last two blocks.
-- Only `confirm` starts a merge, and only for an update that's on trial and has just passed the check of its overlay. No boot abandons a merge.
-- `begin` never uses the disk, and changes nothing when it refuses. An update that it accepts fits, so writing its overlay never reaches the state or runs off the disk.
-- A boot only enters a trial after it has saved that there's one try fewer, and never once there are none. Which image it then reads is only tested.
-- An index is only accepted if its order covers every changed block once, and never overwrites a block that a later copy needs. So the planner's order is checked on every call, and the planner itself is only tested.
-- A batch that's chosen to go without the journal has none of its own sources in it.
+The proofs cover calls that return or fail. They take it that the disk keeps the promises in device.stet, and that one `Updater` uses it at a time.
 
-The last two take the lookup table's answers as given.
+**Reads**
+- A read is refused only if it's outside the image. Unless the disk fails, it gives each byte from the place that the index and the saved state call for: the base, the overlay, the journal, or zeros. That's just the base unless an update is running or merging.
+- The lookup table gives each block the place that a plain search of the index's runs would.
+- Between boots, only a merge changes where reads go.
+
+**Power cuts in a merge.** Each step is proved to keep the image that reads gave before it, for any update, batch size and point of failure:
+- No write touches the overlay, or a block that reads need in the last saved state. So a cut or a torn write can't change that state's image.
+- A new state is only saved once every block that it moves has been written to its new place, with the bytes that reads gave for it, and flushed. So the new state has the same image.
+- The state's two copies are written and flushed one after the other. Once a save has failed, that `Updater` writes nothing more.
+- `boot` and `open` go on from the state that they load, with that state's index. No boot abandons a merge.
+- Each `merge_batch` that succeeds gets further, and the last records the update's digest.
+
+These are claims about one call each. That they add up to a whole merge also needs the state and the index to read back from the disk as they were, which is only tested.
+
+**Before a merge**
+- Only `merge_batch` writes to the base image, and only during a merge. `boot` and `open` write only to the disk's last two blocks, and nothing writes to an overlay that's staged or running.
+- `boot` and `open` only show an unconfirmed update whose image has just been found to have the update's digest. Only `confirm` starts a merge, and only for an update that's on trial and has just passed the same check. Working out that digest is only tested.
+- `begin` never uses the disk, and changes nothing when it refuses. An update that it accepts fits, so writing its overlay never reaches the state or runs off the disk.
+- A boot only enters a trial after it has saved that there's one try fewer, and never once there are none. A boot that discards an update reads the base again.
+- An index is only accepted if its order covers every changed block once and no other, and never overwrites a block that a later copy needs. So the planner's order is checked on every call, and the planner itself is only tested.
 
 ## What's only tested
-- That every read gives the new image once merging begins. Tests cut the power at every write and flush of a merge, with lost, torn and scrambled blocks. Others run random updates and repeated faults beside a model that keeps two whole images.
-- That the state survives torn writes, and damage to either of its copies.
-- That the lookup table agrees with a plain list, that `diff` gives the new image, and that an update which fits exactly is accepted.
-- That a wrong payload or a damaged overlay is noticed, and that the old image then boots, as it does when the tries run out.
+- That loading the state gives the last one saved, or the one that was being saved, after torn writes or damage to either copy. Also that an index reads back as it was written.
+- Whole updates from end to end. Tests cut the power at every write and flush, with lost, torn and scrambled blocks. Others run random updates and repeated faults beside a model that keeps two whole images, or read from several tasks during a merge.
+- That the digest and the checksums cover every block. So a wrong payload, or damage to the overlay or to a base block that the new image reads, is noticed.
+- That `diff` and the planner give the new image, that an update which fits exactly is accepted, and that one which is intact is booted and can be confirmed.
+- The simulated disk.
 
-The image's digest is checked by `finish`, and the overlay's checksums at each trial boot and by `confirm`. After that only the index's is. So a stored block that wears out after confirmation isn't noticed, just as one in the base wouldn't be.
+## What's checked as it runs
+The image's digest is checked by `finish`, at each trial boot, by `open` until the update is confirmed, and by `confirm`. After that only the index's checksum is. So a block that wears out after confirmation isn't noticed, in the overlay or in the base, and nor is one that wears out under a running trial until the next check.
