@@ -80,14 +80,14 @@ The proofs cover calls that return or fail. They take it that the disk keeps the
 
 **Reads**
 - A read is refused only if it's outside the image. Unless the disk fails, it gives each byte from the place that the index and the saved state call for: the base, the overlay, the journal, or zeros. That's just the base unless an update is running or merging.
-- The lookup table gives each block the place that a plain search of the index's runs would.
+- The lookup table gives each block the place that a plain search of the runs that it was built from would.
 - Between boots, only a merge changes where reads go.
 
 **Power cuts in a merge.** Each step is proved to keep the image that reads gave before it, for any update, batch size and point of failure:
 - No write touches the overlay, or a block that reads need in the last saved state. So a cut or a torn write can't change that state's image.
 - A new state is only saved once every block that it moves has been written to its new place, with the bytes that reads gave for it, and flushed. So the new state has the same image.
 - The state's two copies are written and flushed one after the other. Once a save has failed, that `Updater` writes nothing more.
-- `boot` and `open` go on from the state that they load, with that state's index. No boot abandons a merge.
+- During a merge, `boot` and `open` go on from the state that they load, with that state's index.
 - Each `merge_batch` that succeeds gets further, and the last records the update's digest.
 
 These are claims about one call each. That they add up to a whole merge also needs the state and the index to read back from the disk as they were, which is only tested.

@@ -147,6 +147,7 @@ pub fn Updater.boot() -> Updater fails DiskError | Problem uses BlockDevice {
   claim if succeeds {
     last mirror.load returned found
       and (result.state.phase is :merging(_, _)) == (found.phase is :merging(_, _))
+      and (found.phase is not :merging(_, _) or result.state == found)
   }
 
   // It only boots on trial once it has saved that there's one try fewer.
