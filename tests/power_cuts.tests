@@ -2,7 +2,7 @@
 import ../device { BlockDevice, DiskError }
 import ../helpers { confirmed, disk_with, image_of, shows }
 import ../simdisk { Cut, SimDisk }
-import ../trialupdate { Updater }
+import ../trialupdate { Problem, Updater }
 
 // Each run provides a disk of its own. This tells the helpers what kind it is.
 with BlockDevice = SimDisk.new(0)
@@ -19,7 +19,7 @@ fn merge_all(edit updater: Updater) {
 }
 
 // Returns whether the power was cut, which it is unless the work needs no more than `calls`.
-fn is_cut_short(calls: Size, cut: Cut, work: fn() fails DiskError | trialupdate.Problem) -> Bool {
+fn is_cut_short(calls: Size, cut: Cut, work: fn() fails DiskError | Problem) -> Bool {
   BlockDevice.fail_after(calls)
   work() catch DiskError(_) {
     BlockDevice.cut_power(cut)
@@ -28,6 +28,23 @@ fn is_cut_short(calls: Size, cut: Cut, work: fn() fails DiskError | trialupdate.
 
   BlockDevice.recover()
   false
+}
+
+test "a cut while a fresh image is formatted leaves that whole image, or no record of one" {
+  cut = Cut.mixed(u32(each(0..20)))
+  var calls: Size = 0
+  loop {
+    with BlockDevice = SimDisk.new(old_system.size + 4) {
+      BlockDevice.write(0, image_of(old_system))  // It's still in the disk's cache.
+      was_cut = is_cut_short(calls, cut, () => { _ = Updater.format(old_system.size) })
+      BlockDevice.cut_power(cut)
+      is_whole = shows(Updater.boot(), old_system) catch Problem(:not_formatted) { was_cut }
+      expect is_whole
+      if not was_cut { return }
+    }
+
+    calls += 1
+  }
 }
 
 test "a cut before confirmation leaves the base alone, and boots one whole image" {
