@@ -28,11 +28,14 @@ pub port BlockDevice {
   flush() fails DiskError
 }
 
-// Whether every write so far is sure to survive a power cut.
+// Whether every write that this call has made so far is sure to survive a power cut.
 internal spec fn is_flushed() -> Bool {
   BlockDevice.write never failed
     and after BlockDevice.write(_, _) returned _ { BlockDevice.flush returned _ }
 }
+
+// Whether that's also so of the writes from before this call.
+internal spec fn is_all_flushed() -> Bool { BlockDevice.flush returned _ and is_flushed() }
 
 // Returns the number of blocks that it takes to hold this many bytes.
 pub fn blocks_for(bytes: Size) -> Size { bytes.ceil_div(block_size) }

@@ -77,6 +77,12 @@ pub unique type Updater {
         and (not (old self).is_sound() or saved.blocks_in_use() <= at)
     }
   }
+  // A state never reaches the disk ahead of the blocks that it describes.
+  claim every pub method except [begin] {
+    before mirror.save(_, saved) {
+      if saved.phase is :staged(_, _) { device.is_all_flushed() } else { device.is_flushed() }
+    }
+  }
   // Reads always go by the saved state, and between boots only a merge changes where they go.
   claim every pub method {
     if (old self).is_sound() { @is_sound() }
@@ -119,7 +125,7 @@ spec fn Updater.has_checked_overlay(self) -> Bool {
 // for a disk that has just been imaged, since it forgets any update, even one that's half merged.
 pub fn Updater.format(image_blocks: Int) -> Updater fails DiskError | Problem uses BlockDevice {
   claim before BlockDevice.write(first, _) { first >= image_blocks }
-  claim before mirror.save(_, saved) { saved.phase is :idle(_) }
+  claim before mirror.save(_, saved) { saved.phase is :idle(_) and device.is_all_flushed() }
   claim if succeeds { result.state.phase is :idle(_) and result.is_sound() }
 
   state_at = find_state()
@@ -135,6 +141,7 @@ pub fn Updater.format(image_blocks: Int) -> Updater fails DiskError | Problem us
 // discards the update if it has none left, or has been rejected or damaged.
 pub fn Updater.boot() -> Updater fails DiskError | Problem uses BlockDevice {
   claim before BlockDevice.write(first, _) { is_state_block(first) }
+  claim before mirror.save(_, _) { device.is_all_flushed() }
   claim if succeeds { result.is_sound() and result.has_checked_overlay() }
 
   // It never confirms an update, and never gives up on one that has been confirmed.
@@ -357,7 +364,6 @@ pub fn Updater.merge_batch(edit self, max_blocks: BatchBlocks = 256) fails DiskE
 
   // A state is only saved once the disk is sure to show the same image in that state.
   claim before BlockDevice.read(_, _) { BlockDevice.write never called }
-  claim before mirror.save(_, _) { device.is_flushed() }
   claim before mirror.save(_, saved) {
     if (old self).is_sound() { batch.has_moved(old @view, saved) }
   }
