@@ -39,7 +39,7 @@ This prints `idle(installed), and the first byte is 2`. demo/main.stet goes on t
 ## The calls
 | Call | What it does |
 |-|-|
-| `Updater.format(image_blocks)` | Adopts the disk's first blocks as the base image, and forgets any update. |
+| `Updater.format(image_blocks)` | Flushes the disk, adopts its first blocks as the base image, and forgets any update. |
 | `Updater.boot()` | Chooses the image to run. It spends one of an update's tries and checks the new image, or discards the update. |
 | `Updater.open()` | Opens the image that the last boot chose, without spending a try. It checks an unconfirmed one again. |
 | `read(offset, edit out)` | Reads any bytes of that image. |

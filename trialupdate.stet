@@ -131,6 +131,7 @@ pub fn Updater.format(image_blocks: Int) -> Updater fails DiskError | Problem us
   state_at = find_state()
   if not 1 <= image_blocks <= state_at { fail Problem.bad_size }
 
+  BlockDevice.flush()  // The image may still be in the disk's cache.
   base = View.of_base(image_blocks)
   fresh = State { image_blocks, base_digest: base.digest(), phase: :idle(:no_update) }
   mirror.save(state_at, fresh)
