@@ -84,7 +84,7 @@ The proofs cover calls that return or fail. They take it that the disk keeps the
 - Between boots, only a merge changes where reads go.
 
 **Power cuts in a merge.** Each step is proved to keep the image that reads gave before it, for any update, batch size and point of failure:
-- No write touches the overlay, or a block that reads need in the last saved state. So a cut or a torn write can't change that state's image.
+- No write touches the overlay, or a block that reads need in the last saved state, and only a save writes to the state's blocks. So a cut or a torn write can't change that state's image.
 - A new state is only saved once every block that it moves has been written to its new place, with the bytes that reads gave for it, and flushed. So the new state has the same image.
 - The state's two copies are written and flushed one after the other. Once a save has failed, that `Updater` writes nothing more.
 - During a merge, `boot` and `open` go on from the state that they load, with that state's index.

@@ -363,6 +363,22 @@ pub fn Updater.merge_batch(edit self, max_blocks: BatchBlocks = 256) fails DiskE
     }
   }
 
+  // Nor can it hurt the state, which only a save writes to.
+  claim never uses BlockDevice.write except [
+    batch.write_to_journal,
+    batch.write_to_base,
+    mirror.save,
+  ]
+  claim before batch.write_to_journal(first, contents) {
+    first + contents.size / block_size <= old @state_at
+  }
+
+  claim before batch.write_to_base(targets, _) {
+    if (old self).is_sound() {
+      every target in targets { target < old @state.image_blocks }
+    }
+  }
+
   // A state is only saved once the disk is sure to show the same image in that state.
   claim before BlockDevice.read(_, _) { BlockDevice.write never called }
   claim before mirror.save(_, saved) {
@@ -425,8 +441,7 @@ pub fn Updater.merge_batch(edit self, max_blocks: BatchBlocks = 256) fails DiskE
   }
 
   if chosen.needs_journal {
-    BlockDevice.write(journal_at, @buffer[..size])
-    BlockDevice.flush()
+    batch.write_to_journal(journal_at, @buffer[..size])
     journaled = Progress { ..progress, journaled: chosen.count }
     spec next_state = State { ..@state, phase: :merging(confirmed, journaled) }
     proof if is_sound {

@@ -124,6 +124,14 @@ pub spec fn has_moved(shown: View, saved: State) -> Bool {
   }
 }
 
+// Writes `contents` to the journal, and flushes.
+pub fn write_to_journal(journal_at: Size, contents: [u8]) {
+  claim before BlockDevice.write(first, bytes) { first == journal_at and bytes == contents }
+
+  BlockDevice.write(journal_at, contents)
+  BlockDevice.flush()
+}
+
 // Writes each block of `contents` to its target, and flushes. Neighbors share one disk write.
 pub fn write_to_base(targets: [u32], contents: [u8]) {
   require contents.size == targets.size * block_size

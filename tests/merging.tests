@@ -92,6 +92,14 @@ test "with no room for a journal, it's merged a block at a time" {
   }
 }
 
+test "a small journal stays clear of the state after a larger batch that didn't need it" {
+  // The first batch has seven blocks. The rest of the shift then fills a journal of three.
+  with BlockDevice = disk_with("abcdefghijkl", 4) {
+    var updater = confirmed("abcdefghijkl", "llllllhijkkl")
+    expect merge_while_reading(edit updater, "llllllhijkkl", 256) == 2
+  }
+}
+
 test "a batch in the journal is finished whole, even if the next call asks for less" {
   var updater = confirmed(old_system, "Xabcdefg")
 
