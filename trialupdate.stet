@@ -88,6 +88,7 @@ pub unique type Updater {
     if (old self).is_sound() { @is_sound() }
   }
   claim every pub method except [merge_batch] { identical(@view, old @view) }
+  claim every pub method except [merge_batch] { @state.base_digest == old @state.base_digest }
   // An overlay that's staged or running isn't written to.
   claim every pub method except [merge_batch] {
     before BlockDevice.write(first, _) { old @state.phase is :idle(_) or first >= old @state_at }
@@ -95,6 +96,16 @@ pub unique type Updater {
   // Only a merge writes to the base image.
   claim every pub method except [merge_batch] {
     before BlockDevice.write(first, _) { first >= old @state.image_blocks }
+  }
+  // An update never gets a try back, and one that has been rejected stays so until the next boot.
+  claim every pub method except [finish] {
+    @state.phase.boots_allowed() <= (old @state.phase).boots_allowed()
+  }
+  claim every pub method except [finish] {
+    before mirror.save(_, saved) {
+      saved.phase.boots_allowed() <= (old @state.phase).boots_allowed()
+        and (old @state.phase is not :rejected(_) or saved == old @state)
+    }
   }
   // Only a confirmation starts a merge, in memory or on the disk.
   claim every pub method except [confirm] {
@@ -163,6 +174,24 @@ pub fn Updater.boot() -> Updater fails DiskError | Problem uses BlockDevice {
     last mirror.load returned found
       and tries_left == found.phase.boots_allowed() - 1
       and any mirror.save(_, saved) returned _ { saved.phase == result.state.phase }
+  }
+
+  // Otherwise it boots the base or a merge, so an update can't run without spending a try.
+  claim if succeeds {
+    result.state.phase is :idle(_) | :trial(_, _) | :merging(_, _)
+  }
+
+  // It goes by the state that's on the disk, and changes nothing there but the phase.
+  claim before mirror.save(_, saved) {
+    last mirror.load returned found and saved == State { ..found, phase: saved.phase }
+  }
+
+  claim if succeeds {
+    if mirror.save never called {
+      last mirror.load returned found and result.state == found
+    } else {
+      last mirror.save(_, saved) returned _ and result.state == saved
+    }
   }
 
   var updater = Updater.load()
@@ -320,6 +349,10 @@ pub fn Updater.finish(edit self) fails DiskError | Problem uses BlockDevice {
 // Gives up on an update that hasn't been confirmed. If it's running, reads go on giving its image
 // until the next boot.
 pub fn Updater.discard(edit self) fails DiskError | Problem uses BlockDevice {
+  claim if succeeds {
+    @incoming is none and @state.phase is :idle(_) | :rejected(_)
+  }
+
   @check_writable()
   if @incoming.take() is not none { return }
   @enter(@state.phase.after_discard() else fail Problem.wrong_phase)

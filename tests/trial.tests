@@ -92,7 +92,7 @@ test "a download can be abandoned" {
 
 test "a running update that's discarded stays readable until the next boot" {
   var updater = Updater.boot()
-  updater.discard()
+  for _ in 0..each(1, 2) { updater.discard() }
   expect updater.status() == :rejected
   expect shows(updater, new_system) and shows(Updater.open(), new_system)
   expect updater.confirm() fails Problem.wrong_phase
