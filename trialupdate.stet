@@ -97,6 +97,10 @@ pub unique type Updater {
   claim every pub method except [merge_batch] {
     before BlockDevice.write(first, _) { first >= old @state.image_blocks }
   }
+  // Once it's staged, an update keeps its overlay and its digest until it's gone.
+  claim every pub method except [finish] {
+    before mirror.save(_, saved) { saved.phase.follows(old @state.phase) }
+  }
   // An update never gets a try back, and one that has been rejected stays so until the next boot.
   claim every pub method except [finish] {
     @state.phase.boots_allowed() <= (old @state.phase).boots_allowed()
@@ -183,7 +187,9 @@ pub fn Updater.boot() -> Updater fails DiskError | Problem uses BlockDevice {
 
   // It goes by the state that's on the disk, and changes nothing there but the phase.
   claim before mirror.save(_, saved) {
-    last mirror.load returned found and saved == State { ..found, phase: saved.phase }
+    last mirror.load returned found
+      and saved == State { ..found, phase: saved.phase }
+      and saved.phase.follows(found.phase)
   }
 
   claim if succeeds {
@@ -306,6 +312,12 @@ pub fn Updater.status(self) -> Status {
 pub fn Updater.begin(edit self, update: Update, tries: Tries = 3) fails Problem {
   claim never uses BlockDevice
   claim if fails { identical(self, old self) }
+  claim if succeeds {
+    update.old_digest == @state.base_digest
+      and @incoming is some(incoming)
+      and incoming.new_digest == update.new_digest
+      and incoming.tries == tries
+  }
 
   @check_writable()
   if @status() is not :idle(_) { fail Problem.wrong_phase }
@@ -322,6 +334,9 @@ pub fn Updater.begin(edit self, update: Update, tries: Tries = 3) fails Problem 
 // dropped, and has to be begun again.
 pub fn Updater.receive(edit self, payload: [u8]) fails DiskError | Problem uses BlockDevice {
   claim before BlockDevice.write(first, bytes) { first + bytes.size / block_size <= old @state_at }
+  claim if @incoming is some(now) {
+    old @incoming is some(begun) and now.new_digest == begun.new_digest and now.tries == begun.tries
+  }
 
   if @status() is :receiving(bytes_left) and payload.size > bytes_left {
     fail Problem.payload_too_long
@@ -338,6 +353,14 @@ pub fn Updater.finish(edit self) fails DiskError | Problem uses BlockDevice {
   // The overlay never runs into the state, which is only written once the overlay is finished.
   claim before BlockDevice.write(first, bytes) {
     first + bytes.size / block_size <= old @state_at or Incoming.finish returned _
+  }
+
+  // It stages the update with the digest and the tries that `begin` was given.
+  claim before mirror.save(_, saved) {
+    old @incoming is some(begun)
+      and saved.phase is :staged(staged, tries)
+      and staged.new_digest == begun.new_digest
+      and tries == begun.tries
   }
 
   if @status() is :receiving(bytes_left) and bytes_left > 0 { fail Problem.payload_too_short }

@@ -14,8 +14,8 @@ import ./view { View, scan_blocks }
 pub type Incoming {
   pub readonly image_blocks: ImageBlocks,
   pub readonly tries: u8,
+  pub readonly new_digest: Digest,
   plan: Plan,
-  new_digest: Digest,
   written_blocks: Size = 0,
   // The start of the next block.
   partial: List<u8> = [],

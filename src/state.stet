@@ -60,6 +60,15 @@ pub fn Phase.live_overlay(self) -> Overlay? {
   }
 }
 
+// Whether this phase has the same update as an earlier one, or none.
+pub spec fn Phase.follows(self, earlier: Phase) -> Bool {
+  self is :idle(_) or @overlay() == earlier.overlay()
+}
+
+spec fn Phase.overlay(self) -> Overlay? {
+  if self is :staged(overlay, _) { overlay } else { @live_overlay() }
+}
+
 // How many more times an update can be booted if it's never confirmed.
 pub spec fn Phase.boots_allowed(self) -> Int {
   if self is :staged(_, tries) | :trial(_, tries) { tries } else { 0 }
