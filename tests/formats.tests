@@ -1,0 +1,89 @@
+// Samples of what's on laptops' disks, and of what the school sends them. An update may replace
+// the updater itself, so each version has to read what the one before wrote. Don't change them.
+import bytes
+import codec
+import sha256
+import ../device { BlockDevice, block_size }
+import ../helpers { image_of, shows }
+import ../simdisk { SimDisk }
+import ../trialupdate { Updater }
+import ../update { Update, diff }
+
+const old_system = "abcdefgh"
+const new_system = "Xabcd.hg"
+
+const sample_update = """
+  83a02f573163ec5820f0ad1ac5b1f2fb1b8f07c6e4b00d7c05517d018f2d7de65846d7c9ba7b61d2d958200be52ccbf0
+  65040195f81c2828ae1addf61e97087d75739926622d50ae218532a5037c53c09045e4c01da00001c1d16a000104c0a8
+  d70501c1d16a070601c1d16a060701
+  """
+
+const sample_index = """
+  050000000100000008000000040000000000000001000000ffffffff0100000009000000010000000600000004000000
+  01000000070000000700000000000000000000000500000006
+  """
+
+const staged_state = """
+  545249414c555044afb41269680000008355db78e896ed58200be52ccbf065040195f81c2828ae1addf61e97087d7573
+  9926622d50ae218532c24b0f85ec05a02fb583d0e32bfa184c5820f0ad1ac5b1f2fb1b8f07c6e4b00d7c05517d018f2d
+  7de65846d7c9ba7b61d2d91b457be7101befff3844020308
+  """
+
+// One block has been merged, and the next three are in the journal.
+const merging_state = """
+  545249414c5550441af661a56e0000008355db78e896ed58200be52ccbf065040195f81c2828ae1addf61e97087d7573
+  9926622d50ae218532c2285585ec05a02fb583d0e32bfa184c5820f0ad1ac5b1f2fb1b8f07c6e4b00d7c05517d018f2d
+  7de65846d7c9ba7b61d2d91b457be7101befff38440282ed0c49a3030108
+  """
+
+fn from_hex(hex: Str) -> List<u8> {
+  codec.from_hex(hex.replace("\n", "")) else panic("the sample isn't hex")
+}
+
+fn block_of(hex: Str) -> List<u8> {
+  var block = from_hex(hex)
+  block.grow_to(block_size, 0)
+  block
+}
+
+// The overlay has X, the h that breaks the swap, and the index.
+fn sample_disk(base: Str, journal: Str, state: Str) -> SimDisk {
+  overlay = image_of("Xh") + block_of(sample_index)
+  contents = image_of(base) + overlay + image_of(journal) + block_of(state) + block_of(state)
+  SimDisk.new(contents.size / block_size, contents)
+}
+
+// Each run provides a disk of its own. This tells the helpers what kind it is.
+with BlockDevice = SimDisk.new(0)
+
+fn expect_merges(edit updater: Updater) {
+  while updater.status() is :merging(_) {
+    expect shows(updater, new_system)
+    updater.merge_batch()
+  }
+
+  expect BlockDevice.contents.starts_with(image_of(new_system))
+  expect updater.digest() == sha256.sha256(image_of(new_system))
+}
+
+test "an update from an earlier version can be read" {
+  (update, _) = diff(image_of(old_system), image_of(new_system))
+  expect bytes.try_decode<Update>(from_hex(sample_update)) == update
+}
+
+test "one that an earlier version staged is booted and merged" {
+  with BlockDevice = sample_disk(old_system, "....", staged_state) {
+    var updater = Updater.boot()
+    expect updater.status() == :trial(2)
+    updater.confirm()
+    expect_merges(edit updater)
+  }
+}
+
+test "a merge that an earlier version left in the journal is finished" {
+  with BlockDevice = sample_disk("a???dfgh", "abc.", merging_state) {
+    var updater = Updater.boot()
+    expect updater.status() == :merging(7)
+    expect_merges(edit updater)
+  }
+}
