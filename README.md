@@ -104,7 +104,7 @@ These are claims about one call each. That they add up to a whole merge also nee
 
 ## What's only tested
 - That loading the state gives the last one saved, or the one that was being saved, after torn writes or damage to either copy. Also that an index reads back as it was written.
-- Whole updates from end to end. Tests cut the power at every write and flush, with lost, torn and scrambled blocks. Others run random updates and repeated faults beside a model that keeps two whole images, or read from several tasks during a merge.
+- Whole updates from end to end. Tests cut the power at every write and flush, with lost, torn and scrambled blocks. Others fail each read, write and flush once, run random updates and repeated faults beside a model that keeps two whole images, or read from several tasks during a merge.
 - That the digest and the checksums cover every block. So a wrong payload, or damage to the overlay or to a base block that the new image reads, is noticed.
 - That `diff` and the planner give the new image, that an update which fits exactly is accepted, and that one which is intact is booted and can be confirmed.
 - The simulated disk.

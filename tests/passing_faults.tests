@@ -1,0 +1,85 @@
+// Fails each disk call of a whole update in turn, reads included, with a disk that works again at
+// once. SimDisk can't show this, since it fails every call after the first, and never a read alone.
+import ../device { BlockDevice, DiskError }
+import ../helpers { disk_with, image_of, shows, stage }
+import ../simdisk { SimDisk }
+import ../trialupdate { Problem, Updater }
+
+// Each run provides a disk of its own. This tells the helpers what kind it is.
+with BlockDevice = SimDisk.new(0)
+
+const old_system = "abcdefgh"
+const noise = u8(0xa5)
+
+// It fails one call, and leaves noise in all that the call covers.
+shared type Glitch { calls_before: Int }
+
+fn Glitch.strikes(edit self) -> Bool {
+  @calls_before -= 1
+  @calls_before == -1
+}
+
+Glitch is BlockDevice {
+  forward block_count
+
+  fn read(edit self, first: Int, edit out: [u8]) fails DiskError {
+    if not @strikes() { return BlockDevice.read(first, edit out) }
+    out.fill(noise)
+    fail DiskError {}
+  }
+
+  fn write(edit self, first: Int, bytes: [u8]) fails DiskError {
+    if not @strikes() { return BlockDevice.write(first, bytes) }
+    BlockDevice.write(first, List.filled(bytes.size, noise))
+    fail DiskError {}
+  }
+
+  fn flush(edit self) fails DiskError {
+    if @strikes() { fail DiskError {} }
+    BlockDevice.flush()
+  }
+}
+
+fn take_step(edit updater: Updater, new_system: Str) {
+  match updater.status() {
+    :idle(:no_update) => stage(edit updater, old_system, new_system)
+    :staged => updater = Updater.boot()
+    :trial(_) => updater.confirm()
+    :merging(_) => updater.merge_batch(3)
+    else => panic("a good update became {updater.status()}")
+  }
+}
+
+test "one failed call never shows a wrong image, or costs a good update" {
+  set_time_limit(120s)
+  new_system = each("Xabcdefg", "defghabc", "caX.cYef")
+  reboots = each(false, true)
+  var calls = 0
+  loop {
+    var glitch = Glitch { calls_before: calls }
+    with BlockDevice = disk_with(old_system, 7) {
+      var updater = Updater.open()
+      while updater.status() != :idle(:installed) {
+        was_staged = updater.status() is :staged
+        {
+          with BlockDevice = edit glitch { take_step(edit updater, new_system) }
+        } catch problem {
+          expect problem is DiskError(_) | Problem(:must_reopen)
+          if reboots { BlockDevice.cut_power(:mixed(u32(calls))) }
+          if reboots or was_staged or problem is Problem(_) { updater = Updater.boot() }
+        }
+
+        is_old = updater.status() is :idle(:no_update) | :staged
+        expect shows(updater, if is_old { old_system } else { new_system })
+        if is_old or updater.status() is :trial(_) {
+          expect BlockDevice.contents.starts_with(image_of(old_system))
+        }
+      }
+
+      expect BlockDevice.contents.starts_with(image_of(new_system))
+    }
+
+    if glitch.calls_before >= 0 { return }
+    calls += 1
+  }
+}
