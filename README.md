@@ -58,11 +58,13 @@ A refusal is a `Problem`, and a fault in the disk is a `DiskError`. If the disk 
 ## Space
     | base image | overlay | journal | two copies of the state |
 
-Blocks are 4 KiB, and a disk can have up to 4 TiB. An overlay takes a block for each one that's replaced, one for each cycle of copies (as when two blocks swap), and a small index. Zeroed and copied blocks take no other space.
+Blocks are 4 KiB, and a disk can have up to 4 TiB. An overlay takes a block for each one that's replaced, one for each cycle of copies (as when two blocks swap), and an index. Zeroed and copied blocks take no other space.
+
+The index takes up to 24 bytes for each changed block, and far less for long runs. But a long cycle of copies can cost 8 bytes for each block in it, so moving three blocks from the start of a 4 GiB image to its end needs 8 MiB. `no_room` says how much an update needs.
 
 The journal is whatever is left, and an update fits without it. But data that has shifted by one block then merges one block at a time, so allow an extra MiB.
 
-In memory, the lookup table takes two bits for each block and four bytes for each run of blocks, and a lookup takes constant time. The merge order takes four bytes more for each changed block.
+In memory, the lookup table takes two bits for each block and four bytes for each run of blocks, and a lookup takes constant time. The merge order takes four bytes more for each changed block. While `begin` plans an update, it takes about 20 bytes for each block of the image.
 
 ## Speed
 bench/main.stet takes an image's size in MiB. These are its results for 4096, on one core. The disk is in memory, so a real one would add its own time.

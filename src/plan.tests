@@ -34,6 +34,19 @@ test "no changes, or a copy onto itself, need only an index" {
   expect Plan([copied(1, 2, 1)], 4) == Plan([], 4)
 }
 
+test "the index takes at most 24 bytes for each changed block, and 12 more" (picks: List<u8>) {
+  image_blocks = picks.size + 1
+  sources = picks.map(pick => Int(pick) % image_blocks)
+  changes = List.filled_by(sources.size, block => copied(block, 1, sources[block]))
+  changed = changes.count(change => change.content != :copied(change.first))
+  expect Plan(changes, image_blocks).index_bytes.size <= 12 + 24 * changed
+}
+
+test "moving three blocks from the start of 4 GiB to its end takes 8 MiB of index at most" {
+  size = 1 << 20
+  expect Plan([copied(0, size - 3, 3), copied(size - 3, 3, 0)], size).overlay_blocks() <= 2050
+}
+
 test "a bad change is refused by its position" {
   huge = Int.max_value()
   bad = each(
