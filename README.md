@@ -97,10 +97,10 @@ These are claims about one call each. That they add up to a whole merge also nee
 **Before a merge**
 - Only `merge_batch` writes to the base image, and only during a merge. `boot` and `open` write only to the disk's last two blocks, and nothing writes to an overlay that's staged or running.
 - `boot` and `open` only show an unconfirmed update whose image has just been found to have the update's digest. Only `confirm` starts a merge, and only for an update that's on trial and has just passed the same check. Working out that digest is only tested.
-- The digest that's checked is the one that `begin` was given, and so are the tries. `begin` only accepts an update that names the base's recorded digest.
+- An update is staged with the digest and the tries that `begin` was given, and keeps that digest. `begin` only accepts an update that names the base's recorded digest.
 - `format` and `finish` flush the image and the overlay before they save a state that describes them.
 - `begin` never uses the disk, and changes nothing when it refuses. An update that it accepts fits, so writing its overlay never reaches the state or runs off the disk.
-- A boot only enters a trial after it has saved that there's one try fewer, and never once there are none. Any other boot runs a merge, or has discarded the update and reads the base again. Either way it goes by a state that it has loaded or saved.
+- A boot only enters a trial after it has saved that there's one try fewer, and never once there are none. Any other boot resumes a merge, or leaves no update and reads the base. Each goes by the state that it last loaded or saved.
 - Once an update is staged, nothing gives it a try back, and one that's been rejected stays so until the next boot.
 - An index is only accepted if its order covers every changed block once and no other, and never overwrites a block that a later copy needs. So the planner's order is checked on every call, and the planner itself is only tested.
 

@@ -97,7 +97,14 @@ pub unique type Updater {
   claim every pub method except [merge_batch] {
     before BlockDevice.write(first, _) { first >= old @state.image_blocks }
   }
-  // Once it's staged, an update keeps its overlay and its digest until it's gone.
+  // An update keeps its digest and tries while it's received, and then its overlay until it's gone.
+  claim every pub method except [begin] {
+    if @incoming is some(now) {
+      old @incoming is some(begun)
+        and now.new_digest == begun.new_digest
+        and now.tries == begun.tries
+    }
+  }
   claim every pub method except [finish] {
     before mirror.save(_, saved) { saved.phase.follows(old @state.phase) }
   }
@@ -180,7 +187,15 @@ pub fn Updater.boot() -> Updater fails DiskError | Problem uses BlockDevice {
       and any mirror.save(_, saved) returned _ { saved.phase == result.state.phase }
   }
 
-  // Otherwise it boots the base or a merge, so an update can't run without spending a try.
+  // Even a boot that fails saves nothing but a spent try or a discarded update.
+  claim before mirror.save(_, saved) {
+    last mirror.load returned found and match saved.phase {
+      :trial(_, tries_left) => tries_left == found.phase.boots_allowed() - 1
+      else => saved.phase is :idle(_)
+    }
+  }
+
+  // If it doesn't enter a trial, it boots the base or a merge. So an update never runs for free.
   claim if succeeds {
     result.state.phase is :idle(_) | :trial(_, _) | :merging(_, _)
   }
@@ -334,9 +349,6 @@ pub fn Updater.begin(edit self, update: Update, tries: Tries = 3) fails Problem 
 // dropped, and has to be begun again.
 pub fn Updater.receive(edit self, payload: [u8]) fails DiskError | Problem uses BlockDevice {
   claim before BlockDevice.write(first, bytes) { first + bytes.size / block_size <= old @state_at }
-  claim if @incoming is some(now) {
-    old @incoming is some(begun) and now.new_digest == begun.new_digest and now.tries == begun.tries
-  }
 
   if @status() is :receiving(bytes_left) and payload.size > bytes_left {
     fail Problem.payload_too_long
