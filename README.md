@@ -51,7 +51,7 @@ This prints `idle(installed), and the first byte is 2`. demo/main.stet goes on t
 | `discard()` | Gives up on an update that hasn't been confirmed. |
 | `merge_batch(max_blocks = 256)` | Merges the next batch. |
 
-A refusal is a `Problem`, and a fault in the disk is a `DiskError`. If the disk fails while the state is being saved, reads go on working, but nothing can be changed until you open it again. Use one `Updater` for a disk at a time. tests/tasks.tests shows how tasks can share it.
+A refusal is a `Problem`, and a fault in the disk is a `DiskError`. If the disk fails while the state is being saved, reads go on working, but nothing can be changed until you open it again. Use one `Updater` for a disk at a time, since an older one can read wrong bytes or ruin a merge, and nothing checks for that. tests/tasks.tests shows how tasks can share it.
 
 `diff` makes an `Update` from two images in memory, or you can list its changes yourself. Send it with `bytes.encode`. `SimDisk` has a write cache that `cut_power` loses or tears, and `fail_after` chooses the moment. To use another disk, provide the `BlockDevice` port, whose calls can't wait.
 
@@ -64,7 +64,7 @@ The index takes up to 24 bytes for each changed block, and far less for long run
 
 The journal is whatever is left, and an update fits without it. But data that has shifted by one block then merges one block at a time, so allow an extra MiB.
 
-In memory, the lookup table takes two bits for each block and four bytes for each run of blocks, and a lookup takes constant time. The merge order takes four bytes more for each changed block. While `begin` plans an update, it takes about 20 bytes for each block of the image.
+In memory, the lookup table takes two bits for each block and four bytes for each run of blocks, and a lookup takes constant time. The merge order takes four bytes more for each changed block. `begin` needs more while it plans: about 20 bytes for each block of the image, for the move above.
 
 ## Speed
 bench/main.stet takes an image's size in MiB. These are its results for 4096, on one core. The disk is in memory, so a real one would add its own time.
@@ -105,10 +105,11 @@ These are claims about one call each. That they add up to a whole merge also nee
 - An index is only accepted if its order covers every changed block once and no other, and never overwrites a block that a later copy needs. So the planner's order is checked on every call, and the planner itself is only tested.
 
 ## What's only tested
-- That loading the state gives the last one saved, or the one that was being saved, after torn writes or damage to either copy. Also that an index reads back as it was written.
+- That loading the state gives the last one saved, or the one that was being saved, after torn writes or damage to either copy. Also that an index reads back as it was written, and that samples of a staged disk, a half-merged one and an encoded `Update` can still be read.
 - Whole updates from end to end. Tests cut the power at every write and flush, with lost, torn and scrambled blocks. Others fail each read, write and flush once, run random updates and repeated faults beside a model that keeps two whole images, or read from several tasks during a merge.
 - That the digest and the checksums cover every block. So a wrong payload, or damage to the overlay or to a base block that the new image reads, is noticed.
 - That `diff` and the planner give the new image, that an update which fits exactly is accepted, and that one which is intact is booted and can be confirmed.
+- The limit on the index's size.
 - The simulated disk.
 
 ## What's checked as it runs
