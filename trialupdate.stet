@@ -125,6 +125,12 @@ pub unique type Updater {
   claim every pub method except [confirm, merge_batch] {
     before mirror.save(_, saved) { saved.phase is not :merging(_, _) }
   }
+  // "Installed" is only saved once the whole base has been found to have the digest that's saved.
+  claim every pub method {
+    before mirror.save(_, saved) {
+      if saved.phase is :idle(:installed) { base_matches(saved) }
+    }
+  }
 
 // This is true between calls. It isn't a claim on the type, since a call saves the state first and
 // changes the view afterward.
@@ -141,6 +147,14 @@ spec fn Updater.has_checked_overlay(self) -> Bool {
     :merging(confirmed, _) =>
       last overlay.read_index(confirmed) returned some(intact) and intact == @view.index
   }
+}
+
+// Whether the last digest that was worked out is of the whole base, and is this state's.
+spec fn base_matches(saved: State) -> Bool {
+  last View.digest(checked) returned digest
+    and checked.shows_base()
+    and checked.block_count() == saved.image_blocks
+    and digest == saved.base_digest
 }
 
 // Adopts the disk's first blocks as the base image, and reads them all to find its digest. This is
