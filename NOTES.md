@@ -4,7 +4,6 @@
 SPEC.md leaves these open. Each has the answer that the package uses today.
 - **Is a power cut during a trial a failed boot?** Yes. A boot that hangs can't report anything, so a try is spent before the boot starts, and a flat battery looks the same as a crash. A home with poor power could lose a good update, so the caller chooses the number of tries.
 - **Is an update damaged if the base that it reads is?** Yes, since its copied and unchanged blocks come from there. So until it's confirmed, each `boot`, `open` and `confirm` that would run it reads the whole new image, which takes as long as `finish` does. Checking only in `confirm` would make trial boots quick, but would boot a damaged image.
-- **Should wear after confirmation be reported?** It isn't, so rule 5 ends at confirmation. A worn overlay block is booted and merged, the status becomes `installed`, and `digest` gives the digest that was promised. Later updates that read that block then fail with `wrong_digest`. Checking the image when the merge ends would report it, for one more pass over the disk, but couldn't mend it.
 - **Should the index have a second copy?** It has one, so a flipped bit in it during a merge stops every boot until the disk is imaged again. A second copy would double the index's space.
 - **Should a laptop boot if a state block can't be written?** It doesn't. `boot` and `open` mend a bad copy first, and fail if they can't, even with no update and an intact image. They could give a read-only system instead, unless a try has to be spent. They're also the only calls that mend, so if the second copy wears out under a running system, a cut in the next save can lose both.
 - **Can two `Updater`s be open at once?** No, and nothing stops it. One that was opened before a merge reads wrong bytes during it, and its `discard` makes the next boot run the half-merged base as the old image. Reading the state again before each change would stop that `discard`, but not the reads.
@@ -20,6 +19,7 @@ SPEC.md leaves these open. Each has the answer that the package uses today.
 4. An update that keeps failing its trial is discarded, and my old system boots again.
 5. An update that's incomplete, damaged or made for another image is never booted or confirmed.
 6. The image never changes under a running system. Only a boot switches between old and new.
+7. "Installed" means that the merge left exactly the promised image.
 
 ## Other rules
 - A download isn't resumed. A power cut or a disk error before `finish` returns may drop the update, and the status then gives the outcome of the one before. So does discarding it while it's being received.
@@ -28,4 +28,6 @@ SPEC.md leaves these open. Each has the answer that the package uses today.
 - A copy always gets the old image's bytes, even if the update changes its source too.
 - `open` fails with `damaged` if an unconfirmed update that the last boot chose has been damaged. The next boot discards it.
 - If the index is damaged during a merge, `boot` and `open` fail, since neither image can be read. The disk then has to be imaged again.
+- An update that wears out after it's confirmed is still booted and merged, since there's no way back. The status says `corrupt` until the next update is staged.
+- If the base can't be read for the last batch's check, that batch fails with a `DiskError`, and the merge doesn't end until it can.
 - A batch that a power cut left in the journal is finished whole, even if `max_blocks` is now smaller.

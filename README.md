@@ -49,9 +49,11 @@ This prints `idle(installed), and the first byte is 2`. demo/main.stet goes on t
 | `finish()` | Checks the whole new image against its digest, and stages it for the next boot. |
 | `confirm()` | Checks and accepts the update that's on trial. There's no way back after this. |
 | `discard()` | Gives up on an update that hasn't been confirmed. |
-| `merge_batch(max_blocks = 256)` | Merges the next batch. |
+| `merge_batch(max_blocks = 256)` | Merges the next batch. The last one checks the whole base, and ends as `idle(installed)` or `idle(corrupt)`. |
 
 A refusal is a `Problem`, and a fault in the disk is a `DiskError`. If the disk fails while the state is being saved, reads go on working, but nothing can be changed until you open it again. Use one `Updater` for a disk at a time, since an older one can read wrong bytes or ruin a merge, and nothing checks for that. tests/tasks.tests shows how tasks can share it.
+
+A corrupt image boots and reads as it is, and `digest` gives the one that was promised. To mend it, send an update from that digest that replaces the bad blocks.
 
 `diff` makes an `Update` from two images in memory, or you can list its changes yourself. Send it with `bytes.encode`. `SimDisk` has a write cache that `cut_power` loses or tears, and `fail_after` chooses the moment. To use another disk, provide the `BlockDevice` port, whose calls can't wait.
 
@@ -113,4 +115,4 @@ These are claims about one call each. That they add up to a whole merge also nee
 - The simulated disk.
 
 ## What's checked as it runs
-The image's digest is checked by `finish`, at each trial boot, by `open` until the update is confirmed, and by `confirm`. After that only the index's checksum is. So a block that wears out after confirmation isn't noticed, in the overlay or in the base, and nor is one that wears out under a running trial until the next check.
+The image's digest is checked by `finish`, at each trial boot, by `open` until the update is confirmed, and by `confirm`. During a merge only the index's checksum is, until the last batch checks the whole base. A block that wears out isn't noticed until the next of those checks, so reads can give its wrong bytes in the meantime.

@@ -306,7 +306,8 @@ pub fn Updater.spare_blocks(self) -> Size { @state_at - @state.image_blocks }
 // The bytes of memory that the lookup table takes.
 pub fn Updater.lookup_size(self) -> Size { @view.index.lookup.memory_size() }
 
-// The digest of the image that `read` gives.
+// The digest of the image that `read` gives. If its merge was corrupt, this is the digest that it
+// should have, which is the one that an update to mend it has to name.
 pub fn Updater.digest(self) -> Digest {
   @state.phase.live_overlay()?.new_digest else @state.base_digest
 }
@@ -428,6 +429,7 @@ pub fn Updater.confirm(edit self) fails DiskError | Problem uses BlockDevice {
 
 // Merges the next batch of a confirmed update, and records it. Call it until the status is idle,
 // with any reads in between. After a power cut, the merge goes on from the last recorded batch.
+// The last batch reads the whole base, to see whether the update is installed or corrupt.
 pub fn Updater.merge_batch(edit self, max_blocks: BatchBlocks = 256) fails DiskError | Problem
     uses BlockDevice {
   claim before BlockDevice.write(_, _) { old @state.phase is :merging(_, _) }
@@ -481,7 +483,9 @@ pub fn Updater.merge_batch(edit self, max_blocks: BatchBlocks = 256) fails DiskE
   claim before mirror.save(_, saved) {
     old @state.phase is :merging(confirmed, _) and match saved.phase {
       :merging(same, _) => same == confirmed
-      else => saved.phase is :idle(:installed) and saved.base_digest == confirmed.new_digest
+      :idle(:installed) => saved.base_digest == confirmed.new_digest
+      :idle(:corrupt) => saved.base_digest == confirmed.new_digest and not base_matches(saved)
+      else => false
     }
   }
 
@@ -572,8 +576,10 @@ pub fn Updater.merge_batch(edit self, max_blocks: BatchBlocks = 256) fails DiskE
       batch.merge_step(shown, next_state, targets, contents, journal_at)
     }
 
-    @save(confirmed.new_digest, :idle(:installed))
-    @view = View.of_base(@state.image_blocks)
+    base = View.of_base(@state.image_blocks)
+    outcome: Outcome = if base.digest() == confirmed.new_digest { :installed } else { :corrupt }
+    @save(confirmed.new_digest, :idle(outcome))
+    @view = base
     @buffer = []
   }
 }
