@@ -1,8 +1,8 @@
 // One of the state's two blocks goes bad, and can't be written again.
 import ../device { BlockDevice, DiskError, block_size }
 import ../helpers { shows, stage }
-import ../trialupdate { Problem, Updater }
-import ./laptop { fresh_disk, new_system, old_system, state_at }
+import ../trialupdate { Problem, Status, Updater }
+import ./laptop { Stage, fresh_disk, merge_all, new_system, old_system, state_at, updater_at }
 
 with BlockDevice = fresh_disk()
 
@@ -38,4 +38,62 @@ test "a laptop with no update boots from the good copy, and refuses an update" {
     expect updater.status() == :idle(:no_update) and shows(updater, old_system)
     expect stage(edit updater, old_system, new_system) fails Problem.must_reopen
   }
+}
+
+fn expect_refuses_changes(edit updater: Updater) {
+  expect stage(edit updater, old_system, new_system) fails Problem.must_reopen
+  expect updater.confirm() fails Problem.must_reopen
+  expect updater.discard() fails Problem.must_reopen
+  expect updater.merge_batch() fails Problem.must_reopen
+}
+
+// Each stage at which no try has to be spent, and what a boot gives with a dead block and without.
+const boots: List<(Stage, Status, Text, Status)> = [
+  (:formatted, :idle(:no_update), old_system, :idle(:no_update)),
+  (:staged, :staged, old_system, :trial(2)),
+  (:confirmed, :merging(8), new_system, :merging(8)),
+  (:half_merged, :merging(5), new_system, :merging(5)),
+  (:merged, :idle(:installed), new_system, :idle(:installed)),
+]
+
+test "every boot outside a trial succeeds and changes nothing, until the block can be written" {
+  (reached, status, picture, later_status) = each(boots)
+  _ = updater_at(reached)
+  dead_block = spoil_either_copy()
+  disk = copy BlockDevice.contents
+  with BlockDevice = dead_block {
+    for _ in 0..4 {
+      var booted = Updater.boot(), opened = Updater.open()
+      expect booted.status() == status and shows(booted, picture)
+      expect opened.status() == status and shows(opened, picture)
+      expect_refuses_changes(edit booted)
+      expect_refuses_changes(edit opened)
+    }
+  }
+
+  expect BlockDevice.contents == disk
+
+  var updater = Updater.boot()
+  expect updater.status() == later_status
+  if reached == :formatted { updater = updater_at(:on_trial) }
+  if updater.status() is :trial(_) { updater.confirm() }
+  merge_all(edit updater)
+  expect updater.status() == :idle(:installed) and shows(updater, new_system)
+}
+
+test "a block that dies under any batch of a merge, with its bytes intact, stops no boot" {
+  var updater = updater_at(:confirmed)
+  for _ in 0..each(0..3) { updater.merge_batch(3) }
+  with BlockDevice = DeadBlock { at: state_at + each(0, 1), is_readable: each(true, false) } {
+    expect updater.merge_batch(3) fails DiskError {}
+    expect shows(updater, new_system) and shows(Updater.boot(), new_system)
+  }
+}
+
+test "a boot that would have to end a trial or spend a try fails, and keeps the good copy" {
+  _ = updater_at(each(:on_trial, :rejected))
+  dead_block = spoil_either_copy()
+  disk = copy BlockDevice.contents
+  with BlockDevice = dead_block { expect Updater.boot() fails DiskError {} }
+  expect BlockDevice.contents == disk
 }

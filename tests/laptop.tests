@@ -12,7 +12,7 @@ pub const overlay_at = 8
 pub const index_at = 10
 pub const state_at = 14
 
-pub type Stage = formatted | staged | on_trial | rejected | confirmed | half_merged
+pub type Stage = formatted | staged | on_trial | rejected | confirmed | half_merged | merged
 
 // Returns the Updater that took a freshly formatted disk this far.
 pub fn updater_at(wanted: Stage) -> Updater {
@@ -22,8 +22,10 @@ pub fn updater_at(wanted: Stage) -> Updater {
   if wanted == :staged { return updater }
   updater = Updater.boot()
   if wanted == :rejected { updater.discard() }
-  if wanted is :confirmed | :half_merged { updater.confirm() }
+  if wanted is :on_trial | :rejected { return updater }
+  updater.confirm()
   if wanted == :half_merged { updater.merge_batch(3) }
+  if wanted == :merged { merge_all(edit updater) }
   updater
 }
 
