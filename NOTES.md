@@ -5,7 +5,6 @@ SPEC.md leaves these open. Each has the answer that the package uses today.
 - **Is a power cut during a trial a failed boot?** Yes. A boot that hangs can't report anything, so a try is spent before the boot starts, and a flat battery looks the same as a crash. A home with poor power could lose a good update, so the caller chooses the number of tries.
 - **Is an update damaged if the base that it reads is?** Yes, since its copied and unchanged blocks come from there. So until it's confirmed, each `boot`, `open` and `confirm` that would run it reads the whole new image, which takes as long as `finish` does. Checking only in `confirm` would make trial boots quick, but would boot a damaged image.
 - **Should the index have a second copy?** It has one, so a flipped bit in it during a merge stops every boot until the disk is imaged again. A second copy would double the index's space.
-- **Should a laptop boot if a state block can't be written?** It doesn't. `boot` and `open` mend a bad copy first, and fail if they can't, even with no update and an intact image. They could give a read-only system instead, unless a try has to be spent. They're also the only calls that mend, so if the second copy wears out under a running system, a cut in the next save can lose both.
 - **Can two `Updater`s be open at once?** No, and nothing stops it. One that was opened before a merge reads wrong bytes during it, and its `discard` makes the next boot run the half-merged base as the old image. Reading the state again before each change would stop that `discard`, but not the reads.
 - **Should the planner look for the smallest overlay?** It saves as few blocks as it can, and ignores what that costs in the index. So a small move across a large image can be refused though it could fit: README.md's example takes 2,050 blocks, where saving the three that moved would take 4.
 - **Can the running system write to its image?** No. The image is read-only, and people's files belong on another partition.

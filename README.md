@@ -55,6 +55,8 @@ A refusal is a `Problem`, and a fault in the disk is a `DiskError`. If the disk 
 
 A corrupt image boots and reads as it is, and `digest` gives the one that was promised. To mend it, send an update from that digest that replaces the bad blocks.
 
+`boot` and `open` mend a worn copy of the state. If its block can't be written, they go on from the good copy, with an `Updater` that reads as usual and refuses every change with `must_reopen`. A staged update then stays staged, and a merge waits, until a boot can write the block. But `boot` fails with a `DiskError` if the update is already on trial or rejected, or if a save fails though both copies were good.
+
 `diff` makes an `Update` from two images in memory, or you can list its changes yourself. Send it with `bytes.encode`. `SimDisk` has a write cache that `cut_power` loses or tears, and `fail_after` chooses the moment. To use another disk, provide the `BlockDevice` port, whose calls can't wait.
 
 ## Space

@@ -7,7 +7,7 @@ pub module
 
 import ./device { BlockDevice, DiskError, block_size }
 import ./src/batch { Batch, spares }
-import ./src/mirror
+import ./src/mirror { Found }
 import ./src/overlay { Incoming }
 import ./src/plan { Plan }
 import ./src/problem
@@ -47,9 +47,9 @@ pub unique type Updater {
   incoming: Incoming? = none,
   // Holds a batch's blocks. It's kept between batches to save allocating it each time.
   buffer: List<u8> = [],
-  // A save failed, so the disk may have either state. Reads stay right as long as nothing more is
-  // written.
-  is_in_doubt: Bool = false,
+  // A save or a mend failed, so the two copies of the state may differ. Reads stay right as long as
+  // nothing more is written.
+  is_read_only: Bool = false,
 }
   claim @state.image_blocks <= @state_at
   // An update that has been accepted fits in the spare blocks.
@@ -57,17 +57,17 @@ pub unique type Updater {
     incoming.image_blocks == @state.image_blocks and incoming.end() <= @state_at
   }
   // Once a save has failed, nothing more is written.
-  claim if @incoming is not none { @state.phase is :idle(_) and not @is_in_doubt }
-  claim every pub method { @is_in_doubt == (old @is_in_doubt or mirror.save failed _) }
+  claim if @incoming is not none { @state.phase is :idle(_) and not @is_read_only }
+  claim every pub method { @is_read_only == (old @is_read_only or mirror.save failed _) }
   claim every pub method {
-    before BlockDevice.write(_, _) { not old @is_in_doubt and mirror.save never failed }
+    before BlockDevice.write(_, _) { not old @is_read_only and mirror.save never failed }
   }
   // The state in memory is the last one that was saved, and it's saved clear of all that it needs.
   claim every pub method {
     if mirror.save never called {
       @state == old @state
     } else {
-      @is_in_doubt or (last mirror.save(_, saved) returned _ and saved == @state)
+      @is_read_only or (last mirror.save(_, saved) returned _ and saved == @state)
     }
   }
   claim every pub method {
@@ -175,7 +175,8 @@ pub fn Updater.format(image_blocks: Int) -> Updater fails DiskError | Problem us
 }
 
 // Chooses the image to run. Call it once at each power-on. It spends one of an update's tries, or
-// discards the update if it has none left, or has been rejected or damaged.
+// discards the update if it has none left, or has been rejected or damaged. If a copy of the state
+// can't be mended, a staged update waits for a later boot.
 pub fn Updater.boot() -> Updater fails DiskError | Problem uses BlockDevice {
   claim before BlockDevice.write(first, _) { is_state_block(first) }
   claim before mirror.save(_, _) { device.is_all_flushed() }
@@ -184,26 +185,26 @@ pub fn Updater.boot() -> Updater fails DiskError | Problem uses BlockDevice {
   // It never confirms an update, and never gives up on one that has been confirmed.
   claim before mirror.save(_, saved) {
     saved.phase is not :merging(_, _)
-      and last mirror.load returned found
+      and last mirror.load returned Found { state: found, .. }
       and found.phase is not :merging(_, _)
   }
 
   claim if succeeds {
-    last mirror.load returned found
+    last mirror.load returned Found { state: found, .. }
       and (result.state.phase is :merging(_, _)) == (found.phase is :merging(_, _))
       and (found.phase is not :merging(_, _) or result.state == found)
   }
 
   // It only boots on trial once it has saved that there's one try fewer.
   claim if succeeds and result.state.phase is :trial(_, tries_left) {
-    last mirror.load returned found
+    last mirror.load returned Found { state: found, .. }
       and tries_left == found.phase.boots_allowed() - 1
       and any mirror.save(_, saved) returned _ { saved.phase == result.state.phase }
   }
 
   // Even a boot that fails saves nothing but a spent try or a discarded update.
   claim before mirror.save(_, saved) {
-    last mirror.load returned found and match saved.phase {
+    last mirror.load returned Found { state: found, .. } and match saved.phase {
       :trial(_, tries_left) => tries_left == found.phase.boots_allowed() - 1
       else => saved.phase is :idle(_)
     }
@@ -212,24 +213,31 @@ pub fn Updater.boot() -> Updater fails DiskError | Problem uses BlockDevice {
   // If it doesn't enter a trial, it boots the base or a merge. So an update never runs for free.
   claim if succeeds {
     result.state.phase is :idle(_) | :trial(_, _) | :merging(_, _)
+      or (result.state.phase is :staged(_, _) and mirror.mend failed _)
   }
 
   // It goes by the state that's on the disk, and changes nothing there but the phase.
   claim before mirror.save(_, saved) {
-    last mirror.load returned found
+    last mirror.load returned Found { state: found, .. }
       and saved == State { ..found, phase: saved.phase }
       and saved.phase.follows(found.phase)
   }
 
   claim if succeeds {
     if mirror.save never called {
-      last mirror.load returned found and result.state == found
+      last mirror.load returned Found { state: found, .. } and result.state == found
     } else {
       last mirror.save(_, saved) returned _ and result.state == saved
     }
   }
 
   var updater = Updater.load()
+  if updater.is_read_only {
+    // A save could tear the only good copy, and a trial can't go on or end without one.
+    if updater.state.phase is :trial(_, _) | :rejected(_) { fail DiskError {} }
+    updater.restore_view()
+    return updater
+  }
 
   // This comes before the overlay is read, so that one that can't be read runs out of tries too.
   phase = updater.state.phase.after_boot()
@@ -253,7 +261,9 @@ pub fn Updater.open() -> Updater fails DiskError | Problem uses BlockDevice {
   claim before BlockDevice.write(first, _) { is_state_block(first) }
   claim if succeeds { result.is_sound() and result.has_checked_overlay() }
   claim mirror.save never called
-  claim if succeeds { last mirror.load returned found and result.state == found }
+  claim if succeeds {
+    last mirror.load returned Found { state: found, .. } and result.state == found
+  }
 
   var updater = Updater.load()
   updater.restore_view()
@@ -263,9 +273,16 @@ pub fn Updater.open() -> Updater fails DiskError | Problem uses BlockDevice {
 // Returns an updater that shows the base image, whatever its phase.
 fn Updater.load() -> Updater {
   state_at = find_state()
-  saved = mirror.load(state_at)
+  found = mirror.load(state_at)
+  var is_read_only = false
+  mirror.mend(found) catch _ {
+    _ = mirror.find(state_at)  // This fails if it's the whole disk that has stopped.
+    is_read_only = true
+  }
+
+  saved = found.state
   if saved.blocks_in_use() > state_at { fail Problem.bad_size }
-  Updater { state: saved, state_at, view: View.of_base(saved.image_blocks) }
+  Updater { state: saved, state_at, view: View.of_base(saved.image_blocks), is_read_only }
 }
 
 fn Updater.restore_view(edit self) {
@@ -490,7 +507,7 @@ pub fn Updater.merge_batch(edit self, max_blocks: BatchBlocks = 256) fails DiskE
   }
 
   // Only the disk can stop it from getting further.
-  claim if old @state.phase is :merging(_, earlier) and not old @is_in_doubt {
+  claim if old @state.phase is :merging(_, earlier) and not old @is_read_only {
     fails DiskError
       or (succeeds and if @state.phase is :merging(_, later) { later.merged > earlier.merged })
   }
@@ -585,7 +602,7 @@ pub fn Updater.merge_batch(edit self, max_blocks: BatchBlocks = 256) fails DiskE
 }
 
 fn Updater.check_writable(self) {
-  if @is_in_doubt { fail Problem.must_reopen }
+  if @is_read_only { fail Problem.must_reopen }
 }
 
 fn Updater.enter(edit self, phase: Phase) {
@@ -598,8 +615,8 @@ fn Updater.save(edit self, base_digest: Digest, phase: Phase) {
   require @incoming is none
 
   next = State { ..@state, base_digest, phase }
-  @is_in_doubt = true
+  @is_read_only = true
   mirror.save(@state_at, next)
   @state = next
-  @is_in_doubt = false
+  @is_read_only = false
 }

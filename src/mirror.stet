@@ -20,8 +20,8 @@ const checksum_at = 8
 const size_at = 12
 const state_at = 16
 
-// The copies are at `first` and the block after it. If this fails, call `load` before saving again,
-// since the first copy may be the only good one.
+// The copies are at `first` and the block after it. If this fails, load and mend before saving
+// again, since the first copy may be the only good one.
 pub fn save(first: Size, state: State) {
   // At most one copy is ever at risk, and both are safe when it returns.
   claim before BlockDevice.write(at, block) {
@@ -36,34 +36,47 @@ pub fn save(first: Size, state: State) {
   write_copy(first + 1, block)
 }
 
-// Returns the last state that was saved, or one whose save was interrupted. Either way, both copies
-// have it when this returns.
-pub fn load(first: Size) -> State {
+// The last state that was saved, or one whose save was interrupted. A copy is bad if it doesn't
+// have that state, or can't be read, since writing it again may mend it.
+pub data Found { state: State, bad_copy: Size? }
+
+pub fn load(first: Size) -> Found {
   // After a crash with no power cut, what's read here might otherwise still be lost.
   BlockDevice.flush()
-
-  var block = [u8(0); block_size], first_is_readable = true
-  BlockDevice.read(first, edit block) catch _ { first_is_readable = false }
-  if first_is_readable and decode(block) is some(state) {
-    if not holds(first + 1, block) { write_copy(first + 1, block) }
-    return state
-  }
-
-  BlockDevice.read(first + 1, edit block)
-  state = decode(block) else {
-    if not first_is_readable { fail device.DiskError {} }
-    fail Problem.not_formatted
-  }
-
-  write_copy(first, block)
-  state
+  find(first) else fail Problem.not_formatted
 }
 
-// A copy that can't be read is treated as damaged, since writing it again may mend it.
-fn holds(at: Size, expected: [u8]) -> Bool {
+// Returns none if both copies can be read, and neither has a state.
+pub fn find(first: Size) -> Found? {
+  (at, state) = try first_intact(first)
+  if at != first { return Found { state, bad_copy: first } }
+  other = read_copy(first + 1) catch _ { none }
+  Found { state, bad_copy: if other == state { none } else { first + 1 } }
+}
+
+// Writes the bad copy again, so that both have the state.
+pub fn mend(found: Found) {
+  if found.bad_copy is some(at) { write_copy(at, encode(found.state)) }
+}
+
+// Returns the first copy that's intact, and its state.
+fn first_intact(first: Size) -> (Size, State)? {
+  var first_is_readable = true
+  in_first = read_copy(first) catch _ {
+    first_is_readable = false
+    none
+  }
+
+  if in_first is some(state) { return (first, state) }
+  if read_copy(first + 1) is some(state) { return (first + 1, state) }
+  if not first_is_readable { fail device.DiskError {} }
+  none
+}
+
+fn read_copy(at: Size) -> State? {
   var block = [u8(0); block_size]
-  BlockDevice.read(at, edit block) catch _ { return false }
-  block[..] == expected
+  BlockDevice.read(at, edit block)
+  decode(block)
 }
 
 fn write_copy(at: Size, block: [u8]) {

@@ -7,16 +7,22 @@ fn numbered(number: Int) -> State {
   State { image_blocks: number, base_digest: [0; 32], phase: :idle(:no_update) }
 }
 
-test "any state reads back" (state: State) {
-  save(0, state)
-  expect load(0) == state
+fn reload() -> State {
+  found = load(0)
+  mend(found)
+  found.state
 }
 
-test "a blank disk has no state" { expect load(0) fails Problem.not_formatted }
+test "any state reads back" (state: State) {
+  save(0, state)
+  expect reload() == state
+}
+
+test "a blank disk has no state" { expect reload() fails Problem.not_formatted }
 
 test "loading two good copies writes nothing" {
   save(0, numbered(1))
-  expect load(0) == numbered(1) and BlockDevice.counts.writes == 2
+  expect reload() == numbered(1) and BlockDevice.counts.writes == 2
 }
 
 test "a cut during a save leaves the old state or the new, and so does a second cut" {
@@ -26,13 +32,13 @@ test "a cut during a save leaves the old state or the new, and so does a second 
   expect save(0, numbered(2)) fails device.DiskError {}
   BlockDevice.cut_power(:mixed(u32(seed)))
 
-  survivor = load(0)
+  survivor = reload()
   expect survivor == numbered(1) or survivor == numbered(2)
 
   BlockDevice.fail_after(each(0..4))
   expect save(0, numbered(3)) fails device.DiskError {}
   BlockDevice.cut_power(:mixed(u32(seed + 100)))
-  expect [survivor, numbered(3)].has(load(0))
+  expect [survivor, numbered(3)].has(reload())
 }
 
 test "a state that was loaded after a crash survives a later power cut" {
@@ -41,10 +47,10 @@ test "a state that was loaded after a crash survives a later power cut" {
   expect save(0, numbered(2)) fails device.DiskError {}
   BlockDevice.recover()
 
-  seen = load(0)
+  seen = reload()
   BlockDevice.cut_power(:lose_all)
   BlockDevice.damage(each(0..copies) * block_size)
-  expect load(0) == seen
+  expect reload() == seen
 }
 
 test "damage to either copy is mended, and doesn't bring back an old state" {
@@ -52,7 +58,7 @@ test "damage to either copy is mended, and doesn't bring back an old state" {
   save(0, numbered(2))
   healthy = copy BlockDevice.contents
   BlockDevice.damage(each(0..copies) * block_size + each(0, 8, 12, 20, block_size - 1))
-  expect load(0) == numbered(2) and BlockDevice.contents == healthy
+  expect reload() == numbered(2) and BlockDevice.contents == healthy
 }
 
 // A disk with one block that can't be read.
@@ -69,7 +75,7 @@ BadBlock is BlockDevice {
 
 test "one unreadable copy is survived, but isn't taken for a blank disk" {
   bad_block = BadBlock { at: each(0..copies) }
-  with BlockDevice = bad_block { expect load(0) fails device.DiskError {} }
+  with BlockDevice = bad_block { expect reload() fails device.DiskError {} }
   save(0, numbered(1))
-  with BlockDevice = bad_block { expect load(0) == numbered(1) }
+  with BlockDevice = bad_block { expect reload() == numbered(1) }
 }
