@@ -77,11 +77,10 @@ pub unique type Updater {
         and (not (old self).is_sound() or saved.blocks_in_use() <= at)
     }
   }
-  // A state never reaches the disk ahead of the blocks that it describes.
-  claim every pub method except [begin] {
-    before mirror.save(_, saved) {
-      if saved.phase is :staged(_, _) { device.is_all_flushed() } else { device.is_flushed() }
-    }
+  // A state never reaches the disk ahead of the blocks that it describes, and a save never puts the
+  // only good copy at risk.
+  claim every pub method {
+    before mirror.save(_, _) { device.is_all_flushed() and has_two_copies() }
   }
   // Reads always go by the saved state, and between boots only a merge changes where they go.
   claim every pub method {
@@ -149,6 +148,11 @@ spec fn Updater.has_checked_overlay(self) -> Bool {
   }
 }
 
+// Whether both copies of the state were good when they were last read, or have been mended since.
+spec fn has_two_copies() -> Bool {
+  last mirror.find returned some(found) and (found.bad_copy is none or mirror.mend(found) returned _)
+}
+
 // Whether the last digest that was worked out is of the whole base, and is this state's.
 spec fn base_matches(saved: State) -> Bool {
   last View.digest(checked) returned digest
@@ -162,6 +166,10 @@ spec fn base_matches(saved: State) -> Bool {
 pub fn Updater.format(image_blocks: Int) -> Updater fails DiskError | Problem uses BlockDevice {
   claim before BlockDevice.write(first, _) { first >= image_blocks }
   claim before mirror.save(_, saved) { saved.phase is :idle(_) and device.is_all_flushed() }
+  claim before mirror.save(_, _) {
+    has_two_copies() or last mirror.find returned none or mirror.find failed _
+  }
+
   claim if succeeds { result.state.phase is :idle(_) and result.is_sound() }
 
   state_at = find_state()
@@ -179,7 +187,7 @@ pub fn Updater.format(image_blocks: Int) -> Updater fails DiskError | Problem us
 // can't be mended, a staged update waits for a later boot.
 pub fn Updater.boot() -> Updater fails DiskError | Problem uses BlockDevice {
   claim before BlockDevice.write(first, _) { is_state_block(first) }
-  claim before mirror.save(_, _) { device.is_all_flushed() }
+  claim before mirror.save(_, _) { device.is_all_flushed() and has_two_copies() }
   claim if succeeds { result.is_sound() and result.has_checked_overlay() }
 
   // It never confirms an update, and never gives up on one that has been confirmed.

@@ -1,14 +1,15 @@
 // A copy of the state wears out under a running system, and the power is then cut.
 import ../device { BlockDevice, DiskError, block_size }
-import ../helpers { shows }
+import ../helpers { image_of, shows }
 import ../simdisk { Cut }
-import ../trialupdate { Updater }
-import ./laptop { fresh_disk, new_system, state_at, updater_at }
+import ../trialupdate { Status, Updater }
+import ../update { diff }
+import ./laptop { Stage, fresh_disk, new_system, old_system, state_at, updater_at }
 
 with BlockDevice = fresh_disk()
 
-// Between them, these keep, lose, tear and scramble the first block that wasn't flushed.
-const cuts = List.filled_by(8, seed => Cut.mixed(u32(seed)))
+// Each seed keeps, loses, tears or scrambles each block that wasn't flushed.
+const cuts = List.filled_by(20, seed => Cut.mixed(u32(seed)))
 
 test "a cut anywhere in a confirmation boots the new image" {
   var updater = updater_at(:on_trial)
@@ -19,4 +20,102 @@ test "a cut anywhere in a confirmation boots the new image" {
 
   updater = Updater.boot()
   expect updater.status() is :trial(1) | :merging(8) and shows(updater, new_system)
+}
+
+type Call = format | boot | open | receive | finish | confirm | discard | merge(Int)
+
+// Every call that writes, at each stage that allows it.
+const calls: List<(Stage, Call)> = [
+  (:formatted, :receive),
+  (:formatted, :finish),
+  (:staged, :format),
+  (:staged, :boot),
+  (:staged, :discard),
+  (:on_trial, :boot),
+  (:on_trial, :open),
+  (:on_trial, :confirm),
+  (:on_trial, :discard),
+  (:rejected, :boot),
+  (:rejected, :discard),
+  (:confirmed, :merge(1)),
+  (:confirmed, :merge(3)),
+  (:half_merged, :boot),
+  (:half_merged, :merge(5)),
+]
+
+// Makes the call on a fresh disk, with a cut after this many writes and flushes. Returns the status
+// that the next boot gives, and whether the call was cut short.
+fn boot_after_cut(
+  reached: Stage,
+  call: Call,
+  worn: Size?,
+  cut_at: Size,
+  cut: Cut,
+) -> (Status, Bool) {
+  with BlockDevice = fresh_disk() {
+    var updater = updater_at(reached), was_cut = false
+    (update, payload) = diff(image_of(old_system), image_of(new_system))
+    if call is :receive | :finish { updater.begin(update) }
+    if call is :finish { updater.receive(payload) }
+
+    if worn is some(block) { BlockDevice.damage(block * block_size) }
+    BlockDevice.fail_after(cut_at)
+    {
+      match call {
+        :format => updater = Updater.format(old_system.size)
+        :boot => updater = Updater.boot()
+        :open => updater = Updater.open()
+        :receive => updater.receive(payload)
+        :finish => updater.finish()
+        :confirm => updater.confirm()
+        :discard => updater.discard()
+        :merge(max_blocks) => updater.merge_batch(max_blocks)
+      }
+    } catch DiskError(_) {
+      was_cut = true
+    }
+
+    BlockDevice.cut_power(cut)
+    updater = Updater.boot()
+    is_old = updater.status() is :idle(outcome) and outcome != :installed
+    expect shows(updater, if is_old { old_system } else { new_system })
+    (updater.status(), was_cut)
+  }
+}
+
+// Returns what a boot gives after a cut at each write and flush in turn, leaving out repeats.
+fn boots_after_cuts(reached: Stage, call: Call, worn: Size?, cut: Cut) -> List<Status> {
+  var statuses = List<Status>(), cut_at: Size = 0
+  loop {
+    (status, was_cut) = boot_after_cut(reached, call, worn, cut_at, cut)
+    statuses.push_unique(status)
+    if not was_cut { return statuses }
+    cut_at += 1
+  }
+}
+
+test "a worn copy makes no difference to what boots, after a cut anywhere in any call" {
+  set_time_limit(120s)
+  (reached, call) = each(calls)
+  sound = boots_after_cuts(reached, call, none, :lose_all)
+  worn = state_at + each(0, 1)
+  for cut in cuts { expect boots_after_cuts(reached, call, worn, cut) == sound }
+}
+
+test "nor does one that another Updater began to mend, and left in the disk's cache" {
+  var updater = updater_at(:on_trial)
+  BlockDevice.damage((state_at + each(0, 1)) * block_size)
+  BlockDevice.fail_after(each(1, 2))  // The first flush succeeds.
+  expect Updater.open() fails DiskError {}
+  BlockDevice.recover()
+
+  BlockDevice.fail_after(each(0..2))
+  if each(true, false) {
+    expect updater.confirm() fails DiskError {}
+  } else {
+    expect updater.discard() fails DiskError {}
+  }
+
+  BlockDevice.cut_power(each(cuts))
+  expect Updater.boot().status() is :trial(1) | :merging(8) | :idle(:discarded)
 }
