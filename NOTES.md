@@ -19,6 +19,7 @@ SPEC.md leaves these open. Each has the answer that the package uses today.
 5. An update that's incomplete, damaged or made for another image is never booted or confirmed.
 6. The image never changes under a running system. Only a boot switches between old and new.
 7. "Installed" means that the merge left exactly the promised image.
+8. One copy of the state that's worn before a call begins never loses the state, wherever the power is cut.
 
 ## Other rules
 - A download isn't resumed. A power cut or a disk error before `finish` returns may drop the update, and the status then gives the outcome of the one before. So does discarding it while it's being received.

@@ -51,11 +51,11 @@ This prints `idle(installed), and the first byte is 2`. demo/main.stet goes on t
 | `discard()` | Gives up on an update that hasn't been confirmed. |
 | `merge_batch(max_blocks = 256)` | Merges the next batch. The last one checks the whole base, and ends as `idle(installed)` or `idle(corrupt)`. |
 
-A refusal is a `Problem`, and a fault in the disk is a `DiskError`. If the disk fails while the state is being saved, reads go on working, but nothing can be changed until you open it again. Use one `Updater` for a disk at a time, since an older one can read wrong bytes or ruin a merge, and nothing checks for that. tests/tasks.tests shows how tasks can share it.
+A refusal is a `Problem`, and a fault in the disk is a `DiskError`. If the disk fails while the state is being saved or mended, reads go on working, but nothing can be changed until you open it again. Use one `Updater` for a disk at a time, since an older one can read wrong bytes or ruin a merge, and nothing checks for that. tests/tasks.tests shows how tasks can share it.
 
 A corrupt image boots and reads as it is, and `digest` gives the one that was promised. To mend it, send an update from that digest that replaces the bad blocks.
 
-`boot` and `open` mend a worn copy of the state. If its block can't be written, they go on from the good copy, with an `Updater` that reads as usual and refuses every change with `must_reopen`. A staged update then stays staged, and a merge waits, until a boot can write the block. But `boot` fails with a `DiskError` if the update is already on trial or rejected, or if a save fails though both copies were good.
+A worn copy of the state is mended by `boot` and `open`, and before any save. If its block can't be written, `boot` and `open` go on from the good copy, with an `Updater` that reads as usual and refuses every change with `must_reopen`. A staged update then stays staged, and a merge waits, until a boot can write the block. But `boot` fails with a `DiskError` if the update is already on trial or rejected, or if a save fails though both copies were good.
 
 `diff` makes an `Update` from two images in memory, or you can list its changes yourself. Send it with `bytes.encode`. `SimDisk` has a write cache that `cut_power` loses or tears, and `fail_after` chooses the moment. To use another disk, provide the `BlockDevice` port, whose calls can't wait.
 
@@ -90,7 +90,7 @@ The proofs cover calls that return or fail. They take it that the disk keeps the
 - Between boots, only a merge changes where reads go.
 
 **Power cuts in a merge.** Each step is proved to keep the image that reads gave before it, for any update, batch size and point of failure:
-- No write touches the overlay, or a block that reads need in the last saved state, and only a save writes to the state's blocks. So a cut or a torn write can't change that state's image.
+- No write touches the overlay, or a block that reads need in the last saved state, and only a save or a mend writes to the state's blocks. So a cut or a torn write can't change that state's image.
 - A new state is only saved once every block that it moves has been written to its new place, with the bytes that reads gave for it, and flushed. So the new state has the same image.
 - The state's two copies are written and flushed one after the other. Once a save has failed, that `Updater` writes nothing more.
 - During a merge, `boot` and `open` go on from the state that they load, with that state's index.

@@ -150,7 +150,8 @@ spec fn Updater.has_checked_overlay(self) -> Bool {
 
 // Whether both copies of the state were good when they were last read, or have been mended since.
 spec fn has_two_copies() -> Bool {
-  last mirror.find returned some(found) and (found.bad_copy is none or mirror.mend(found) returned _)
+  last mirror.find returned some(found)
+    and (found.bad_copy is none or mirror.mend(found) returned _)
 }
 
 // Whether the last digest that was worked out is of the whole base, and is this state's.
@@ -177,6 +178,10 @@ pub fn Updater.format(image_blocks: Int) -> Updater fails DiskError | Problem us
 
   BlockDevice.flush()  // The image may still be in the disk's cache.
   base = View.of_base(image_blocks)
+
+  // Whatever state the disk has is kept safe until this one has replaced it.
+  earlier = mirror.find(state_at) catch _ { none }
+  if earlier is some(found) { mirror.mend(found) }
   fresh = State { image_blocks, base_digest: base.digest(), phase: :idle(:no_update) }
   mirror.save(state_at, fresh)
   Updater { state: fresh, state_at, view: base }
@@ -415,6 +420,7 @@ pub fn Updater.finish(edit self) fails DiskError | Problem uses BlockDevice {
       and tries == begun.tries
   }
 
+  if @incoming is not none { @prepare_to_write() }
   if @status() is :receiving(bytes_left) and bytes_left > 0 { fail Problem.payload_too_short }
   incoming = @incoming.take() else fail Problem.wrong_phase
   tries = incoming.tries
@@ -428,9 +434,9 @@ pub fn Updater.discard(edit self) fails DiskError | Problem uses BlockDevice {
     @incoming is none and @state.phase is :idle(_) | :rejected(_)
   }
 
-  @check_writable()
   if @incoming.take() is not none { return }
-  @enter(@state.phase.after_discard() else fail Problem.wrong_phase)
+  @prepare_to_write()
+  @flush_and_enter(@state.phase.after_discard() else fail Problem.wrong_phase)
 }
 
 // Accepts the update that's running on trial. After this there's no way back to the old image, so
@@ -446,10 +452,10 @@ pub fn Updater.confirm(edit self) fails DiskError | Problem uses BlockDevice {
     old @state.phase is :merging(_, _) or mirror.save returned _
   }
 
-  @check_writable()
+  @prepare_to_write()
   :trial(on_trial, _) = @state.phase else fail Problem.wrong_phase
   if overlay.read_if_intact(on_trial, @state.image_blocks) is none { fail Problem.damaged }
-  @enter(:merging(on_trial, Progress {}))
+  @flush_and_enter(:merging(on_trial, Progress {}))
 }
 
 // Merges the next batch of a confirmed update, and records it. Call it until the status is idle,
@@ -472,10 +478,11 @@ pub fn Updater.merge_batch(edit self, max_blocks: BatchBlocks = 256) fails DiskE
     }
   }
 
-  // Nor can it hurt the state, which only a save writes to.
+  // Nor can it hurt the state, which only a save or a mend writes to.
   claim never uses BlockDevice.write except [
     batch.write_to_journal,
     batch.write_to_base,
+    mirror.mend,
     mirror.save,
   ]
   claim before batch.write_to_journal(first, contents) {
@@ -520,7 +527,7 @@ pub fn Updater.merge_batch(edit self, max_blocks: BatchBlocks = 256) fails DiskE
       or (succeeds and if @state.phase is :merging(_, later) { later.merged > earlier.merged })
   }
 
-  @check_writable()
+  @prepare_to_write()
   :merging(confirmed, progress) = @state.phase else fail Problem.wrong_phase
   journal_at = @state.journal_at(confirmed)
   chosen = if progress.journaled > 0 {
@@ -611,6 +618,29 @@ pub fn Updater.merge_batch(edit self, max_blocks: BatchBlocks = 256) fails DiskE
 
 fn Updater.check_writable(self) {
   if @is_read_only { fail Problem.must_reopen }
+}
+
+// Makes sure that both copies of the state are good, so that a save can put one of them at risk.
+fn Updater.prepare_to_write(edit self) {
+  @check_writable()
+  download = @incoming.take()  // It's dropped if the disk fails.
+  if mirror.find(@state_at) is some(found) {
+    @is_read_only = true
+    mirror.mend(found)
+    @is_read_only = false
+  }
+
+  @incoming = download
+}
+
+// For a call that has flushed no blocks of its own. A copy that reads well may still be only in the
+// disk's cache, if another Updater was stopped while it mended it.
+fn Updater.flush_and_enter(edit self, phase: Phase) {
+  require @incoming is none
+
+  @is_read_only = true
+  BlockDevice.flush()
+  @enter(phase)
 }
 
 fn Updater.enter(edit self, phase: Phase) {

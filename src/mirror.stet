@@ -20,8 +20,8 @@ const checksum_at = 8
 const size_at = 12
 const state_at = 16
 
-// The copies are at `first` and the block after it. If this fails, load and mend before saving
-// again, since the first copy may be the only good one.
+// The copies are at `first` and the block after it. Mend them and flush before each save, since
+// the first copy may be the only good one.
 pub fn save(first: Size, state: State) {
   // At most one copy is ever at risk, and both are safe when it returns.
   claim before BlockDevice.write(at, block) {
@@ -56,6 +56,11 @@ pub fn find(first: Size) -> Found? {
 
 // Writes the bad copy again, so that both have the state.
 pub fn mend(found: Found) {
+  claim before BlockDevice.write(at, block) { found.bad_copy == at and block.size == block_size }
+  claim if succeeds {
+    is_flushed() and (found.bad_copy is none or BlockDevice.write called)
+  }
+
   if found.bad_copy is some(at) { write_copy(at, encode(found.state)) }
 }
 

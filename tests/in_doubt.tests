@@ -10,6 +10,9 @@ const new_system = "Xabcde"
 // A save writes and flushes each of the two copies.
 const calls_in_a_save = 4
 
+// `discard` and `confirm` flush once before they save.
+const calls_in_a_decision = 1 + calls_in_a_save
+
 with BlockDevice = disk_with(old_system, 8)
 
 fn expect_only_reads(edit updater: Updater, picture: Str) {
@@ -29,7 +32,7 @@ fn expect_only_reads(edit updater: Updater, picture: Str) {
 test "a staged update whose discarding failed can only be read" {
   var updater = Updater.open()
   stage(edit updater, old_system, new_system)
-  BlockDevice.fail_after(each(0..calls_in_a_save))
+  BlockDevice.fail_after(each(0..calls_in_a_decision))
   expect updater.discard() fails DiskError {}
   expect_only_reads(edit updater, old_system)
 }
@@ -38,7 +41,7 @@ test "so can a trial whose confirmation or discarding failed" {
   var updater = Updater.open()
   stage(edit updater, old_system, new_system)
   updater = Updater.boot()
-  BlockDevice.fail_after(each(0..calls_in_a_save))
+  BlockDevice.fail_after(each(0..calls_in_a_decision))
   if each(true, false) {
     expect updater.confirm() fails DiskError {}
   } else {
