@@ -1,0 +1,58 @@
+// Two Updaters are open on one disk, and the newer changes the saved state.
+import ../device { BlockDevice }
+import ../helpers { image_of, shows, stage }
+import ../trialupdate { Problem, Updater }
+import ../update { diff }
+import ./laptop { fresh_disk, merge_all, new_system, old_system, updater_at }
+
+with BlockDevice = fresh_disk()
+
+fn shows_or_refuses(updater: Updater, picture: Str) -> Bool {
+  shows(updater, picture) catch Problem(:must_reopen) { true }
+}
+
+test "one that's still on trial can't misread or discard a half-merged image" {
+  var older = updater_at(:on_trial), newer = Updater.open()
+  newer.confirm()
+  newer.merge_batch(3)
+
+  disk = copy BlockDevice.contents
+  expect shows_or_refuses(older, new_system)
+  expect older.discard() fails Problem.must_reopen
+  expect older.confirm() fails Problem.must_reopen
+  expect BlockDevice.contents == disk
+
+  var booted = Updater.boot()
+  expect shows(booted, new_system)
+  merge_all(edit booted)
+  expect booted.status() == :idle(:installed)
+}
+
+test "one can't merge again what another has merged" {
+  var older = updater_at(:confirmed), newer = Updater.open()
+  merge_all(edit newer)
+  expect older.merge_batch() fails Problem.must_reopen
+
+  booted = Updater.boot()
+  expect booted.status() == :idle(:installed) and shows(booted, new_system)
+}
+
+test "a download can't overwrite an update that another has staged" {
+  var older = Updater.open(), newer = Updater.open()
+  (update, payload) = diff(image_of(old_system), image_of("Ybcdefgh"))
+  older.begin(update)
+  stage(edit newer, old_system, new_system)
+  expect older.receive(payload) fails Problem.must_reopen
+  expect older.finish() fails Problem.must_reopen
+
+  booted = Updater.boot()
+  expect booted.status() == :trial(2) and shows(booted, new_system)
+}
+
+test "opening and reading a second changes nothing for the first" {
+  var older = updater_at(:on_trial)
+  expect shows(Updater.open(), new_system) and shows(older, new_system)
+  older.confirm()
+  merge_all(edit older)
+  expect older.status() == :idle(:installed)
+}
