@@ -62,6 +62,10 @@ pub unique type Updater {
   claim every pub method {
     before BlockDevice.write(_, _) { not old @is_read_only and mirror.save never failed }
   }
+  // An Updater that's out of date never writes.
+  claim every pub method {
+    before BlockDevice.write(_, _) { is_current(old @state) }
+  }
   // The state in memory is the last one that was saved, and it's saved clear of all that it needs.
   claim every pub method {
     if mirror.save never called {
@@ -146,6 +150,11 @@ spec fn Updater.has_checked_overlay(self) -> Bool {
     :merging(confirmed, _) =>
       last overlay.read_index(confirmed) returned some(intact) and intact == @view.index
   }
+}
+
+// Whether the disk had this state when its copies were last read.
+spec fn is_current(known: State) -> Bool {
+  last mirror.find returned some(found) and found.state == known
 }
 
 // Whether both copies of the state were good when they were last read, or have been mended since.

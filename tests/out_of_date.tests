@@ -1,5 +1,5 @@
 // Two Updaters are open on one disk, and the newer changes the saved state.
-import ../device { BlockDevice }
+import ../device { BlockDevice, DiskError }
 import ../helpers { image_of, shows, stage }
 import ../trialupdate { Problem, Updater }
 import ../update { diff }
@@ -55,4 +55,30 @@ test "opening and reading a second changes nothing for the first" {
   older.confirm()
   merge_all(edit older)
   expect older.status() == :idle(:installed)
+}
+
+test "one is still out of date once the state has come back to what it was" {
+  var older = updater_at(:staged), newer = Updater.open()
+  if each(true, false) { newer.discard() } else { newer = Updater.format(old_system.size) }
+  stage(edit newer, old_system, new_system)
+  expect older.discard() fails Problem.must_reopen
+}
+
+// The newer one writes to the base before it saves, so the state alone doesn't show that it has.
+test "one whose save failed reads the right bytes, however far another then gets" {
+  var older = updater_at(:confirmed)
+  max_blocks = each(1, 3, 8)
+  BlockDevice.fail_after(each(0..24))
+  {
+    while older.status() is :merging(_) { older.merge_batch(max_blocks) }
+  } catch DiskError(_) {}
+
+  BlockDevice.recover()
+
+  var newer = Updater.open()
+  expect shows(older, new_system)
+  BlockDevice.fail_after(each(0..8))
+  merge_all(edit newer) catch DiskError(_) {}
+  BlockDevice.recover()
+  expect shows_or_refuses(older, new_system)
 }
