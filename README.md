@@ -51,7 +51,11 @@ This prints `idle(installed), and the first byte is 2`. demo/main.stet goes on t
 | `discard()` | Gives up on an update that hasn't been confirmed. |
 | `merge_batch(max_blocks = 256)` | Merges the next batch. The last one checks the whole base, and ends as `idle(installed)` or `idle(corrupt)`. |
 
-A refusal is a `Problem`, and a fault in the disk is a `DiskError`. If the disk fails while the state is being saved or mended, reads go on working, but nothing can be changed until you open it again. Use one `Updater` for a disk at a time, since an older one can read wrong bytes or ruin a merge, and nothing checks for that. tests/tasks.tests shows how tasks can share it.
+A refusal is a `Problem`, and a fault in the disk is a `DiskError`. If the disk fails while the state is being saved or mended, reads go on working, but nothing can be changed until you open it again.
+
+Several `Updater`s can be open on one disk, as when one program serves reads and another merges. Once one has changed the saved state, the others are out of date. Their calls that would write then fail with `must_reopen` and write nothing, and their reads either give the right bytes or fail that way too. Call `open` and try again. `begin`, `status` and `digest` don't use the disk, so they go by what the `Updater` last knew. You still have to avoid two things:
+- **Calls that overlap in time,** even reads, and even through different `Updater`s. Between programs, hold a lock for each call. tests/tasks.tests shows how tasks can take turns.
+- **Reading through an `Updater` that was kept from before a boot,** or from before a `format`.
 
 A corrupt image boots and reads as it is, and `digest` gives the one that was promised. To mend it, send an update from that digest that replaces the bad blocks.
 

@@ -39,7 +39,11 @@ pub type Status =
   | rejected         // The update is running, and the next boot will discard it.
   | merging(Size)    // This many blocks are still to be merged.
 
-// Use one Updater for a disk at a time. An older one doesn't see what a newer one does.
+// A state that a failed save may have left on the disk, and where it has the image's blocks.
+data Attempt { state: State, view: View }
+
+// Several can be open on one disk, if their calls don't overlap. Once one has changed the saved
+// state, the others are out of date, and have to be opened again.
 pub unique type Updater {
   state: State,
   state_at: Size,
@@ -50,6 +54,7 @@ pub unique type Updater {
   // A save or a mend failed, so the two copies of the state may differ. Reads stay right as long as
   // nothing more is written.
   is_read_only: Bool = false,
+  attempt: Attempt? = none,
 }
   claim @state.image_blocks <= @state_at
   // An update that has been accepted fits in the spare blocks.
@@ -187,11 +192,15 @@ pub fn Updater.format(image_blocks: Int) -> Updater fails DiskError | Problem us
 
   BlockDevice.flush()  // The image may still be in the disk's cache.
   base = View.of_base(image_blocks)
+  var fresh = State { image_blocks, base_digest: base.digest(), phase: :idle(:no_update) }
 
   // Whatever state the disk has is kept safe until this one has replaced it.
   earlier = mirror.find(state_at) catch _ { none }
-  if earlier is some(found) { mirror.mend(found) }
-  fresh = State { image_blocks, base_digest: base.digest(), phase: :idle(:no_update) }
+  if earlier is some(found) {
+    mirror.mend(found)
+    fresh = fresh.replacing(found.state)
+  }
+
   mirror.save(state_at, fresh)
   Updater { state: fresh, state_at, view: base }
 }
@@ -362,7 +371,20 @@ pub fn Updater.read(self, offset: Int, edit out: [u8]) fails DiskError | Problem
   }
 
   if not 0 <= offset <= @image_size() - out.size { fail Problem.out_of_range }
-  @view.read(offset, edit out)
+  @current_view().read(offset, edit out)
+}
+
+// Returns the view for the state that's on the disk. Another Updater may have gone on from that
+// state, and overwritten any block that it doesn't need.
+fn Updater.current_view(self) -> read View {
+  // From any other phase, it takes a boot before a block that reads use can change. But a copy that
+  // couldn't be mended may come back, with another phase.
+  if @state.phase is not :trial(_, _) | :merging(_, _) and not @is_read_only { return @view }
+
+  saved = mirror.peek(@state_at)
+  if saved == @state { return @view }
+  if @attempt is some(attempt) and saved == attempt.state { return attempt.view }
+  fail Problem.must_reopen
 }
 
 pub fn Updater.status(self) -> Status {
@@ -408,6 +430,7 @@ pub fn Updater.receive(edit self, payload: [u8]) fails DiskError | Problem uses 
     fail Problem.payload_too_long
   }
 
+  if @incoming?.fills_a_block(payload.size) == true { @prepare_to_write() }
   var incoming = @incoming.take() else fail Problem.wrong_phase
   incoming.receive(payload)
   @incoming = incoming
@@ -629,17 +652,20 @@ fn Updater.check_writable(self) {
   if @is_read_only { fail Problem.must_reopen }
 }
 
-// Makes sure that both copies of the state are good, so that a save can put one of them at risk.
+// Makes sure that both copies on the disk have this Updater's state. Then no other has changed it,
+// and a save can put one of them at risk.
 fn Updater.prepare_to_write(edit self) {
   @check_writable()
   download = @incoming.take()  // It's dropped if the disk fails.
-  if mirror.find(@state_at) is some(found) {
+  latest = mirror.find(@state_at)
+  if latest is some(found) and found.state == @state {
     @is_read_only = true
     mirror.mend(found)
     @is_read_only = false
   }
 
   @incoming = download
+  if latest?.state != @state { fail Problem.must_reopen }
 }
 
 // For a call that has flushed no blocks of its own. A copy that reads well may still be only in the
@@ -661,9 +687,13 @@ fn Updater.enter(edit self, phase: Phase) {
 fn Updater.save(edit self, base_digest: Digest, phase: Phase) {
   require @incoming is none
 
-  next = State { ..@state, base_digest, phase }
+  next = State { ..@state, base_digest, phase }.replacing(@state)
   @is_read_only = true
-  mirror.save(@state_at, next)
+  mirror.save(@state_at, next) catch error {
+    @attempt = Attempt { state: next, view: @view.following(next) }
+    fail error
+  }
+
   @state = next
   @is_read_only = false
 }

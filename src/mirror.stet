@@ -5,7 +5,8 @@
 // back an old state, and a merge that went back a batch would read blocks that it has overwritten.
 //
 // A copy has an 8-byte signature, the CRC-32C of the rest of the block, the size of the encoded
-// State, and then that State. The two numbers are little-endian u32s.
+// State, and then that State. The two numbers are little-endian u32s. The block ends with the
+// state's serial, as a little-endian u64, which earlier versions ignore and write as 0.
 
 import bytes
 import crc
@@ -19,6 +20,7 @@ const signature = "TRIALUPD"
 const checksum_at = 8
 const size_at = 12
 const state_at = 16
+const serial_at = block_size - 8
 
 // The copies are at `first` and the block after it. Mend them and flush before each save, since
 // the first copy may be the only good one.
@@ -53,6 +55,9 @@ pub fn find(first: Size) -> Found? {
   other = read_copy(first + 1) catch _ { none }
   Found { state, bad_copy: if other == state { none } else { first + 1 } }
 }
+
+// Returns the state that `find` would, and reads only the first copy if that's intact.
+pub fn peek(first: Size) -> State? { first_intact(first)?.1 }
 
 // Writes the bad copy again, so that both have the state.
 pub fn mend(found: Found) {
@@ -95,6 +100,7 @@ fn encode(state: State) -> [u8; block_size] {
   block[..checksum_at].copy_from(signature)
   block.store_le32(size_at, u32(encoded.size))
   block[state_at..state_at + encoded.size].copy_from(encoded)
+  block.store_le64(serial_at, state.serial)
   block.store_le32(checksum_at, crc.crc32c(0, block[size_at..]))
   block
 }
@@ -102,5 +108,6 @@ fn encode(state: State) -> [u8; block_size] {
 fn decode(block: [u8; block_size]) -> State? {
   if not block.starts_with(signature) { return none }
   if block.load_le32(checksum_at) != crc.crc32c(0, block[size_at..]) { return none }
-  bytes.try_decode<State>(try block.slice(state_at, state_at + Int(block.load_le32(size_at))))
+  encoded = try block.slice(state_at, state_at + Int(block.load_le32(size_at)))
+  State { ..try bytes.try_decode<State>(encoded), serial: block.load_le64(serial_at) }
 }

@@ -42,6 +42,9 @@ pub fn Incoming.bytes_left(self) -> Size {
   (@plan.payload_blocks - @written_blocks) * block_size - @partial.size
 }
 
+// Whether `receive` would write to the disk, if it were given this many bytes.
+pub fn Incoming.fills_a_block(self, size: Size) -> Bool { @partial.size + size >= block_size }
+
 pub fn Incoming.receive(edit self, payload: [u8]) {
   require payload.size <= @bytes_left()
   claim before BlockDevice.write(first, bytes) {

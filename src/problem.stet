@@ -23,7 +23,7 @@ Problem is Shown {
       :not_formatted => "the disk has no record of an image"
       :out_of_range => "the read is outside the image"
       :wrong_phase => "that can't be done at this stage of an update"
-      :must_reopen => "the state couldn't be saved or mended, so open the disk again"
+      :must_reopen => "the state has changed or couldn't be written, so open the disk again"
       :wrong_base => "the update was made for another image"
       :bad_change(at) => "change {at} is empty, is outside the image or overlaps another"
       :no_room(blocks) =>

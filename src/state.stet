@@ -6,9 +6,15 @@ import ../update { Digest }
 import ./lookup { Block }
 import ./plan { ImageBlocks }
 
-pub data State { image_blocks: ImageBlocks, base_digest: Digest, phase: Phase }
+// The serial counts changes, so that a state that has come back to what it was still differs.
+pub data State { image_blocks: ImageBlocks, base_digest: Digest, phase: Phase, serial: u64 = 0 }
 
-pub State is Bytes { is_saved = true }
+// A failed trial can bring back an earlier updater, which would refuse a field that it doesn't
+// know. So mirror.stet keeps the serial apart.
+pub State is Bytes {
+  is_saved = true
+  skip serial
+}
 
 // The number in `staged` and `trial` is how many more times the overlay may be booted.
 pub type Phase =
@@ -39,6 +45,15 @@ pub fn Overlay.block_count(self) -> Int {
   claim @index_size <= (result - @stored_blocks) * block_size < @index_size + block_size
 
   @stored_blocks + blocks_for(@index_size)
+}
+
+// Returns this state, with the serial that it has to have if it replaces `earlier`.
+pub fn State.replacing(self, earlier: State) -> State {
+  claim result == State { ..self, serial: result.serial }
+  claim result == earlier or result.serial != earlier.serial
+
+  next = State { ..self, serial: earlier.serial }
+  if next == earlier { next } else { State { ..next, serial: next.serial +% 1 } }
 }
 
 // The block after the overlay's last.

@@ -115,6 +115,14 @@ pub fn View.advance(edit self, progress: Progress, journal_at: Size) {
   @journal_at = journal_at
 }
 
+// Returns the view for a state that follows this view's own, with no boot between them.
+pub fn View.following(self, next: State) -> View {
+  if next.phase.live_overlay() is none { return View.of_base(next.image_blocks) }
+  var moved = self
+  if next.phase is :merging(overlay, progress) { moved.advance(progress, next.journal_at(overlay)) }
+  moved
+}
+
 // The offset and the size are in bytes, and needn't be whole blocks.
 pub fn View.read(self, offset: Size, edit out: [u8]) {
   require offset + out.size <= @block_count() * block_size

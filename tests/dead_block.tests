@@ -97,3 +97,18 @@ test "a boot that would have to end a trial or spend a try fails, and keeps the 
   with BlockDevice = dead_block { expect Updater.boot() fails DiskError {} }
   expect BlockDevice.contents == disk
 }
+
+test "if a dead block comes back with a later state, the old system isn't read from a merged base" {
+  _ = updater_at(:staged)
+  BlockDevice.fail_after(3)  // This stops the boot once the first copy says that it's on trial.
+  expect Updater.boot() fails DiskError {}
+  BlockDevice.cut_power(:lose_all)
+
+  older = with BlockDevice = DeadBlock { at: state_at, is_readable: false } { Updater.boot() }
+  expect older.status() == :staged
+
+  var newer = Updater.open()
+  newer.confirm()
+  newer.merge_batch(3)
+  expect shows(older, old_system) fails Problem.must_reopen
+}

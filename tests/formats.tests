@@ -4,7 +4,7 @@ import bytes
 import codec
 import sha256
 import ../device { BlockDevice, block_size }
-import ../helpers { image_of, shows }
+import ../helpers { disk_with, image_of, shows, stage }
 import ../simdisk { SimDisk }
 import ../trialupdate { Updater }
 import ../update { Update, diff }
@@ -77,6 +77,17 @@ test "one that an earlier version staged is booted and merged" {
     expect updater.status() == :trial(2)
     updater.confirm()
     expect_merges(edit updater)
+  }
+}
+
+// A trial that fails goes back to the earlier version, which has to read what this one has saved.
+test "a state is saved as an earlier version did, apart from its checksum and its last 8 bytes" {
+  with BlockDevice = disk_with(old_system, 7) {
+    var updater = Updater.open()
+    stage(edit updater, old_system, new_system)
+    saved = BlockDevice.contents.last_items(block_size)
+    sample = block_of(staged_state)
+    expect saved[..8] == sample[..8] and saved[12..block_size - 8] == sample[12..block_size - 8]
   }
 }
 

@@ -1,9 +1,9 @@
 // Two Updaters are open on one disk, and the newer changes the saved state.
-import ../device { BlockDevice, DiskError }
+import ../device { BlockDevice, DiskError, block_size }
 import ../helpers { image_of, shows, stage }
 import ../trialupdate { Problem, Updater }
 import ../update { diff }
-import ./laptop { fresh_disk, merge_all, new_system, old_system, updater_at }
+import ./laptop { Stage, fresh_disk, merge_all, new_system, old_system, state_at, updater_at }
 
 with BlockDevice = fresh_disk()
 
@@ -81,4 +81,38 @@ test "one whose save failed reads the right bytes, however far another then gets
   merge_all(edit newer) catch DiskError(_) {}
   BlockDevice.recover()
   expect shows_or_refuses(older, new_system)
+}
+
+test "with both copies worn, one can't tell whether it's out of date, so it refuses" {
+  var updater = updater_at(:on_trial)
+  for at in state_at..state_at + 2 { BlockDevice.damage(at * block_size) }
+  expect shows(updater, new_system) fails Problem.must_reopen
+  expect updater.confirm() fails Problem.must_reopen
+}
+
+shared type Meter { blocks_read: Int = 0 }
+
+Meter is BlockDevice {
+  forward block_count, write, flush
+
+  fn read(edit self, first: Int, edit out: [u8]) fails DiskError {
+    @blocks_read += out.size / block_size
+    BlockDevice.read(first, edit out)
+  }
+}
+
+test "a read takes one block more in a trial or a merge, and none more otherwise" {
+  updater = updater_at(each(Stage.all))
+  var meter = Meter {}, two_blocks = [u8(0); 2 * block_size]
+  with BlockDevice = edit meter { updater.read(0, edit two_blocks) }
+  expect meter.blocks_read == if updater.status() is :trial(_) | :merging(_) { 3 } else { 2 }
+}
+
+test "a download doesn't use the disk until it has a whole block" {
+  var updater = Updater.open()
+  (update, payload) = diff(image_of(old_system), image_of(new_system))
+  counts = BlockDevice.counts
+  updater.begin(update)
+  for piece in payload[..block_size - 1].chunks(100) { updater.receive(piece) }
+  expect BlockDevice.counts == counts
 }
