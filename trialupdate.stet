@@ -11,7 +11,7 @@ import ./src/mirror { Found }
 import ./src/overlay { Incoming }
 import ./src/plan { Plan }
 import ./src/problem
-import ./src/state { Phase, Progress, State }
+import ./src/state { Overlay, Phase, Progress, State }
 import ./src/view { View }
 import ./update { Digest, Update }
 
@@ -61,15 +61,20 @@ pub unique type Updater {
   claim if @incoming is some(incoming) {
     incoming.image_blocks == @state.image_blocks and incoming.end() <= @state_at
   }
-  // Once a save has failed, nothing more is written.
+  // Once a save or a mend has failed, nothing more is written.
   claim if @incoming is not none { @state.phase is :idle(_) and not @is_read_only }
-  claim every pub method { @is_read_only == (old @is_read_only or mirror.save failed _) }
-  claim every pub method {
-    before BlockDevice.write(_, _) { not old @is_read_only and mirror.save never failed }
+  claim every pub method except [confirm, discard] {
+    @is_read_only == (old @is_read_only or has_failed_to_write_state())
   }
-  // An Updater that's out of date never writes.
   claim every pub method {
-    before BlockDevice.write(_, _) { is_current(old @state) }
+    before BlockDevice.write(_, _) { not old @is_read_only and not has_failed_to_write_state() }
+  }
+  // An Updater that's out of date never writes. Nor does any, except to mend, until both copies
+  // have its state. So a reader can go by either copy.
+  claim every pub method {
+    before BlockDevice.write(first, _) {
+      is_current(old @state) and (has_two_copies() or is_mend(first))
+    }
   }
   // The state in memory is the last one that was saved, and it's saved clear of all that it needs.
   claim every pub method {
@@ -88,7 +93,7 @@ pub unique type Updater {
   }
   // A state never reaches the disk ahead of the blocks that it describes, and a save never puts the
   // only good copy at risk.
-  claim every pub method {
+  claim every pub method except [begin] {
     before mirror.save(_, _) { device.is_all_flushed() and has_two_copies() }
   }
   // Reads always go by the saved state, and between boots only a merge changes where they go.
@@ -157,6 +162,15 @@ spec fn Updater.has_checked_overlay(self) -> Bool {
   }
 }
 
+spec fn has_failed_to_write_state() -> Bool { mirror.save failed _ or mirror.mend failed _ }
+
+// Whether a write is the call's first, and is to a copy of the state that was found to be bad.
+spec fn is_mend(first: Int) -> Bool {
+  last mirror.find returned some(found)
+    and found.bad_copy == first
+    and BlockDevice.write never called
+}
+
 // Whether the disk had this state when its copies were last read.
 spec fn is_current(known: State) -> Bool {
   last mirror.find returned some(found) and found.state == known
@@ -180,7 +194,10 @@ spec fn base_matches(saved: State) -> Bool {
 // for a disk that has just been imaged, since it forgets any update, even one that's half merged.
 pub fn Updater.format(image_blocks: Int) -> Updater fails DiskError | Problem uses BlockDevice {
   claim before BlockDevice.write(first, _) { first >= image_blocks }
-  claim before mirror.save(_, saved) { saved.phase is :idle(_) and device.is_all_flushed() }
+  claim before mirror.save(_, saved) {
+    saved.phase is :idle(:no_update) and device.is_all_flushed()
+  }
+
   claim before mirror.save(_, _) {
     has_two_copies() or last mirror.find returned none or mirror.find failed _
   }
@@ -237,7 +254,7 @@ pub fn Updater.boot() -> Updater fails DiskError | Problem uses BlockDevice {
   claim before mirror.save(_, saved) {
     last mirror.load returned Found { state: found, .. } and match saved.phase {
       :trial(_, tries_left) => tries_left == found.phase.boots_allowed() - 1
-      else => saved.phase is :idle(_)
+      else => saved.phase is :idle(:out_of_tries | :discarded | :damaged)
     }
   }
 
@@ -247,10 +264,10 @@ pub fn Updater.boot() -> Updater fails DiskError | Problem uses BlockDevice {
       or (result.state.phase is :staged(_, _) and mirror.mend failed _)
   }
 
-  // It goes by the state that's on the disk, and changes nothing there but the phase.
+  // It goes by the state that's on the disk, and changes nothing there but the phase and serial.
   claim before mirror.save(_, saved) {
     last mirror.load returned Found { state: found, .. }
-      and saved == State { ..found, phase: saved.phase }
+      and saved == State { ..found, phase: saved.phase, serial: saved.serial }
       and saved.phase.follows(found.phase)
   }
 
@@ -363,10 +380,27 @@ pub fn Updater.digest(self) -> Digest {
 // Fills `out` with the image's bytes from `offset` onward.
 pub fn Updater.read(self, offset: Int, edit out: [u8]) fails DiskError | Problem uses BlockDevice {
   claim never uses BlockDevice.write
-  claim (fails Problem) == (offset < 0 or offset + out.size > @image_size())
+  claim (fails Problem(:out_of_range)) == (offset < 0 or offset + out.size > @image_size())
+  claim if fails Problem(_) and not fails Problem(:out_of_range) {
+    fails Problem(:must_reopen) and last mirror.peek returned saved and saved != @state
+  }
+
+  // It checks the state whenever another Updater could have started or advanced a merge, and then
+  // reads by the state that it found.
+  claim if succeeds {
+    (mirror.peek called) == (@state.phase is :trial(_, _) | :merging(_, _) or @is_read_only)
+  }
+
   claim every disk: List<u8> {
     if succeeds and view.was_read_from(disk) {
-      every at, byte in out { byte == @view.byte(disk, offset + at) }
+      if mirror.peek never called or (last mirror.peek returned saved and saved == @state) {
+        every at, byte in out { byte == @view.byte(disk, offset + at) }
+      } else {
+        @attempt is some(attempt)
+          and last mirror.peek returned saved
+          and saved == attempt.state
+          and every at, byte in out { byte == attempt.view.byte(disk, offset + at) }
+      }
     }
   }
 
@@ -424,7 +458,9 @@ pub fn Updater.begin(edit self, update: Update, tries: Tries = 3) fails Problem 
 // Takes the next piece of the payload, which can be any size. If the disk fails, the update is
 // dropped, and has to be begun again.
 pub fn Updater.receive(edit self, payload: [u8]) fails DiskError | Problem uses BlockDevice {
-  claim before BlockDevice.write(first, bytes) { first + bytes.size / block_size <= old @state_at }
+  claim before BlockDevice.write(first, bytes) {
+    first + bytes.size / block_size <= old @state_at or is_mend(first)
+  }
 
   if @status() is :receiving(bytes_left) and payload.size > bytes_left {
     fail Problem.payload_too_long
@@ -439,9 +475,9 @@ pub fn Updater.receive(edit self, payload: [u8]) fails DiskError | Problem uses 
 // Reads the whole new image through the overlay, and stages the update if that has the right
 // digest. If it hasn't, or the disk fails, the update is dropped.
 pub fn Updater.finish(edit self) fails DiskError | Problem uses BlockDevice {
-  // The overlay never runs into the state, which is only written once the overlay is finished.
+  // The overlay never runs into the state, which is only saved once the overlay is finished.
   claim before BlockDevice.write(first, bytes) {
-    first + bytes.size / block_size <= old @state_at or Incoming.finish returned _
+    first + bytes.size / block_size <= old @state_at or is_mend(first) or Incoming.finish returned _
   }
 
   // It stages the update with the digest and the tries that `begin` was given.
@@ -466,6 +502,9 @@ pub fn Updater.discard(edit self) fails DiskError | Problem uses BlockDevice {
     @incoming is none and @state.phase is :idle(_) | :rejected(_)
   }
 
+  claim @is_read_only
+    == (old @is_read_only or has_failed_to_write_state() or BlockDevice.flush failed _)
+
   if @incoming.take() is not none { return }
   @prepare_to_write()
   @flush_and_enter(@state.phase.after_discard() else fail Problem.wrong_phase)
@@ -484,6 +523,9 @@ pub fn Updater.confirm(edit self) fails DiskError | Problem uses BlockDevice {
     old @state.phase is :merging(_, _) or mirror.save returned _
   }
 
+  claim @is_read_only
+    == (old @is_read_only or has_failed_to_write_state() or BlockDevice.flush failed _)
+
   @prepare_to_write()
   :trial(on_trial, _) = @state.phase else fail Problem.wrong_phase
   if overlay.read_if_intact(on_trial, @state.image_blocks) is none { fail Problem.damaged }
@@ -495,7 +537,45 @@ pub fn Updater.confirm(edit self) fails DiskError | Problem uses BlockDevice {
 // The last batch reads the whole base, to see whether the update is installed or corrupt.
 pub fn Updater.merge_batch(edit self, max_blocks: BatchBlocks = 256) fails DiskError | Problem
     uses BlockDevice {
-  claim before BlockDevice.write(_, _) { old @state.phase is :merging(_, _) }
+  claim before BlockDevice.write(first, _) { old @state.phase is :merging(_, _) or is_mend(first) }
+  claim never uses BlockDevice.write except [Updater.move_batch, mirror.mend, mirror.save]
+  claim never uses mirror.save except [Updater.move_batch, Updater.end_merge]
+
+  // The merge only ends with a check of the base, once nothing is left to write to it.
+  claim before mirror.save(_, saved) { saved.phase is not :idle(_) or View.digest returned _ }
+  claim before View.digest(_) { Updater.move_batch returned true }
+  claim before Updater.move_batch { Updater.move_batch never called }
+
+  // The merge keeps to the update that was confirmed, and ends with its digest.
+  claim before mirror.save(_, saved) {
+    old @state.phase is :merging(confirmed, _) and match saved.phase {
+      :merging(same, _) => same == confirmed
+      :idle(:installed) => saved.base_digest == confirmed.new_digest
+      :idle(:corrupt) => saved.base_digest == confirmed.new_digest and not base_matches(saved)
+      else => false
+    }
+  }
+
+  // Only the disk, or another Updater, can stop it from getting further.
+  claim if old @state.phase is :merging(_, earlier) and not old @is_read_only {
+    fails DiskError
+      or not is_current(old @state)
+      or (succeeds and if @state.phase is :merging(_, later) { later.merged > earlier.merged })
+  }
+
+  @prepare_to_write()
+  :merging(confirmed, progress) = @state.phase else fail Problem.wrong_phase
+  if @move_batch(confirmed, progress, max_blocks) { @end_merge(confirmed.new_digest) }
+}
+
+// Writes the next batch to the base. Returns true if it was the last, which is left unrecorded.
+fn Updater.move_batch(
+  edit self,
+  confirmed: Overlay,
+  progress: Progress,
+  max_blocks: BatchBlocks,
+) -> Bool {
+  proved require @state.phase == :merging(confirmed, progress) and not @is_read_only
 
   // A write can't hurt the image, however it ends, since it's clear of every block that the last
   // saved state needs.
@@ -510,11 +590,10 @@ pub fn Updater.merge_batch(edit self, max_blocks: BatchBlocks = 256) fails DiskE
     }
   }
 
-  // Nor can it hurt the state, which only a save or a mend writes to.
+  // Nor can it hurt the state, which only a save writes to.
   claim never uses BlockDevice.write except [
     batch.write_to_journal,
     batch.write_to_base,
-    mirror.mend,
     mirror.save,
   ]
   claim before batch.write_to_journal(first, contents) {
@@ -527,40 +606,22 @@ pub fn Updater.merge_batch(edit self, max_blocks: BatchBlocks = 256) fails DiskE
     }
   }
 
-  // A state is only saved once the disk is sure to show the same image in that state.
+  // A state is only saved once the disk is sure to show the same image in that state. After the
+  // last batch, it's sure to show that image in the base.
   claim before BlockDevice.read(_, _) { BlockDevice.write never called }
   claim before mirror.save(_, saved) {
-    if (old self).is_sound() { batch.has_moved(old @view, saved) }
+    if (old self).is_sound() { batch.keeps_image(old @view, saved) }
   }
 
-  claim before mirror.save(_, saved) {
-    every disk: List<u8> {
-      if (old self).is_sound() and view.was_read_from(disk) {
-        every BlockDevice.write(first, bytes) returned _ {
-          batch.agrees(old @view, disk, saved, first, bytes)
-        }
-      }
-    }
+  claim if succeeds and result and (old self).is_sound() {
+    batch.keeps_image(old @view, State { ..old @state, phase: :idle(:installed) })
   }
 
-  // The merge keeps to the update that was confirmed, and ends with its digest.
-  claim before mirror.save(_, saved) {
-    old @state.phase is :merging(confirmed, _) and match saved.phase {
-      :merging(same, _) => same == confirmed
-      :idle(:installed) => saved.base_digest == confirmed.new_digest
-      :idle(:corrupt) => saved.base_digest == confirmed.new_digest and not base_matches(saved)
-      else => false
-    }
+  claim if (old self).is_sound() { @is_sound() }
+  claim if succeeds and not result {
+    @state.phase is :merging(_, later) and later.merged > progress.merged
   }
 
-  // Only the disk can stop it from getting further.
-  claim if old @state.phase is :merging(_, earlier) and not old @is_read_only {
-    fails DiskError
-      or (succeeds and if @state.phase is :merging(_, later) { later.merged > earlier.merged })
-  }
-
-  @prepare_to_write()
-  :merging(confirmed, progress) = @state.phase else fail Problem.wrong_phase
   journal_at = @state.journal_at(confirmed)
   chosen = if progress.journaled > 0 {
     Batch { count: progress.journaled, needs_journal: false }  // It's there already.
@@ -593,7 +654,7 @@ pub fn Updater.merge_batch(edit self, max_blocks: BatchBlocks = 256) fails DiskE
   if chosen.needs_journal {
     batch.write_to_journal(journal_at, @buffer[..size])
     journaled = Progress { ..progress, journaled: chosen.count }
-    spec next_state = State { ..@state, phase: :merging(confirmed, journaled) }
+    spec next_state = State { ..@state, phase: :merging(confirmed, journaled) }.replacing(@state)
     proof if is_sound {
       batch.journal_step(shown, next_state, targets, contents, journal_at)
     }
@@ -603,6 +664,7 @@ pub fn Updater.merge_batch(edit self, max_blocks: BatchBlocks = 256) fails DiskE
     @view.advance(journaled, journal_at)
   }
 
+  prove @state.journal_at(confirmed) == journal_at
   prove if is_sound {
     @state.phase is :merging(same, now)
       and same == confirmed
@@ -621,31 +683,31 @@ pub fn Updater.merge_batch(edit self, max_blocks: BatchBlocks = 256) fails DiskE
     if batch.is_among(targets, place) { batch.was_written(place) }
   }
 
-  if merged < @view.index.order.size {
-    spec next_state = State { ..@state, phase: :merging(confirmed, Progress { merged }) }
+  if merged == @view.index.order.size {
+    spec last_state = State { ..old @state, phase: :idle(:installed) }
     proof if is_sound {
-      batch.merge_step(shown, next_state, targets, contents, journal_at)
+      batch.merge_step(shown, last_state, targets, contents, journal_at)
     }
 
-    @enter(:merging(confirmed, Progress { merged }))
-    @view.advance(Progress { merged }, journal_at)
-  } else {
-    spec next_state = State {
-      ..@state,
-      base_digest: confirmed.new_digest,
-      phase: :idle(:installed),
-    }
-
-    proof if is_sound {
-      batch.merge_step(shown, next_state, targets, contents, journal_at)
-    }
-
-    base = View.of_base(@state.image_blocks)
-    outcome: Outcome = if base.digest() == confirmed.new_digest { :installed } else { :corrupt }
-    @save(confirmed.new_digest, :idle(outcome))
-    @view = base
-    @buffer = []
+    return true
   }
+
+  spec next_state =
+    State { ..@state, phase: :merging(confirmed, Progress { merged }) }.replacing(@state)
+  proof if is_sound {
+    batch.merge_step(shown, next_state, targets, contents, journal_at)
+  }
+
+  @enter(:merging(confirmed, Progress { merged }))
+  @view.advance(Progress { merged }, journal_at)
+  false
+}
+
+fn Updater.end_merge(edit self, promised: Digest) {
+  base = View.of_base(@state.image_blocks)
+  @save(promised, :idle(if base.digest() == promised { :installed } else { :corrupt }))
+  @view = base
+  @buffer = []
 }
 
 fn Updater.check_writable(self) {
@@ -655,6 +717,8 @@ fn Updater.check_writable(self) {
 // Makes sure that both copies on the disk have this Updater's state. Then no other has changed it,
 // and a save can put one of them at risk.
 fn Updater.prepare_to_write(edit self) {
+  claim if succeeds { identical(self, old self) }
+
   @check_writable()
   download = @incoming.take()  // It's dropped if the disk fails.
   latest = mirror.find(@state_at)
@@ -686,6 +750,21 @@ fn Updater.enter(edit self, phase: Phase) {
 
 fn Updater.save(edit self, base_digest: Digest, phase: Phase) {
   require @incoming is none
+
+  claim if succeeds {
+    identical(self, Updater {
+      ..old self,
+      state: State { ..old @state, base_digest, phase, serial: @state.serial },
+      is_read_only: false,
+    })
+  }
+
+  // If it fails, reads can go by the state that it was saving.
+  claim if fails {
+    @attempt is some(attempt)
+      and attempt.state == State { ..@state, base_digest, phase }.replacing(@state)
+      and attempt.view.follows(@view, attempt.state)
+  }
 
   next = State { ..@state, base_digest, phase }.replacing(@state)
   @is_read_only = true

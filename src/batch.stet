@@ -117,10 +117,19 @@ pub spec fn agrees(shown: View, disk: [u8], saved: State, first: Int, bytes: [u8
 }
 
 // Whether each block stays where it was in `saved`, unless its new place has been written.
-pub spec fn has_moved(shown: View, saved: State) -> Bool {
+spec fn has_moved(shown: View, saved: State) -> Bool {
   every block in 0..shown.block_count() {
     place = saved_place(shown.index, saved, block)
     place == shown.place(block) or was_written(place)
+  }
+}
+
+// Whether this call's writes have left `saved` with the image that `shown` had when it was read.
+pub spec fn keeps_image(shown: View, saved: State) -> Bool {
+  has_moved(shown, saved) and every disk: List<u8> {
+    if view.was_read_from(disk) {
+      every BlockDevice.write(first, bytes) returned _ { agrees(shown, disk, saved, first, bytes) }
+    }
   }
 }
 

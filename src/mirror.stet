@@ -50,6 +50,13 @@ pub fn load(first: Size) -> Found {
 
 // Returns none if both copies can be read, and neither has a state.
 pub fn find(first: Size) -> Found? {
+  // One copy at most is bad, and any other has just been read with this state.
+  claim if succeeds and result is some(found) {
+    (if found.bad_copy is some(bad) { first <= bad < first + copies })
+      and (found.bad_copy == first or read_copy(first) returned some(found.state))
+      and (found.bad_copy == first + 1 or read_copy(first + 1) returned some(found.state))
+  }
+
   (at, state) = try first_intact(first)
   if at != first { return Found { state, bad_copy: first } }
   other = read_copy(first + 1) catch _ { none }

@@ -49,11 +49,10 @@ pub fn Overlay.block_count(self) -> Int {
 
 // Returns this state, with the serial that it has to have if it replaces `earlier`.
 pub fn State.replacing(self, earlier: State) -> State {
-  claim result == State { ..self, serial: result.serial }
   claim result == earlier or result.serial != earlier.serial
 
-  next = State { ..self, serial: earlier.serial }
-  if next == earlier { next } else { State { ..next, serial: next.serial +% 1 } }
+  is_change = State { ..self, serial: earlier.serial } != earlier
+  State { ..self, serial: if is_change { earlier.serial +% 1 } else { earlier.serial } }
 }
 
 // The block after the overlay's last.

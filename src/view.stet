@@ -63,6 +63,18 @@ pub spec fn View.suits(self, saved: State) -> Bool {
   }
 }
 
+// Whether this is the view that `next` calls for, if it has the same update as `earlier`, or none.
+pub spec fn View.follows(self, earlier: View, next: State) -> Bool {
+  opaque
+
+  match next.phase {
+    :idle(_) | :staged(_, _) => @suits(next)
+    :trial(_, _) | :rejected(_) => identical(self, earlier)
+    :merging(overlay, progress) =>
+      @index == earlier.index and @progress == progress and @journal_at == next.journal_at(overlay)
+  }
+}
+
 // Whether every read so far has given what a disk with these contents has.
 pub spec fn was_read_from(disk: [u8]) -> Bool {
   every BlockDevice.read(first, got) returned _ { appears_at(disk, got, first * block_size) }
@@ -117,6 +129,8 @@ pub fn View.advance(edit self, progress: Progress, journal_at: Size) {
 
 // Returns the view for a state that follows this view's own, with no boot between them.
 pub fn View.following(self, next: State) -> View {
+  claim result.follows(self, next)
+
   if next.phase.live_overlay() is none { return View.of_base(next.image_blocks) }
   var moved = self
   if next.phase is :merging(overlay, progress) { moved.advance(progress, next.journal_at(overlay)) }
