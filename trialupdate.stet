@@ -717,7 +717,10 @@ fn Updater.check_writable(self) {
 // Makes sure that both copies on the disk have this Updater's state. Then no other has changed it,
 // and a save can put one of them at risk.
 fn Updater.prepare_to_write(edit self) {
-  claim if succeeds { identical(self, old self) }
+  claim identical(@state, old @state) and identical(@view, old @view)
+  claim identical(@incoming, old @incoming) or (fails DiskError and @incoming is none)
+  claim if succeeds { not @is_read_only and is_current(@state) }
+  claim if succeeds { has_two_copies() and device.is_flushed() }
 
   @check_writable()
   download = @incoming.take()  // It's dropped if the disk fails.
@@ -736,6 +739,9 @@ fn Updater.prepare_to_write(edit self) {
 // disk's cache, if another Updater was stopped while it mended it.
 fn Updater.flush_and_enter(edit self, phase: Phase) {
   require @incoming is none
+  claim identical(@view, old @view) and @incoming is none
+  claim @state.image_blocks == old @state.image_blocks
+  claim @state.phase == if succeeds { phase } else { old @state.phase }
 
   @is_read_only = true
   BlockDevice.flush()
@@ -751,12 +757,13 @@ fn Updater.enter(edit self, phase: Phase) {
 fn Updater.save(edit self, base_digest: Digest, phase: Phase) {
   require @incoming is none
 
+  claim identical(@view, old @view) and @state_at == old @state_at and @incoming is none
   claim if succeeds {
-    identical(self, Updater {
-      ..old self,
-      state: State { ..old @state, base_digest, phase, serial: @state.serial },
-      is_read_only: false,
-    })
+    @state.image_blocks == old @state.image_blocks
+      and @state.base_digest == base_digest
+      and @state.phase == phase
+  } else {
+    identical(@state, old @state)
   }
 
   // If it fails, reads can go by the state that it was saving.

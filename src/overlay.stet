@@ -78,6 +78,8 @@ pub fn Incoming.finish(take self) -> Overlay {
     first + bytes.size / block_size <= (old self).end()
   }
 
+  claim if succeeds { device.is_all_flushed() }
+
   stored_blocks = @plan.stored_blocks()
   planned = index.decode(@plan.index_bytes, @image_blocks, @image_blocks + stored_blocks)
     else panic("the planned merge isn't safe")

@@ -111,6 +111,8 @@ pub fn Phase.after_boot(self) -> Phase {
 // A system that's running from the overlay needs it until the next boot. Returns none if there's
 // nothing to discard, or it's too late.
 pub fn Phase.after_discard(self) -> Phase? {
+  claim if result is some(next) { next.live_overlay() == @live_overlay() }
+
   match self {
     :staged(_, _) => :idle(:discarded)
     :trial(overlay, _) | :rejected(overlay) => :rejected(overlay)
