@@ -1,14 +1,10 @@
 # Notes
 
 ## Open questions
-SPEC.md leaves these open. Each has the answer that the package uses today.
-- **Is a power cut during a trial a failed boot?** Yes. A boot that hangs can't report anything, so a try is spent before the boot starts, and a flat battery looks the same as a crash. A home with poor power could lose a good update, so the caller chooses the number of tries.
-- **Is an update damaged if the base that it reads is?** Yes, since its copied and unchanged blocks come from there. So until it's confirmed, each `boot`, `open` and `confirm` that would run it reads the whole new image, which takes as long as `finish` does. Checking only in `confirm` would make trial boots quick, but would boot a damaged image.
-- **Should the index have a second copy?** It has one, so a flipped bit in it during a merge stops every boot until the disk is imaged again. A second copy would double the index's space.
-- **Should the planner look for the smallest overlay?** It saves as few blocks as it can, and ignores what that costs in the index. So a small move across a large image can be refused though it could fit: README.md's example takes 2,050 blocks, where saving the three that moved would take 4.
-- **Can the running system write to its image?** No. The image is read-only, and people's files belong on another partition.
-- **Can an update change the image's size?** No. The size is fixed when the disk is formatted, so pad a shorter image with zeros.
-- **Who says that an update is genuine?** The caller. The package checks digests, and not signatures.
+Each has the answer that the package uses today.
+- **What if a state block accepts writes, but never reads back?** Updates go on, since that disk breaks the promises in device.stet. But there's then one real copy, so a torn save can lose it, despite rule 8. Reading each mended copy back would treat the block as dead, and a laptop that was on trial would then never boot.
+- **Is a base that can't be read when the merge ends corrupt?** No, since the fault may pass. The last batch fails with a `DiskError`, and the merge doesn't end until it can be read. So a block that's dead for good also keeps out the next update.
+- **What if a dead state block comes back before the next boot?** It may have a later state, from a save that was cut short. `open` goes by that state, so it can show an update as on trial though the boot left it staged. The boot's `Updater` is then out of date.
 
 ## Rules that must always hold
 1. The system that I have is untouched until I confirm the update.
@@ -22,6 +18,12 @@ SPEC.md leaves these open. Each has the answer that the package uses today.
 9. An `Updater` that's out of date never changes my disk, and never gives me wrong bytes within one boot.
 
 ## Other rules
+- The image is read-only, and people's files belong on another partition.
+- An image's size is fixed when the disk is formatted, so a shorter one has to be padded with zeros.
+- The caller says whether an update is genuine. The package checks digests, and not signatures.
+- The planner saves as few blocks as it can, and ignores what that costs in the index. So a small move across a large image can be refused though it could fit.
+- A power cut during a trial counts as a failed boot, since a try is spent before the boot starts.
+- An update is damaged if a base block that it reads is. So until it's confirmed, each `boot`, `open` and `confirm` that would run it checks the whole new image.
 - A download isn't resumed. A power cut or a disk error before `finish` returns may drop the update, and the status then gives the outcome of the one before. So does discarding it while it's being received.
 - There's one update at a time. Another is refused until the first has been merged or discarded.
 - An update that's discarded while it's running is read until the next boot, and can't be confirmed.
@@ -29,7 +31,6 @@ SPEC.md leaves these open. Each has the answer that the package uses today.
 - If both copies of the state wear out, an `Updater` can't tell whether it's out of date, so it acts as if it were.
 - A copy always gets the old image's bytes, even if the update changes its source too.
 - `open` fails with `damaged` if an unconfirmed update that the last boot chose has been damaged. The next boot discards it.
-- If the index is damaged during a merge, `boot` and `open` fail, since neither image can be read. The disk then has to be imaged again.
-- An update that wears out after it's confirmed is still booted and merged, since there's no way back. The status says `corrupt` until the next update is staged.
-- If the base can't be read for the last batch's check, that batch fails with a `DiskError`, and the merge doesn't end until it can.
+- The index has one copy. If it's damaged during a merge, `boot` and `open` fail, since neither image can be read. The disk then has to be imaged again.
+- An update that wears out after it's confirmed is still booted and merged, since there's no way back. The status says `corrupt` until the next update is staged. A version of this package from before that outcome can't read it, but can read any other state that this one saves.
 - A batch that a power cut left in the journal is finished whole, even if `max_blocks` is now smaller.

@@ -79,28 +79,36 @@ bench/main.stet takes an image's size in MiB. These are its results for 4096, on
 
 | Update | Lookup table | Random block read, base | Through the overlay | `finish` | Trial boot | Merge |
 |-|-|-|-|-|-|-|
-| 5% replaced, and most of the rest shifted | 281 KiB | 0.5 µs | 0.5 µs | 3.7 s | 4.9 s | 1.7 s |
-| Everything shifted by one block | 256 KiB | 0.6 µs | 0.5 µs | 4.0 s | 4.1 s | 2.0 s |
-| Every block shuffled | 4.2 MiB | 0.5 µs | 0.7 µs | 4.2 s | 4.2 s | 2.2 s |
+| 5% replaced, and most of the rest shifted | 281 KiB | 0.5 µs | 0.7 µs | 2.6 s | 2.6 s | 3.8 s |
+| Everything shifted by one block | 256 KiB | 0.6 µs | 0.7 µs | 2.6 s | 2.6 s | 4.0 s |
+| Every block shuffled | 4.2 MiB | 0.6 µs | 0.9 µs | 3.2 s | 3.1 s | 4.4 s |
 
-A trial boot reads the whole new image to check its digest, since most of it comes from the base. So do `confirm`, and `open` until the update is confirmed or gone. Other boots read only the state and, during a merge, the index.
+A trial boot reads the whole new image to check its digest, since most of it comes from the base. So do `confirm`, and `open` until the update is confirmed or gone. Other boots read only the state and, during a merge, the index. The last batch of a merge reads the whole base, which takes about as long as `finish`.
+
+A read in a trial or a merge also reads one block of the state, to see whether it's out of date. So does any read once a save or a mend has failed. A call that writes first reads both copies.
 
 ## What's proved
-The proofs cover calls that return or fail. They take it that the disk keeps the promises in device.stet, and that one `Updater` uses it at a time.
+The proofs cover calls that return or fail. They take it that the disk keeps the promises in device.stet, and that calls don't overlap in time.
 
 **Reads**
-- A read is refused only if it's outside the image. Unless the disk fails, it gives each byte from the place that the index and the saved state call for: the base, the overlay, the journal, or zeros. That's just the base unless an update is running or merging.
+- A read is refused only if it's outside the image, or if it doesn't find its `Updater`'s state on the disk. Unless the disk fails, it gives each byte from the place that the index and the saved state call for: the base, the overlay, the journal, or zeros. That's just the base unless an update is running or merging.
+- In a trial or a merge, a read only succeeds once it has found that state, or the one that its `Updater` failed to save, and it goes by the one that it found.
 - The lookup table gives each block the place that a plain search of the runs that it was built from would.
 - Between boots, only a merge changes where reads go.
 
 **Power cuts in a merge.** Each step is proved to keep the image that reads gave before it, for any update, batch size and point of failure:
 - No write touches the overlay, or a block that reads need in the last saved state, and only a save or a mend writes to the state's blocks. So a cut or a torn write can't change that state's image.
 - A new state is only saved once every block that it moves has been written to its new place, with the bytes that reads gave for it, and flushed. So the new state has the same image.
-- The state's two copies are written and flushed one after the other. Once a save has failed, that `Updater` writes nothing more.
 - During a merge, `boot` and `open` go on from the state that they load, with that state's index.
 - Each `merge_batch` that succeeds gets further, and the last records the update's digest.
+- `installed` is only saved after the last batch has been written, and the whole base has then been found to have the update's digest. `corrupt` is only saved if it hasn't. Working out that digest is only tested.
 
 These are claims about one call each. That they add up to a whole merge also needs the state and the index to read back from the disk as they were, which is only tested.
+
+**The saved state**
+- An open `Updater` only writes once it has found its own state on the disk, in that same call. If one copy was bad, it writes nothing else until it has mended that.
+- A save only starts once both copies have been found good or mended, and flushed, unless it's `format`'s and no state could be read. The copies are then written and flushed one after the other.
+- Once a save or a mend has failed in one of its calls, an `Updater` writes nothing more.
 
 **Before a merge**
 - Only `merge_batch` writes to the base image, and only during a merge. `boot` and `open` write only to the disk's last two blocks, and nothing writes to an overlay that's staged or running.
@@ -108,13 +116,15 @@ These are claims about one call each. That they add up to a whole merge also nee
 - An update is staged with the digest and the tries that `begin` was given, and keeps that digest. `begin` only accepts an update that names the base's recorded digest.
 - `format` and `finish` flush the image and the overlay before they save a state that describes them.
 - `begin` never uses the disk, and changes nothing when it refuses. An update that it accepts fits, so writing its overlay never reaches the state or runs off the disk.
-- A boot only enters a trial after it has saved that there's one try fewer, and never once there are none. Any other boot resumes a merge, or leaves no update and reads the base. Each goes by the state that it last loaded or saved.
+- A boot only enters a trial after it has saved that there's one try fewer, and never once there are none. Any other boot resumes a merge, or reads the base, and only leaves an update staged if a mend failed. Each goes by the state that it last loaded or saved.
 - Once an update is staged, nothing gives it a try back, and one that's been rejected stays so until the next boot.
 - An index is only accepted if its order covers every changed block once and no other, and never overwrites a block that a later copy needs. So the planner's order is checked on every call, and the planner itself is only tested.
 
 ## What's only tested
 - That loading the state gives the last one saved, or the one that was being saved, after torn writes or damage to either copy. Also that an index reads back as it was written, and that samples of a staged disk, a half-merged one and an encoded `Update` can still be read.
 - Whole updates from end to end. Tests cut the power at every write and flush, with lost, torn and scrambled blocks. Others fail each read, write and flush once, run random updates and repeated faults beside a model that keeps two whole images, or read from several tasks during a merge.
+- That an `Updater` which is out of date never gives wrong bytes, and is noticed even if the state has come back to what it was. Three take random turns, with boots, faults and wear.
+- That a laptop boots with a dead state block, and is then read-only. Also that a worn copy makes no difference to what boots, after a cut at any point of any call.
 - That the digest and the checksums cover every block. So a wrong payload, or damage to the overlay or to a base block that the new image reads, is noticed.
 - That `diff` and the planner give the new image, that an update which fits exactly is accepted, and that one which is intact is booted and can be confirmed.
 - The limit on the index's size.
