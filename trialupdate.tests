@@ -46,3 +46,20 @@ test "so is one that has merged more than the update changes" {
     expect Updater.boot() fails Problem.damaged
   }
 }
+
+type UnreadableState {}
+
+UnreadableState is BlockDevice {
+  forward block_count, write, flush
+
+  fn read(self, first: Int, edit out: [u8]) {
+    if first >= BlockDevice.block_count() - state_blocks { fail DiskError {} }
+    BlockDevice.read(first, edit out)
+  }
+}
+
+test "a disk whose old state can't be read can be formatted"
+    with BlockDevice = disk_with("abcd", 3) {
+  with BlockDevice = UnreadableState {} { _ = Updater.format(2) }
+  expect shows(Updater.boot(), "ab")
+}
