@@ -51,8 +51,8 @@ pub unique type Updater {
   incoming: Incoming? = none,
   // Holds a batch's blocks. It's kept between batches to save allocating it each time.
   buffer: List<u8> = [],
-  // A save or a mend failed, so the two copies of the state may differ. Reads stay right as long as
-  // nothing more is written.
+  // A save or a mend failed, so the two copies of the state may differ, and another save could tear
+  // the only good one.
   is_read_only: Bool = false,
   attempt: Attempt? = none,
 }

@@ -3,6 +3,7 @@
 // A save finishes the first copy before it starts the second, and nothing acts on a new state until
 // both have it. Writing the copies in turn would be quicker, but then one bad block could bring
 // back an old state, and a merge that went back a batch would read blocks that it has overwritten.
+// Nothing is written on the strength of one copy, so a reader can go by whichever is intact.
 //
 // A copy has an 8-byte signature, the CRC-32C of the rest of the block, the size of the encoded
 // State, and then that State. The two numbers are little-endian u32s. The block ends with the
