@@ -2,9 +2,7 @@
 
 ## Open questions
 Each has the answer that the package uses today.
-- **What if a state block accepts writes, but never reads back?** Updates go on, since that disk breaks the promises in device.stet. But there's then one real copy, so a torn save can lose it, despite rule 8. Reading each mended copy back would treat the block as dead, and a laptop that was on trial would then never boot.
-- **Is a base that can't be read when the merge ends corrupt?** No, since the fault may pass. The last batch fails with a `DiskError`, and the merge doesn't end until it can be read. So a block that's dead for good also keeps out the next update.
-- **What if a dead state block comes back before the next boot?** It may have a later state, from a save that was cut short. `open` goes by that state, so it can show an update as on trial though the boot left it staged. The boot's `Updater` is then out of date.
+- **Is a kept block that can't be read a worn one?** No, since the fault may pass, and starting afresh would lose what was kept. `resume` fails with a `DiskError`, and changes nothing. If the fault doesn't pass, the caller has to use `begin` or `discard`.
 
 ## Rules that must always hold
 1. The system that I have is untouched until I confirm the update.
@@ -16,6 +14,8 @@ Each has the answer that the package uses today.
 7. "Installed" means that the merge left exactly the promised image.
 8. One copy of the state that's worn before a call begins never loses the state, wherever the power is cut.
 9. An `Updater` that's out of date never changes my disk, and never gives me wrong bytes within one boot.
+10. The bytes that `resume` tells me to skip are on the disk, and are exactly those that I sent for that same update.
+11. However often the power is cut, each cut costs me at most 1 MiB of what was accepted.
 
 ## Other rules
 - The image is read-only, and people's files belong on another partition.
@@ -24,13 +24,21 @@ Each has the answer that the package uses today.
 - The planner saves as few blocks as it can, and ignores what that costs in the index. So a small move across a large image can be refused though it could fit.
 - A power cut during a trial counts as a failed boot, since a try is spent before the boot starts.
 - An update is damaged if a base block that it reads is. So until it's confirmed, each `boot`, `open` and `confirm` that would run it checks the whole new image.
-- A download isn't resumed. A power cut or a disk error before `finish` returns may drop the update, and the status then gives the outcome of the one before. So does discarding it while it's being received.
+- Whole blocks from the start of the payload are kept, for one download at a time. A power cut or a disk error, even in `finish`, loses nothing that was already kept. `receive` saves at most twice for each MiB, besides once at the start.
+- Once a download has been paused, cut short or discarded, the status gives the outcome of the update before.
+- Only the same update is resumed, with the same two digests and the same changes in the same order. If any kept byte has worn or been overwritten, `resume` starts afresh.
+- `resume` gives `begin`'s refusals first, and only then looks at whether its `Updater` is out of date. `pause` looks even if it has nothing new to keep.
+- A kept download is forgotten before one that started afresh first writes, when an update is staged or `finish` fails with `wrong_digest`, and by `format` and `discard`. So pausing a fresh download that has no whole block leaves the earlier one kept, and discarding it doesn't.
+- The version from before downloads were kept boots a disk that has one, and the download survives that boot, even if it mends a copy of the state.
 - There's one update at a time. Another is refused until the first has been merged or discarded.
 - An update that's discarded while it's running is read until the next boot, and can't be confirmed.
-- A download isn't part of the saved state, so two `Updater`s can each begin one. The first to finish makes the other out of date. If their blocks have overwritten each other, `finish` fails with `wrong_digest`.
+- Two `Updater`s can each begin or resume a download. The first to keep, forget or finish one makes the other out of date. If their blocks have overwritten each other, `finish` fails with `wrong_digest`, and `resume` starts afresh.
+- A state block that accepts writes but never reads back doesn't stop updates. That disk breaks the promises in device.stet, so rule 8 doesn't cover it, and a torn save can lose its one real copy.
+- A dead state block that comes back before the next boot may have a later state, from a save that was cut short. `open` goes by that state, so it can show an update as on trial though the boot left it staged. The boot's `Updater` is then out of date.
 - If both copies of the state wear out, an `Updater` can't tell whether it's out of date, so it acts as if it were.
 - A copy always gets the old image's bytes, even if the update changes its source too.
 - `open` fails with `damaged` if an unconfirmed update that the last boot chose has been damaged. The next boot discards it.
 - The index has one copy. If it's damaged during a merge, `boot` and `open` fail, since neither image can be read. The disk then has to be imaged again.
 - An update that wears out after it's confirmed is still booted and merged, since there's no way back. The status says `corrupt` until the next update is staged. A version of this package from before that outcome can't read it, but can read any other state that this one saves.
+- A base that can't be read when the merge ends isn't corrupt, since the fault may pass. The last batch fails with a `DiskError`, and the merge doesn't end until it can be read.
 - A batch that a power cut left in the journal is finished whole, even if `max_blocks` is now smaller.
