@@ -6,21 +6,22 @@
 // Nothing is written on the strength of one copy, so a reader can go by whichever is intact.
 //
 // A copy has an 8-byte signature, the CRC-32C of the rest of the block, the size of the encoded
-// State, and then that State. The two numbers are little-endian u32s. The block ends with the
-// state's serial, as a little-endian u64, which earlier versions ignore and write as 0.
+// State, and then that State. The block's second half has the size and the encoding of any kept
+// Download, and ends with the state's serial, as a u64. Earlier versions ignore those that they
+// don't know, and write zeros there. The other numbers are u32s, and all are little-endian.
 
 import bytes
 import crc
 import ../device { BlockDevice, block_size, is_flushed }
 import ./problem { Problem }
-import ./state { State }
+import ./state { Download, State }
 
 pub const copies = 2
 
 const signature = "TRIALUPD"
 const checksum_at = 8
-const size_at = 12
-const state_at = 16
+const state_at = 12
+const kept_at = block_size / 2
 const serial_at = block_size - 8
 
 // The copies are at `first` and the block after it. Mend them and flush before each save, since
@@ -103,19 +104,31 @@ fn write_copy(at: Size, block: [u8]) {
 }
 
 fn encode(state: State) -> [u8; block_size] {
-  encoded = bytes.encode(state)
   var block = [u8(0); block_size]
   block[..checksum_at].copy_from(signature)
-  block.store_le32(size_at, u32(encoded.size))
-  block[state_at..state_at + encoded.size].copy_from(encoded)
+  store_sized(edit block[state_at..kept_at], bytes.encode(state))
+  if state.kept is some(kept) {
+    store_sized(edit block[kept_at..serial_at], bytes.encode(kept))
+  }
+
   block.store_le64(serial_at, state.serial)
-  block.store_le32(checksum_at, crc.crc32c(0, block[size_at..]))
+  block.store_le32(checksum_at, crc.crc32c(0, block[state_at..]))
   block
 }
 
 fn decode(block: [u8; block_size]) -> State? {
   if not block.starts_with(signature) { return none }
-  if block.load_le32(checksum_at) != crc.crc32c(0, block[size_at..]) { return none }
-  encoded = try block.slice(state_at, state_at + Int(block.load_le32(size_at)))
-  State { ..try bytes.try_decode<State>(encoded), serial: block.load_le64(serial_at) }
+  if block.load_le32(checksum_at) != crc.crc32c(0, block[state_at..]) { return none }
+  State {
+    ..try bytes.try_decode<State>(try load_sized(block[state_at..kept_at])),
+    serial: block.load_le64(serial_at),
+    kept: bytes.try_decode<Download>(try load_sized(block[kept_at..serial_at])),
+  }
 }
+
+fn store_sized(edit room: [u8], encoded: [u8]) {
+  room.store_le32(0, u32(encoded.size))
+  room[4..4 + encoded.size].copy_from(encoded)
+}
+
+fn load_sized(room: [u8]) -> [u8]? { room.slice(4, 4 + Int(try room.le32(0))) }

@@ -18,6 +18,22 @@ test "any state reads back" (state: State) {
   expect reload() == state
 }
 
+fn with_download(state: State) -> State {
+  kept = Download { fingerprint: [1; 32], new_digest: [2; 32], blocks: 3, blocks_digest: [4; 32] }
+  State { ..state, kept }
+}
+
+test "a kept download reads back, and leaves alone all that an earlier version reads" (
+  state: State,
+) {
+  block = encode(with_download(state))
+  expect decode(block) == with_download(state)
+
+  without = encode(State { ..state, kept: none })
+  expect block[state_at..kept_at] == without[state_at..kept_at]
+  expect block[serial_at..] == without[serial_at..]
+}
+
 test "a blank disk has no state" { expect reload() fails Problem.not_formatted }
 
 test "loading two good copies writes nothing" {

@@ -7,14 +7,34 @@ import ./lookup { Block }
 import ./plan { ImageBlocks }
 
 // The serial counts changes, so that a state that has come back to what it was still differs.
-pub data State { image_blocks: ImageBlocks, base_digest: Digest, phase: Phase, serial: u64 = 0 }
+// A download is only kept while the phase is idle.
+pub data State {
+  image_blocks: ImageBlocks,
+  base_digest: Digest,
+  phase: Phase,
+  serial: u64 = 0,
+  kept: Download? = none,
+}
 
 // A failed trial can bring back an earlier updater, which would refuse a field that it doesn't
-// know. So mirror.stet keeps the serial apart.
+// know. So mirror.stet keeps the serial and the download apart.
 pub State is Bytes {
   is_saved = true
   skip serial
+  skip kept
 }
+
+// The first blocks of an update's payload, which come straight after the base image.
+pub data Download {
+  // The SHA-256 of the whole encoded Update, since the order of its changes is that of its payload.
+  fingerprint: Digest,
+  new_digest: Digest,
+  blocks: Block,
+  // The SHA-256 of those blocks, as they were received.
+  blocks_digest: Digest,
+}
+
+pub Download is Bytes { is_saved = true }
 
 // The number in `staged` and `trial` is how many more times the overlay may be booted.
 pub type Phase =
