@@ -11,7 +11,7 @@ import ./src/mirror { Found }
 import ./src/overlay { Incoming }
 import ./src/plan { Plan }
 import ./src/problem
-import ./src/state { Overlay, Phase, Progress, State }
+import ./src/state { Download, Overlay, Phase, Progress, State }
 import ./src/view { View }
 import ./update { Digest, Update }
 
@@ -38,6 +38,9 @@ pub type Status =
   | trial(u8)        // The update is running, and may be booted this many more times.
   | rejected         // The update is running, and the next boot will discard it.
   | merging(Size)    // This many blocks are still to be merged.
+
+// A download that has been kept, and how many bytes it has from the start of its payload.
+pub data Kept { new_digest: Digest, size: Size }
 
 // A state that a failed save may have left on the disk, and where it has the image's blocks.
 data Attempt { state: State, view: View }
@@ -432,6 +435,12 @@ pub fn Updater.status(self) -> Status {
   }
 }
 
+// Returns none if no download is kept. It doesn't use the disk, so it doesn't check the bytes.
+pub fn Updater.kept(self) -> Kept? {
+  kept = try @state.kept
+  Kept { new_digest: kept.new_digest, size: kept.blocks * block_size }
+}
+
 // Accepts an update if it's for this image and its overlay will fit. It doesn't use the disk, so an
 // update can be refused before its payload is downloaded.
 pub fn Updater.begin(edit self, update: Update, tries: Tries = 3) fails Problem {
@@ -452,7 +461,7 @@ pub fn Updater.begin(edit self, update: Update, tries: Tries = 3) fails Problem 
   needed = planned.overlay_blocks()
   available = @spare_blocks()
   if needed > available { fail Problem.no_room(Shortage { needed, available }) }
-  @incoming = Incoming(planned, @state.image_blocks, update.new_digest, tries)
+  @incoming = Incoming(planned, @state.image_blocks, update, tries)
 }
 
 // Takes the next piece of the payload, which can be any size. If the disk fails, the update is
@@ -466,14 +475,23 @@ pub fn Updater.receive(edit self, payload: [u8]) fails DiskError | Problem uses 
     fail Problem.payload_too_long
   }
 
-  if @incoming?.fills_a_block(payload.size) == true { @prepare_to_write() }
+  will_write = @incoming?.fills_a_block(payload.size) == true
+  if will_write { @prepare_to_write() }
   var incoming = @incoming.take() else fail Problem.wrong_phase
+  if will_write and incoming.written_blocks == 0 { @keep(none) }
   incoming.receive(payload)
   @incoming = incoming
 }
 
+// Keeps every whole block that has been received, and stops receiving.
+pub fn Updater.pause(edit self) fails DiskError | Problem uses BlockDevice {
+  if @incoming is not none { @prepare_to_write() }
+  incoming = @incoming.take() else fail Problem.wrong_phase
+  if incoming.written_blocks > 0 { @keep(incoming.so_far()) }
+}
+
 // Reads the whole new image through the overlay, and stages the update if that has the right
-// digest. If it hasn't, or the disk fails, the update is dropped.
+// digest. If it hasn't, the update is dropped and forgotten. If the disk fails, it's only dropped.
 pub fn Updater.finish(edit self) fails DiskError | Problem uses BlockDevice {
   // The overlay never runs into the state, which is only saved once the overlay is finished.
   claim before BlockDevice.write(first, bytes) {
@@ -492,11 +510,17 @@ pub fn Updater.finish(edit self) fails DiskError | Problem uses BlockDevice {
   if @status() is :receiving(bytes_left) and bytes_left > 0 { fail Problem.payload_too_short }
   incoming = @incoming.take() else fail Problem.wrong_phase
   tries = incoming.tries
-  @enter(:staged(incoming.finish(), tries))
+  if incoming.written_blocks == 0 { @keep(none) }
+  finished = incoming.finish() catch Problem(:wrong_digest) {
+    @keep(none)
+    fail Problem.wrong_digest
+  }
+
+  @enter(:staged(finished, tries))
 }
 
-// Gives up on an update that hasn't been confirmed. If it's running, reads go on giving its image
-// until the next boot.
+// Gives up on an update that hasn't been confirmed, and forgets any kept download. If the update is
+// running, reads go on giving its image until the next boot.
 pub fn Updater.discard(edit self) fails DiskError | Problem uses BlockDevice {
   claim if succeeds {
     @incoming is none and @state.phase is :idle(_) | :rejected(_)
@@ -505,9 +529,10 @@ pub fn Updater.discard(edit self) fails DiskError | Problem uses BlockDevice {
   claim @is_read_only
     == (old @is_read_only or has_failed_to_write_state() or BlockDevice.flush failed _)
 
-  if @incoming.take() is not none { return }
+  if @state.kept is none and @incoming.take() is not none { return }
   @prepare_to_write()
-  @flush_and_enter(@state.phase.after_discard() else fail Problem.wrong_phase)
+  @incoming = none
+  @flush_and_enter(@state.after_discard() else fail Problem.wrong_phase)
 }
 
 // Accepts the update that's running on trial. After this there's no way back to the old image, so
@@ -748,13 +773,23 @@ fn Updater.flush_and_enter(edit self, phase: Phase) {
   @enter(phase)
 }
 
+// Saves that this download is the one that's kept, or that none is, unless that's so already.
+fn Updater.keep(edit self, kept: Download?) {
+  require @incoming is none
+
+  if kept == @state.kept { return }
+  BlockDevice.flush()
+  @save(@state.base_digest, @state.phase, kept)
+}
+
+// This forgets any kept download.
 fn Updater.enter(edit self, phase: Phase) {
   require @incoming is none
 
   @save(@state.base_digest, phase)
 }
 
-fn Updater.save(edit self, base_digest: Digest, phase: Phase) {
+fn Updater.save(edit self, base_digest: Digest, phase: Phase, kept: Download? = none) {
   require @incoming is none
 
   claim identical(@view, old @view) and @state_at == old @state_at and @incoming is none
@@ -762,6 +797,7 @@ fn Updater.save(edit self, base_digest: Digest, phase: Phase) {
     @state.image_blocks == old @state.image_blocks
       and @state.base_digest == base_digest
       and @state.phase == phase
+      and @state.kept == kept
   } else {
     identical(@state, old @state)
   }
@@ -769,11 +805,11 @@ fn Updater.save(edit self, base_digest: Digest, phase: Phase) {
   // If it fails, reads can go by the state that it was saving.
   claim if fails {
     @attempt is some(attempt)
-      and attempt.state == State { ..@state, base_digest, phase }.replacing(@state)
+      and attempt.state == State { ..@state, base_digest, phase, kept }.replacing(@state)
       and attempt.view.follows(@view, attempt.state)
   }
 
-  next = State { ..@state, base_digest, phase }.replacing(@state)
+  next = State { ..@state, base_digest, phase, kept }.replacing(@state)
   @is_read_only = true
   mirror.save(@state_at, next) catch error {
     @attempt = Attempt { state: next, view: @view.following(next) }

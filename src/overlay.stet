@@ -1,22 +1,25 @@
 // Writes an overlay into the spare blocks, and reads it back. plan.stet has its layout.
 
+import bytes
 import crc
+import sha256 { Sha256 }
 import ../device { BlockDevice, block_size }
-import ../update { Digest }
+import ../update { Digest, Update }
 import ./index { Index }
 import ./plan { ImageBlocks, Plan }
 import ./problem { Problem }
-import ./state { Overlay, Progress }
+import ./state { Download, Overlay, Progress }
 import ./view { View, scan_blocks }
 
-// An overlay whose payload is still arriving. The state doesn't mention it, so a power cut just
-// forgets it.
+// An overlay whose payload is still arriving. A power cut loses what the state doesn't keep of it.
 pub type Incoming {
   pub readonly image_blocks: ImageBlocks,
   pub readonly tries: u8,
   pub readonly new_digest: Digest,
+  pub readonly fingerprint: Digest,
   plan: Plan,
-  written_blocks: Size = 0,
+  pub readonly written_blocks: Size = 0,
+  written_hash: Sha256 = Sha256.new(),
   // The start of the next block.
   partial: List<u8> = [],
 }
@@ -24,10 +27,21 @@ pub type Incoming {
 pub fn Incoming.new(
   take planned: Plan,
   image_blocks: ImageBlocks,
-  new_digest: Digest,
+  update: Update,
   tries: u8,
 ) -> Incoming {
-  Incoming { image_blocks, tries, plan: planned, new_digest }
+  fingerprint = sha256.sha256(bytes.encode(update))
+  Incoming { image_blocks, tries, plan: planned, new_digest: update.new_digest, fingerprint }
+}
+
+// What to keep of it. Flush the disk before saving this.
+pub fn Incoming.so_far(self) -> Download {
+  Download {
+    fingerprint: @fingerprint,
+    new_digest: @new_digest,
+    blocks: @written_blocks,
+    blocks_digest: @written_hash.digest(),
+  }
 }
 
 // The block after the overlay's last.
@@ -69,6 +83,7 @@ pub fn Incoming.receive(edit self, payload: [u8]) {
 fn Incoming.append(edit self, blocks: [u8]) {
   BlockDevice.write(@image_blocks + @written_blocks, blocks)
   @written_blocks += blocks.size / block_size
+  @written_hash.add(blocks)
 }
 
 // Writes the rest of the overlay, and checks that reading through it gives the new image.

@@ -128,12 +128,13 @@ pub fn Phase.after_boot(self) -> Phase {
   }
 }
 
-// A system that's running from the overlay needs it until the next boot. Returns none if there's
-// nothing to discard, or it's too late.
-pub fn Phase.after_discard(self) -> Phase? {
-  claim if result is some(next) { next.live_overlay() == @live_overlay() }
+// Returns the next phase, or none if there's nothing to discard or it's too late. A system that's
+// running from the overlay needs it until the next boot.
+pub fn State.after_discard(self) -> Phase? {
+  claim if result is some(next) { next.live_overlay() == @phase.live_overlay() }
 
-  match self {
+  match @phase {
+    :idle(_) if @kept is not none => @phase
     :staged(_, _) => :idle(:discarded)
     :trial(overlay, _) | :rejected(overlay) => :rejected(overlay)
     :idle(_) | :merging(_, _) => none
