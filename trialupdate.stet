@@ -442,7 +442,7 @@ pub fn Updater.kept(self) -> Kept? {
 }
 
 // Accepts an update if it's for this image and its overlay will fit. It doesn't use the disk, so an
-// update can be refused before its payload is downloaded.
+// update can be refused before its payload is downloaded. It always starts afresh.
 pub fn Updater.begin(edit self, update: Update, tries: Tries = 3) fails Problem {
   claim never uses BlockDevice
   claim if fails { identical(self, old self) }
@@ -453,6 +453,22 @@ pub fn Updater.begin(edit self, update: Update, tries: Tries = 3) fails Problem 
       and incoming.tries == tries
   }
 
+  @incoming = @accept(update, tries)
+}
+
+// Accepts an update as `begin` does, and returns the offset in its payload to send from. That's 0
+// unless a download of this same update is kept, and its bytes are still intact.
+pub fn Updater.resume(edit self, update: Update, tries: Tries = 3) -> Size fails DiskError | Problem
+    uses BlockDevice {
+  var incoming = @accept(update, tries)
+  if mirror.find(@state_at)?.state != @state { fail Problem.must_reopen }
+  if @state.kept is some(kept) { incoming.resume(kept) }
+  offset = incoming.written_blocks * block_size
+  @incoming = incoming
+  offset
+}
+
+fn Updater.accept(self, update: Update, tries: Tries) -> Incoming {
   @check_writable()
   if @status() is not :idle(_) { fail Problem.wrong_phase }
   if update.old_digest != @state.base_digest { fail Problem.wrong_base }
@@ -461,11 +477,11 @@ pub fn Updater.begin(edit self, update: Update, tries: Tries = 3) fails Problem 
   needed = planned.overlay_blocks()
   available = @spare_blocks()
   if needed > available { fail Problem.no_room(Shortage { needed, available }) }
-  @incoming = Incoming(planned, @state.image_blocks, update, tries)
+  Incoming(planned, @state.image_blocks, update, tries)
 }
 
 // Takes the next piece of the payload, which can be any size. If the disk fails, the update is
-// dropped, and has to be begun again.
+// dropped, and has to be resumed or begun again.
 pub fn Updater.receive(edit self, payload: [u8]) fails DiskError | Problem uses BlockDevice {
   claim before BlockDevice.write(first, bytes) {
     first + bytes.size / block_size <= old @state_at or is_mend(first)

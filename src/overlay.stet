@@ -34,6 +34,17 @@ pub fn Incoming.new(
   Incoming { image_blocks, tries, plan: planned, new_digest: update.new_digest, fingerprint }
 }
 
+// Goes on from a kept download, if it's of this update and its blocks still have what was received.
+pub fn Incoming.resume(edit self, kept: Download) {
+  proved require @written_blocks == 0 and @partial.is_empty()
+
+  if kept.fingerprint != @fingerprint or kept.blocks > @plan.payload_blocks { return }
+  hash = hash_of(@image_blocks, kept.blocks)
+  if hash.digest() != kept.blocks_digest { return }
+  @written_blocks = kept.blocks
+  @written_hash = hash
+}
+
 // What to keep of it. Flush the disk before saving this.
 pub fn Incoming.so_far(self) -> Download {
   Download {
@@ -159,12 +170,23 @@ pub fn read_if_intact(overlay: Overlay, image_blocks: ImageBlocks) -> View? {
 }
 
 fn checksum_of(first: Size, block_count: Size) -> u32 {
-  var checksum = u32(0), buffer = List.filled(min(scan_blocks, block_count) * block_size, u8(0))
+  var checksum = u32(0)
+  scan(first, block_count, piece => { checksum = crc.crc32c(checksum, piece) })
+  checksum
+}
+
+fn hash_of(first: Size, block_count: Size) -> Sha256 {
+  var hash = Sha256.new()
+  scan(first, block_count, piece => hash.add(piece))
+  hash
+}
+
+// Reads these blocks in order, a piece at a time.
+inline fn scan(first: Size, block_count: Size, visit: fn([u8])) {
+  var buffer = List.filled(min(scan_blocks, block_count) * block_size, u8(0))
   for done in 0..block_count by scan_blocks {
     edit piece = buffer[..min(scan_blocks, block_count - done) * block_size]
     BlockDevice.read(first + done, edit piece)
-    checksum = crc.crc32c(checksum, piece)
+    visit(piece)
   }
-
-  checksum
 }

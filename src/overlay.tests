@@ -6,10 +6,11 @@ const most_blocks = 3 * scan_blocks + 5
 
 with BlockDevice = SimDisk.new(most_blocks + 2, image_of(List.filled_by(most_blocks + 2, u8.wrap)))
 
-test "the checksum is of all the blocks, however many pieces they're read in" {
+test "the checksum and the hash are of all the blocks, however many pieces they're read in" {
   count = each(0, 1, scan_blocks - 1, scan_blocks, scan_blocks + 1, 2 * scan_blocks, most_blocks)
   covered = BlockDevice.contents[2 * block_size..(2 + count) * block_size]
   expect checksum_of(2, count) == crc.crc32c(0, covered)
+  expect hash_of(2, count).digest() == sha256.sha256(covered)
 }
 
 test "an overlay with a wrong checksum is refused before the image is read" {

@@ -6,13 +6,13 @@ import ./laptop { Stage, fresh_disk, merge_all, new_system, old_system, state_at
 
 with BlockDevice = fresh_disk()
 
-type DeadBlock { at: Int, is_readable: Bool }
+pub data DeadBlock { at: Int, is_readable: Bool }
 
 fn DeadBlock.is_in(self, first: Int, size: Size) -> Bool {
   first <= @at < first + size / block_size
 }
 
-DeadBlock is BlockDevice {
+pub DeadBlock is BlockDevice {
   forward block_count, flush
 
   fn read(self, first: Int, edit out: [u8]) fails DiskError {
