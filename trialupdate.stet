@@ -25,6 +25,9 @@ pub const state_blocks = mirror.copies
 // 4 TiB.
 pub const max_disk_blocks = 1 << 30
 
+// `receive` keeps a download each time it has grown by this much, which is 1 MiB.
+const keep_every_blocks = 256
+
 // How many times an update may be booted without being confirmed.
 pub type Tries = u8 where it >= 1
 
@@ -480,8 +483,8 @@ fn Updater.accept(self, update: Update, tries: Tries) -> Incoming {
   Incoming(planned, @state.image_blocks, update, tries)
 }
 
-// Takes the next piece of the payload, which can be any size. If the disk fails, the update is
-// dropped, and has to be resumed or begun again.
+// Takes the next piece of the payload, which can be any size. Once it has returned, all but the
+// last MiB is kept. If the disk fails, the update is dropped, and has to be resumed or begun again.
 pub fn Updater.receive(edit self, payload: [u8]) fails DiskError | Problem uses BlockDevice {
   claim before BlockDevice.write(first, bytes) {
     first + bytes.size / block_size <= old @state_at or is_mend(first)
@@ -496,6 +499,10 @@ pub fn Updater.receive(edit self, payload: [u8]) fails DiskError | Problem uses 
   var incoming = @incoming.take() else fail Problem.wrong_phase
   if will_write and incoming.written_blocks == 0 { @keep(none) }
   incoming.receive(payload)
+  if incoming.written_blocks - @state.kept_blocks() >= keep_every_blocks {
+    @keep(incoming.so_far())
+  }
+
   @incoming = incoming
 }
 

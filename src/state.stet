@@ -75,6 +75,8 @@ pub fn State.replacing(self, earlier: State) -> State {
   State { ..self, serial: if is_change { earlier.serial +% 1 } else { earlier.serial } }
 }
 
+pub fn State.kept_blocks(self) -> Block { @kept?.blocks else 0 }
+
 // The block after the overlay's last.
 pub fn State.journal_at(self, overlay: Overlay) -> Int { @image_blocks + overlay.block_count() }
 

@@ -12,14 +12,14 @@ const old_system = "abcdefgh"
 const noise = u8(0xa5)
 
 // It fails one call, and leaves noise in all that the call covers.
-shared type Glitch { calls_before: Int }
+pub shared type Glitch { pub calls_before: Int }
 
 fn Glitch.strikes(edit self) -> Bool {
   @calls_before -= 1
   @calls_before == -1
 }
 
-Glitch is BlockDevice {
+pub Glitch is BlockDevice {
   forward block_count
 
   fn read(edit self, first: Int, edit out: [u8]) fails DiskError {
