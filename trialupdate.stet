@@ -388,7 +388,9 @@ pub fn Updater.read(self, offset: Int, edit out: [u8]) fails DiskError | Problem
   claim never uses BlockDevice.write
   claim (fails Problem(:out_of_range)) == (offset < 0 or offset + out.size > @image_size())
   claim if fails Problem(_) and not fails Problem(:out_of_range) {
-    fails Problem(:must_reopen) and last mirror.peek returned saved and saved != @state
+    fails Problem(:must_reopen)
+      and last mirror.peek returned saved
+      and saved != @state.without_download()
   }
 
   // It checks the state whenever another Updater could have started or advanced a merge, and then
@@ -399,12 +401,13 @@ pub fn Updater.read(self, offset: Int, edit out: [u8]) fails DiskError | Problem
 
   claim every disk: List<u8> {
     if succeeds and view.was_read_from(disk) {
-      if mirror.peek never called or (last mirror.peek returned saved and saved == @state) {
+      if mirror.peek never called
+          or (last mirror.peek returned saved and saved == @state.without_download()) {
         every at, byte in out { byte == @view.byte(disk, offset + at) }
       } else {
         @attempt is some(attempt)
           and last mirror.peek returned saved
-          and saved == attempt.state
+          and saved == attempt.state.without_download()
           and every at, byte in out { byte == attempt.view.byte(disk, offset + at) }
       }
     }
@@ -422,8 +425,8 @@ fn Updater.current_view(self) -> read View {
   if @state.phase is not :trial(_, _) | :merging(_, _) and not @is_read_only { return @view }
 
   saved = mirror.peek(@state_at)
-  if saved == @state { return @view }
-  if @attempt is some(attempt) and saved == attempt.state { return attempt.view }
+  if saved == @state.without_download() { return @view }
+  if @attempt is some(attempt) and saved == attempt.state.without_download() { return attempt.view }
   fail Problem.must_reopen
 }
 

@@ -62,11 +62,19 @@ pub fn find(first: Size) -> Found? {
   (at, state) = try first_intact(first)
   if at != first { return Found { state, bad_copy: first } }
   other = read_copy(first + 1) catch _ { none }
-  Found { state, bad_copy: if other == state { none } else { first + 1 } }
+  if other == state { return Found { state, bad_copy: none } }
+
+  // An older boot loader leaves the download out of a copy that it mends.
+  if other is some(whole) and whole.without_download() == state {
+    return Found { state: whole, bad_copy: first }
+  }
+
+  Found { state, bad_copy: first + 1 }
 }
 
-// Returns the state that `find` would, and reads only the first copy if that's intact.
-pub fn peek(first: Size) -> State? { first_intact(first)?.1 }
+// Returns the state that `find` would, without its download. It reads only the first copy if that's
+// intact.
+pub fn peek(first: Size) -> State? { first_intact(first)?.1.without_download() }
 
 // Writes the bad copy again, so that both have the state.
 pub fn mend(found: Found) {

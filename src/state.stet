@@ -75,6 +75,9 @@ pub fn State.replacing(self, earlier: State) -> State {
   State { ..self, serial: if is_change { earlier.serial +% 1 } else { earlier.serial } }
 }
 
+// What an earlier version reads of this state. The serial still tells it from any other.
+pub fn State.without_download(self) -> State { State { ..self, kept: none } }
+
 pub fn State.kept_blocks(self) -> Block { @kept?.blocks else 0 }
 
 // The block after the overlay's last.
