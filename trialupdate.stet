@@ -99,7 +99,7 @@ pub unique type Updater {
   }
   // A state never reaches the disk ahead of the blocks that it describes, and a save never puts the
   // only good copy at risk.
-  claim every pub method except [begin] {
+  claim every pub method except [begin, resume] {
     before mirror.save(_, _) { device.is_all_flushed() and has_two_copies() }
   }
   // Reads always go by the saved state, and between boots only a merge changes where they go.
@@ -117,10 +117,11 @@ pub unique type Updater {
     before BlockDevice.write(first, _) { first >= old @state.image_blocks }
   }
   // An update keeps its digest and tries while it's received, and then its overlay until it's gone.
-  claim every pub method except [begin] {
+  claim every pub method except [begin, resume] {
     if @incoming is some(now) {
       old @incoming is some(begun)
         and now.new_digest == begun.new_digest
+        and now.fingerprint == begun.fingerprint
         and now.tries == begun.tries
     }
   }
@@ -134,7 +135,9 @@ pub unique type Updater {
   claim every pub method except [finish] {
     before mirror.save(_, saved) {
       saved.phase.boots_allowed() <= (old @state.phase).boots_allowed()
-        and (old @state.phase is not :rejected(_) or saved == old @state)
+        and if old @state.phase is :rejected(_) {
+          saved == (old @state).without_download().replacing(old @state)
+        }
     }
   }
   // Only a confirmation starts a merge, in memory or on the disk.
@@ -144,11 +147,20 @@ pub unique type Updater {
   claim every pub method except [confirm, merge_batch] {
     before mirror.save(_, saved) { saved.phase is not :merging(_, _) }
   }
-  // "Installed" is only saved once the whole base has been found to have the digest that's saved.
+  // The state only becomes "installed" once the whole base has been found to have its digest.
   claim every pub method {
     before mirror.save(_, saved) {
-      if saved.phase is :idle(:installed) { base_matches(saved) }
+      if saved.phase is :idle(:installed) {
+        base_matches(saved)
+          or (saved.phase == old @state.phase and saved.base_digest == old @state.base_digest)
+      }
     }
+  }
+  // Once a download has written a block, no other is kept. A power cut costs it at most 1 MiB.
+  claim if @incoming is some(incoming) {
+    incoming.is_between_calls()
+      and (if incoming.written_blocks > 0 and @state.kept is some(kept) { incoming.covers(kept) })
+      and incoming.bytes_received() - @state.kept_blocks() * block_size < 1 << 20
   }
 
 // This is true between calls. It isn't a claim on the type, since a call saves the state first and
@@ -270,10 +282,12 @@ pub fn Updater.boot() -> Updater fails DiskError | Problem uses BlockDevice {
       or (result.state.phase is :staged(_, _) and mirror.mend failed _)
   }
 
-  // It goes by the state that's on the disk, and changes nothing there but the phase and serial.
+  // It goes by the state that's on the disk, and changes nothing there but the phase and serial. It
+  // doesn't save at all when idle, which is when a download may be kept.
   claim before mirror.save(_, saved) {
     last mirror.load returned Found { state: found, .. }
-      and saved == State { ..found, phase: saved.phase, serial: saved.serial }
+      and found.phase is not :idle(_)
+      and saved == State { ..found, phase: saved.phase, serial: saved.serial, kept: none }
       and saved.phase.follows(found.phase)
   }
 
@@ -466,6 +480,15 @@ pub fn Updater.begin(edit self, update: Update, tries: Tries = 3) fails Problem 
 // unless a download of this same update is kept, and its bytes are still intact.
 pub fn Updater.resume(edit self, update: Update, tries: Tries = 3) -> Size fails DiskError | Problem
     uses BlockDevice {
+  claim never uses BlockDevice.write
+  claim if fails { identical(self, old self) }
+  claim if succeeds {
+    update.old_digest == @state.base_digest
+      and @incoming is some(incoming)
+      and incoming.new_digest == update.new_digest
+      and incoming.tries == tries
+  }
+
   var incoming = @accept(update, tries)
   if mirror.find(@state_at)?.state != @state { fail Problem.must_reopen }
   if @state.kept is some(kept) { incoming.resume(kept) }
@@ -489,9 +512,9 @@ fn Updater.accept(self, update: Update, tries: Tries) -> Incoming {
 // Takes the next piece of the payload, which can be any size. Once it has returned, all but the
 // last MiB is kept. If the disk fails, the update is dropped, and has to be resumed or begun again.
 pub fn Updater.receive(edit self, payload: [u8]) fails DiskError | Problem uses BlockDevice {
-  claim before BlockDevice.write(first, bytes) {
-    first + bytes.size / block_size <= old @state_at or is_mend(first)
-  }
+  // The payload never runs into the state.
+  claim never uses BlockDevice.write except [Incoming.receive, mirror.mend, mirror.save]
+  claim before Incoming.receive(incoming, _) { incoming.end() <= old @state_at }
 
   if @status() is :receiving(bytes_left) and payload.size > bytes_left {
     fail Problem.payload_too_long
@@ -519,17 +542,20 @@ pub fn Updater.pause(edit self) fails DiskError | Problem uses BlockDevice {
 // Reads the whole new image through the overlay, and stages the update if that has the right
 // digest. If it hasn't, the update is dropped and forgotten. If the disk fails, it's only dropped.
 pub fn Updater.finish(edit self) fails DiskError | Problem uses BlockDevice {
-  // The overlay never runs into the state, which is only saved once the overlay is finished.
-  claim before BlockDevice.write(first, bytes) {
-    first + bytes.size / block_size <= old @state_at or is_mend(first) or Incoming.finish returned _
-  }
+  // The overlay never runs into the state.
+  claim never uses BlockDevice.write except [Incoming.finish, mirror.mend, mirror.save]
+  claim before Incoming.finish(incoming) { incoming.end() <= old @state_at }
 
-  // It stages the update with the digest and the tries that `begin` was given.
+  // It stages a finished overlay, with the digest and the tries that it was accepted with. Any
+  // other save only forgets a download that's wrong, or that's about to be overwritten.
   claim before mirror.save(_, saved) {
-    old @incoming is some(begun)
-      and saved.phase is :staged(staged, tries)
-      and staged.new_digest == begun.new_digest
-      and tries == begun.tries
+    old @incoming is some(begun) and saved.kept is none and match saved.phase {
+      :staged(staged, tries) => Incoming.finish returned _
+        and staged.new_digest == begun.new_digest
+        and tries == begun.tries
+      else => saved.phase == old @state.phase
+        and (begun.written_blocks == 0 or Incoming.finish failed Problem(:wrong_digest))
+    }
   }
 
   if @incoming is not none { @prepare_to_write() }
@@ -802,6 +828,9 @@ fn Updater.flush_and_enter(edit self, phase: Phase) {
 // Saves that this download is the one that's kept, or that none is, unless that's so already.
 fn Updater.keep(edit self, kept: Download?) {
   require @incoming is none
+  claim identical(@view, old @view) and @state_at == old @state_at and @incoming is none
+  claim @state == State { ..old @state, serial: @state.serial, kept: @state.kept }
+  claim @state.kept == if succeeds { kept } else { old @state.kept }
 
   if kept == @state.kept { return }
   BlockDevice.flush()

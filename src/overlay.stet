@@ -63,6 +63,16 @@ pub spec fn Incoming.end(self) -> Int {
     + @plan.index_bytes.size.ceil_div(block_size)
 }
 
+pub spec fn Incoming.bytes_received(self) -> Int { @written_blocks * block_size + @partial.size }
+
+// Whether every whole block that has been received has been written.
+pub spec fn Incoming.is_between_calls(self) -> Bool { @partial.size < block_size }
+
+// Whether a download is of this update, and has no block that this one hasn't written.
+pub spec fn Incoming.covers(self, kept: Download) -> Bool {
+  kept.fingerprint == @fingerprint and kept.blocks <= @written_blocks
+}
+
 pub fn Incoming.bytes_left(self) -> Size {
   (@plan.payload_blocks - @written_blocks) * block_size - @partial.size
 }
