@@ -162,6 +162,21 @@ pub unique type Updater {
       and (if incoming.written_blocks > 0 and @state.kept is some(kept) { incoming.covers(kept) })
       and incoming.bytes_received() - @state.kept_blocks() * block_size < 1 << 20
   }
+  // No write touches a block that the last saved state keeps.
+  claim every pub method except [merge_batch] {
+    before BlockDevice.write(first, _) {
+      first >= old @state_at
+        or if mirror.save returned _ {
+          last mirror.save(_, saved) returned _
+            and first >= saved.image_blocks + saved.kept_blocks()
+        } else {
+          first >= old @state.image_blocks + (old @state).kept_blocks()
+        }
+    }
+  }
+  claim every pub method except [receive, pause] {
+    before mirror.save(_, saved) { saved.kept is none }
+  }
 
 // This is true between calls. It isn't a claim on the type, since a call saves the state first and
 // changes the view afterward.
@@ -177,6 +192,17 @@ spec fn Updater.has_checked_overlay(self) -> Bool {
       last overlay.read_if_intact(running) returned some(intact) and identical(intact, @view)
     :merging(confirmed, _) =>
       last overlay.read_index(confirmed) returned some(intact) and intact == @view.index
+  }
+}
+
+// Whether a state keeps the download that's being received, with every block that it had written.
+// Only one that hasn't written any may save that nothing is kept.
+spec fn Updater.is_kept_by(self, saved: State) -> Bool {
+  @incoming is some(begun) and saved.phase == @state.phase and match saved.kept {
+    some(kept) => kept.fingerprint == begun.fingerprint
+      and kept.new_digest == begun.new_digest
+      and kept.blocks >= begun.written_blocks
+    none => begun.written_blocks == 0
   }
 }
 
@@ -213,7 +239,7 @@ spec fn base_matches(saved: State) -> Bool {
 pub fn Updater.format(image_blocks: Int) -> Updater fails DiskError | Problem uses BlockDevice {
   claim before BlockDevice.write(first, _) { first >= image_blocks }
   claim before mirror.save(_, saved) {
-    saved.phase is :idle(:no_update) and device.is_all_flushed()
+    saved.phase is :idle(:no_update) and saved.kept is none and device.is_all_flushed()
   }
 
   claim before mirror.save(_, _) {
@@ -487,6 +513,22 @@ pub fn Updater.resume(edit self, update: Update, tries: Tries = 3) -> Size fails
       and @incoming is some(incoming)
       and incoming.new_digest == update.new_digest
       and incoming.tries == tries
+      and incoming.bytes_received() == result
+      and is_current(@state)
+  }
+
+  // It skips just the kept blocks, and only if they're this update's and it has found them intact.
+  claim if succeeds {
+    @incoming is some(incoming)
+      and if @state.kept is some(kept) and incoming.can_resume(kept) {
+        result == kept.blocks * block_size
+      } else {
+        result == 0
+      }
+  }
+
+  claim if succeeds and result > 0 {
+    @state.kept is some(kept) and kept.fingerprint == overlay.fingerprint_of(update)
   }
 
   var incoming = @accept(update, tries)
@@ -516,6 +558,13 @@ pub fn Updater.receive(edit self, payload: [u8]) fails DiskError | Problem uses 
   claim never uses BlockDevice.write except [Incoming.receive, mirror.mend, mirror.save]
   claim before Incoming.receive(incoming, _) { incoming.end() <= old @state_at }
 
+  claim before mirror.save(_, saved) { (old self).is_kept_by(saved) }
+  claim if succeeds {
+    old @incoming is some(earlier)
+      and @incoming is some(now)
+      and now.bytes_received() == earlier.bytes_received() + payload.size
+  }
+
   if @status() is :receiving(bytes_left) and payload.size > bytes_left {
     fail Problem.payload_too_long
   }
@@ -534,6 +583,18 @@ pub fn Updater.receive(edit self, payload: [u8]) fails DiskError | Problem uses 
 
 // Keeps every whole block that has been received, and stops receiving.
 pub fn Updater.pause(edit self) fails DiskError | Problem uses BlockDevice {
+  claim (fails Problem(:wrong_phase)) == (old @incoming is none)
+  claim before mirror.save(_, saved) { (old self).is_kept_by(saved) }
+  claim if succeeds {
+    @incoming is none
+      and old @incoming is some(paused)
+      and if paused.written_blocks > 0 {
+        (old self).is_kept_by(@state) and @state.kept_blocks() == paused.written_blocks
+      } else {
+        @state == old @state
+      }
+  }
+
   if @incoming is not none { @prepare_to_write() }
   incoming = @incoming.take() else fail Problem.wrong_phase
   if incoming.written_blocks > 0 { @keep(incoming.so_far()) }
@@ -558,6 +619,8 @@ pub fn Updater.finish(edit self) fails DiskError | Problem uses BlockDevice {
     }
   }
 
+  claim if succeeds or fails Problem(:wrong_digest) { @state.kept is none }
+
   if @incoming is not none { @prepare_to_write() }
   if @status() is :receiving(bytes_left) and bytes_left > 0 { fail Problem.payload_too_short }
   incoming = @incoming.take() else fail Problem.wrong_phase
@@ -575,7 +638,7 @@ pub fn Updater.finish(edit self) fails DiskError | Problem uses BlockDevice {
 // running, reads go on giving its image until the next boot.
 pub fn Updater.discard(edit self) fails DiskError | Problem uses BlockDevice {
   claim if succeeds {
-    @incoming is none and @state.phase is :idle(_) | :rejected(_)
+    @incoming is none and @state.kept is none and @state.phase is :idle(_) | :rejected(_)
   }
 
   claim @is_read_only
@@ -819,6 +882,7 @@ fn Updater.flush_and_enter(edit self, phase: Phase) {
   claim identical(@view, old @view) and @incoming is none
   claim @state.image_blocks == old @state.image_blocks
   claim @state.phase == if succeeds { phase } else { old @state.phase }
+  claim if succeeds { @state.kept is none }
 
   @is_read_only = true
   BlockDevice.flush()

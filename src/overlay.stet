@@ -30,8 +30,18 @@ pub fn Incoming.new(
   update: Update,
   tries: u8,
 ) -> Incoming {
-  fingerprint = sha256.sha256(bytes.encode(update))
+  fingerprint = fingerprint_of(update)
   Incoming { image_blocks, tries, plan: planned, new_digest: update.new_digest, fingerprint }
+}
+
+pub fn fingerprint_of(update: Update) -> Digest { sha256.sha256(bytes.encode(update)) }
+
+// Whether a download is of this update, and its blocks have just been found to have its digest.
+pub spec fn Incoming.can_resume(self, kept: Download) -> Bool {
+  kept.fingerprint == @fingerprint
+    and kept.blocks <= @plan.payload_blocks
+    and last hash_of(@image_blocks, kept.blocks) returned hash
+    and hash.digest() == kept.blocks_digest
 }
 
 // Goes on from a kept download, if it's of this update and its blocks still have what was received.
