@@ -20,10 +20,12 @@ fn expect_only_reads(edit updater: Updater, picture: Str) {
   counts = BlockDevice.counts
   (update, payload) = diff(image_of(old_system), image_of(new_system))
   expect updater.begin(update) fails Problem.must_reopen
+  expect updater.resume(update) fails Problem.must_reopen
   expect updater.confirm() fails Problem.must_reopen
   expect updater.discard() fails Problem.must_reopen
   expect updater.merge_batch() fails Problem.must_reopen
   expect updater.receive(payload) fails Problem.wrong_phase
+  expect updater.pause() fails Problem.wrong_phase
   expect updater.finish() fails Problem.wrong_phase
   expect BlockDevice.counts == counts
   expect shows(updater, picture)
@@ -58,4 +60,25 @@ test "so can a merge that failed to record its journal, its batch or its end" {
   BlockDevice.fail_after(each(2, 4 + calls_in_a_save) + each(0..calls_in_a_save))
   expect updater.merge_batch(each(3, 6)) fails DiskError {}
   expect_only_reads(edit updater, new_system)
+}
+
+test "so can a download that failed to be kept or forgotten" {
+  var updater = Updater.open()
+  (update, payload) = diff(image_of(old_system), image_of(new_system))
+  updater.begin(update)
+  updater.receive(payload)
+  is_kept = each(false, true)
+  if is_kept {
+    updater.pause()
+    updater.begin(update)
+  }
+
+  BlockDevice.fail_after(1 + each(0..calls_in_a_save))  // Each flushes before it saves.
+  if is_kept {
+    expect updater.receive(payload) fails DiskError {}
+  } else {
+    expect updater.pause() fails DiskError {}
+  }
+
+  expect_only_reads(edit updater, old_system)
 }

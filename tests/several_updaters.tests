@@ -8,7 +8,7 @@ import ../src/mirror
 import ../src/state { State }
 import ../trialupdate { Problem, Updater }
 import ../update { diff }
-import ./laptop { fresh_disk, new_system, old_system, state_at }
+import ./laptop { fresh_disk, new_system, old_system, overlay_at, state_at }
 
 // Each run provides a disk of its own. This tells the helpers what kind it is.
 with BlockDevice = SimDisk.new(0)
@@ -33,12 +33,18 @@ fn running_picture(updater: Updater) -> Text {
 // Makes one of the calls that the Updater's own status allows.
 fn Program.act(edit self, edit rng: Rng) {
   match @updater.status() {
+    :idle(_) if @updater.kept() is not none and rng.chance(0.1) => @updater.discard()
     :idle(_) => {
       next = pictures[rng.below(pictures.size)]
       (update, payload) = diff(image_of(running_picture(@updater)), image_of(next))
-      @updater.begin(update)
       @payload = payload
+      if rng.chance(0.3) { return @updater.begin(update) }
+      offset = @updater.resume(update)
+      expect not @is_out_of_date
+      expect BlockDevice.contents[overlay_at * block_size..].starts_with(@payload[..offset])
     }
+    :receiving(_) if rng.chance(0.2) => @updater.pause()
+    :receiving(_) if rng.chance(0.03) => @updater.discard()
     :receiving(0) => @updater.finish()
     :receiving(bytes_left) => {
       @updater.receive(@payload.last_items(bytes_left).first_items(rng.below(3 * block_size)))
@@ -71,7 +77,7 @@ fn Program.take_turn(edit self, edit rng: Rng) -> Bool {
 fn live_through(seed: Int) {
   var rng = random.new(seed), picture: Text = old_system
   var programs = List.filled_by(3, _ => Program { updater: Updater.open() })
-  for _ in 0..100 {
+  for _ in 0..150 {
     turn = rng.below(programs.size)
     status = programs[turn].updater.status()
     var has_changed = false

@@ -22,11 +22,12 @@ test "a cut anywhere in a confirmation boots the new image" {
   expect updater.status() is :trial(1) | :merging(8) and shows(updater, new_system)
 }
 
-type Call = format | boot | open | receive | finish | confirm | discard | merge(Int)
+type Call = format | boot | open | receive | pause | finish | confirm | discard | merge(Int)
 
 // Every call that writes, at each stage that allows it.
 const calls: List<(Stage, Call)> = [
   (:formatted, :receive),
+  (:formatted, :pause),
   (:formatted, :finish),
   (:staged, :format),
   (:staged, :boot),
@@ -55,8 +56,8 @@ fn boot_after_cut(
   with BlockDevice = fresh_disk() {
     var updater = updater_at(reached), was_cut = false
     (update, payload) = diff(image_of(old_system), image_of(new_system))
-    if call is :receive | :finish { updater.begin(update) }
-    if call is :finish { updater.receive(payload) }
+    if call is :receive | :pause | :finish { updater.begin(update) }
+    if call is :pause | :finish { updater.receive(payload) }
 
     if worn is some(block) { BlockDevice.damage(block * block_size) }
     BlockDevice.fail_after(cut_at)
@@ -66,6 +67,7 @@ fn boot_after_cut(
         :boot => updater = Updater.boot()
         :open => updater = Updater.open()
         :receive => updater.receive(payload)
+        :pause => updater.pause()
         :finish => updater.finish()
         :confirm => updater.confirm()
         :discard => updater.discard()
