@@ -36,6 +36,18 @@ const merging_state = """
   7de65846d7c9ba7b61d2d91b457be7101befff38440282ed0c49a3030108
   """
 
+// Two blocks are kept of an update to WXYZefgh. The download is halfway through the state's block.
+const paused_state = """
+  545249414c555044662bc123300000008355db78e896ed58200be52ccbf065040195f81c2828ae1addf61e97087d7573
+  9926622d50ae218532c1920cc071af08
+  """
+
+const paused_download = """
+  7000000084a02fff95ceb7f7fe5820767f27c3e1c0736af25536c12a3eacd986dd50215b6792f515f61afb26148b8158
+  2058c01897f92ac59cf02c1fc6e55f6a5bffdc39458a27adf435643d2e7a5b84450258209d54b7e364408b929fd1da0d
+  c25ae5850862e6f63b938ec8e15f40cdce4b8610
+  """
+
 fn from_hex(hex: Str) -> List<u8> {
   codec.from_hex(hex.replace("\n", "")) else panic("the sample isn't hex")
 }
@@ -96,5 +108,16 @@ test "a merge that an earlier version left in the journal is finished" {
     var updater = Updater.boot()
     expect updater.status() == :merging(7)
     expect_merges(edit updater)
+  }
+}
+
+test "a download that an earlier version kept is resumed" {
+  var state = block_of(paused_state)
+  state[block_size / 2..].copy_from(block_of(paused_download)[..block_size / 2])
+  state.store_le64(block_size - 8, 1)
+  with BlockDevice = SimDisk.new(15, image_of(old_system + "WX...") + state + state) {
+    var updater = Updater.boot()
+    (update, _) = diff(image_of(old_system), image_of("WXYZefgh"))
+    expect updater.resume(update) == 2 * block_size
   }
 }
