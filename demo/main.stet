@@ -1,13 +1,14 @@
 // A laptop gets three updates: one that's too large, one that keeps crashing, and a good one whose
-// merge is interrupted by power cuts.
+// download and merge are interrupted by power cuts.
 import random
 import trialupdate { Problem, Updater }
 import trialupdate/device { BlockDevice, DiskError, block_size }
 import trialupdate/simdisk { SimDisk }
-import trialupdate/update { diff }
+import trialupdate/update { Update, diff }
 
-const image_blocks = 1000
-const spare_blocks = 100
+const image_blocks = 2000
+const spare_blocks = 900
+const piece_size = 50_000
 
 // Puts new data at the front, which shifts the rest along, and zeroes the last 50 blocks.
 fn next_version(image: [u8], new_blocks: Size, seed: Int) -> List<u8> {
@@ -32,6 +33,14 @@ fn stage(old_image: [u8], new_image: [u8]) {
   Console.print("  staged, with {payload.size / block_size} replaced blocks")
 }
 
+// Downloads up to this many pieces, from wherever the last lesson got to.
+fn download(edit updater: Updater, update: Update, payload: [u8], pieces: Size) {
+  offset = updater.resume(update)
+  sent = payload[offset..].first_items(pieces * piece_size)
+  for piece in sent.chunks(piece_size) { updater.receive(piece) }
+  Console.print("  received bytes {offset} to {offset + sent.size} of {payload.size}")
+}
+
 fn boot(old_image: [u8], new_image: [u8]) -> Updater {
   updater = Updater.boot()
   var image = List.filled(updater.image_size(), u8(0))
@@ -54,13 +63,14 @@ fn main() {
   var rng = random.new(1)
   installed = rng.bytes(image_blocks * block_size)
   var disk = SimDisk.new(image_blocks + spare_blocks + trialupdate.state_blocks, installed)
-  good = next_version(installed, 10, 4)
+  good = next_version(installed, 800, 4)
+  (update, payload) = diff(installed, good)
 
   with BlockDevice = edit disk {
     _ = Updater.format(image_blocks)
 
     Console.print("An update that's too large")
-    stage(installed, next_version(installed, 300, 2))
+    stage(installed, next_version(installed, 1000, 2))
 
     Console.print("An update that crashes before it can confirm itself")
     bad = next_version(installed, 20, 3)
@@ -68,8 +78,23 @@ fn main() {
     for _ in 0..4 { _ = boot(installed, bad) }
 
     Console.print("A good update")
-    stage(installed, good)
+    var updater = Updater.open()
+    download(edit updater, update, payload, 30)
+  }
+
+  disk.cut_power(:lose_all)
+  Console.print("  the battery went flat")
+
+  with BlockDevice = edit disk {
     var updater = boot(installed, good)
+    download(edit updater, update, payload, 20)
+    updater.pause()
+    Console.print("  paused at the end of the lesson")
+
+    updater = boot(installed, good)
+    download(edit updater, update, payload, 30)
+    updater.finish()
+    updater = boot(installed, good)
     updater.confirm()
     Console.print("  confirmed")
   }
