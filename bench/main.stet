@@ -92,6 +92,10 @@ fn run(old_image: [u8], new_image: [u8], edit rng: Rng) {
     for piece in payload.chunks(mebibyte) { updater.receive(piece) }
   })
 
+  updater.pause()
+  offset = timed("resume", () => updater.resume(update))
+  if offset != payload.size { panic("the download wasn't kept") }
+
   timed("finish", () => updater.finish())
   updater = timed("trial boot", () => Updater.boot())
   Console.print("  {update.changes.size} changes, {payload.size / 1024} KiB of payload")
