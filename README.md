@@ -1,5 +1,5 @@
 # trialupdate
-A system updater for laptops that have no room for two system images. An update is kept as a small overlay of replaced, zeroed and copied blocks. It's booted on trial, and discarded if it keeps failing. Once it's confirmed, it's merged into the base image in batches, which survive power cuts, while reads continue.
+A system updater for laptops that have no room for two system images. An update is kept as a small overlay of replaced, zeroed and copied blocks. Its download carries on after the laptop has been off. It's booted on trial, and discarded if it keeps failing. Once it's confirmed, it's merged into the base image in batches, which survive power cuts, while reads continue.
 
 Add the package with `stet add DIR school/trialupdate`, where DIR is this folder.
 
@@ -34,26 +34,29 @@ fn main() {
   }
 }
 ```
-This prints `idle(installed), and the first byte is 2`. demo/main.stet goes on to a refusal, a rollback and power cuts. Build it with `stet build demo/main.stet -o tmp/demo`.
+This prints `idle(installed), and the first byte is 2`. demo/main.stet goes on to a refusal, a rollback, a resumed download and power cuts. Build it with `stet build demo/main.stet -o tmp/demo`.
 
 ## The calls
 | Call | What it does |
 |-|-|
-| `Updater.format(image_blocks)` | Flushes the disk, adopts its first blocks as the base image, and forgets any update. |
+| `Updater.format(image_blocks)` | Flushes the disk, adopts its first blocks as the base image, and forgets any update or download. |
 | `Updater.boot()` | Chooses the image to run. It spends one of an update's tries and checks the new image, or discards the update. |
 | `Updater.open()` | Opens the image that the last boot chose, without spending a try. It checks an unconfirmed one again. |
 | `read(offset, edit out)` | Reads any bytes of that image. |
 | `status()`, `digest()` | Say how far an update has got or how the last one ended, and give the image's SHA-256. |
-| `begin(update, tries = 3)` | Accepts an update, unless it's malformed, is for another image or won't fit. |
-| `receive(payload)` | Takes the replaced blocks' bytes, in pieces of any size. |
+| `begin(update, tries = 3)` | Accepts an update, unless it's malformed, is for another image or won't fit. It starts afresh. |
+| `resume(update, tries = 3)` | Accepts an update as `begin` does, and returns the offset in its payload to send from. |
+| `receive(payload)` | Takes the replaced blocks' bytes, in pieces of any size, and keeps all but the last MiB. |
+| `pause()` | Keeps every whole block that has been received, and stops receiving. |
+| `kept()` | Gives the kept download's `new_digest` and its `size` in bytes, or none. |
 | `finish()` | Checks the whole new image against its digest, and stages it for the next boot. |
 | `confirm()` | Checks and accepts the update that's on trial. There's no way back after this. |
-| `discard()` | Gives up on an update that hasn't been confirmed. |
+| `discard()` | Gives up on an update that hasn't been confirmed, and forgets any kept download. |
 | `merge_batch(max_blocks = 256)` | Merges the next batch. The last one checks the whole base, and ends as `idle(installed)` or `idle(corrupt)`. |
 
 A refusal is a `Problem`, and a fault in the disk is a `DiskError`. If the disk fails while the state is being saved or mended, reads go on working, but nothing can be changed until you open it again.
 
-Several `Updater`s can be open on one disk, as when one program serves reads and another merges. Once one has changed the saved state, the others are out of date. Their calls that would write then fail with `must_reopen` and write nothing, and their reads either give the right bytes or fail that way too. Call `open` and try again. `begin`, `status` and `digest` don't use the disk, so they go by what the `Updater` last knew. You still have to avoid two things:
+Several `Updater`s can be open on one disk, as when one program serves reads and another merges. Once one has changed the saved state, which keeping or forgetting a download does too, the others are out of date. Their calls that would write then fail with `must_reopen` and write nothing, as does `resume`, and their reads either give the right bytes or fail that way too. Call `open` and try again. `begin`, `status`, `kept` and `digest` don't use the disk, so they go by what the `Updater` last knew. You still have to avoid two things:
 - **Calls that overlap in time,** even reads, and even through different `Updater`s. Between programs, hold a lock for each call. tests/tasks.tests shows how tasks can take turns.
 - **Reading through an `Updater` that was kept from before a boot,** or from before a `format`.
 
@@ -63,10 +66,36 @@ A worn copy of the state is mended by `boot` and `open`, and before any save. If
 
 `diff` makes an `Update` from two images in memory, or you can list its changes yourself. Send it with `bytes.encode`. `SimDisk` has a write cache that `cut_power` loses or tears, and `fail_after` chooses the moment. To use another disk, provide the `BlockDevice` port, whose calls can't wait.
 
+## Carrying on a download
+Call this after each boot whose status is idle, while the school has an update. `fetch` is your own link. It gives up to `size` bytes of the payload from `offset` onward, or none when it's time to shut down.
+
+```stet
+fn download(update: Update) {
+  var updater = Updater.open()
+  var offset = updater.resume(update)  // This is 0 the first time.
+  while updater.status() is :receiving(bytes_left) and bytes_left > 0 {
+    piece = fetch(offset, size: min(bytes_left, 65_536)) else return updater.pause()
+    updater.receive(piece)
+    offset += piece.size
+  }
+
+  updater.finish()
+}
+```
+If it fails with a `DiskError` or `must_reopen`, try again later, unless the update turns out to have been staged. A power cut or a disk error loses at most 1 MiB of what `receive` had accepted, and `pause` loses less than a block.
+
+Always send from the offset that `resume` returns, and not from what `kept` says. It's 0 unless the kept download has the same two digests and the same changes in the same order, and its bytes are intact. If they can't be read, `resume` fails with a `DiskError`, and you can give them up with `begin` or `discard`.
+
+One download is kept at a time. It's forgotten before one that started afresh first writes, when an update is staged or `finish` fails with `wrong_digest`, and by `format` and `discard`. A boot loader from before downloads were kept still boots the disk, and the download is still there afterward.
+
+## Limits
+- **A state block that accepts writes but never reads back** isn't treated as dead, and updates go on. There's then only one real copy of the state, and a power cut during a save can lose it.
+- **A base block that can't be read when a merge ends** makes the last batch fail with a `DiskError`. If it's dead for good, the merge never ends, and that keeps out the next update.
+
 ## Space
     | base image | overlay | journal | two copies of the state |
 
-Blocks are 4 KiB, and a disk can have up to 4 TiB. An overlay takes a block for each one that's replaced, one for each cycle of copies (as when two blocks swap), and an index. Zeroed and copied blocks take no other space.
+Blocks are 4 KiB, and a disk can have up to 4 TiB. An overlay takes a block for each one that's replaced, one for each cycle of copies (as when two blocks swap), and an index. Zeroed and copied blocks take no other space, and nor does keeping a download.
 
 The index takes up to 24 bytes for each changed block, and far less for long runs. But a long cycle of copies can cost 8 bytes for each block in it, so moving three blocks from the start of a 4 GiB image to its end needs 8 MiB. `no_room` says how much an update needs.
 
@@ -87,6 +116,8 @@ A trial boot reads the whole new image to check its digest, since most of it com
 
 A read in a trial or a merge also reads one block of the state, to see whether it's out of date. So does any read once a save or a mend has failed. A call that writes first reads both copies.
 
+`receive` hashes what it writes, and flushes and saves the state at most once for each MiB, and once more if there's an earlier download to forget. `resume` reads all the kept bytes, which takes 0.2 s for the first update's 221 MiB.
+
 ## What's proved
 The proofs cover calls that return or fail. They take it that the disk keeps the promises in device.stet, and that calls don't overlap in time.
 
@@ -101,7 +132,7 @@ The proofs cover calls that return or fail. They take it that the disk keeps the
 - A new state is only saved once every block that it moves has been written to its new place, with the bytes that reads gave for it, and flushed. So the new state has the same image.
 - During a merge, `boot` and `open` go on from the state that they load, with that state's index.
 - Each `merge_batch` that succeeds gets further, and the last records the update's digest.
-- `installed` is only saved after the last batch has been written, and the whole base has then been found to have the update's digest. `corrupt` is only saved if it hasn't. Working out that digest is only tested.
+- A merge only ends as `installed` after the last batch has been written, and the whole base has then been found to have the update's digest. It only ends as `corrupt` if it hasn't. Any other save of `installed` leaves the outcome and the digest as they were. Working out that digest is only tested.
 
 These are claims about one call each. That they add up to a whole merge also needs the state and the index to read back from the disk as they were, which is only tested.
 
@@ -110,19 +141,28 @@ These are claims about one call each. That they add up to a whole merge also nee
 - A save only starts once both copies have been found good or mended, and flushed, unless it's `format`'s and no state could be read. The copies are then written and flushed one after the other.
 - Once a save or a mend has failed in one of its calls, an `Updater` writes nothing more.
 
+**Downloads**
+- While an update is being received, less than 1 MiB of what has been accepted is beyond what its `Updater`'s last saved state keeps. A `pause` that succeeds keeps every whole block.
+- A download is only saved as kept after a flush. Before a merge, no write touches a block that the last saved state keeps, so a fresh download forgets the kept one first.
+- Once a download has written a block or been resumed, `receive` and `pause` only save that same download, with no fewer blocks. `finish` only forgets it to stage it, or for a wrong digest. A boot saves nothing while the status is idle.
+- `resume` never writes, changes nothing when it fails, and only succeeds once it has found its own state on the disk. It skips either nothing or just the kept blocks. It only skips them if the update has the SHA-256 that was saved with them, and they've just been found to have theirs. That this is the SHA-256 of the bytes that were sent, and working it out from the disk, are only tested.
+- No download is kept after a `format`, `finish` or `discard` that succeeds, or after `wrong_digest`, in the state that the `Updater` last knew.
+
 **Before a merge**
 - Only `merge_batch` writes to the base image, and only during a merge. `boot` and `open` write only to the disk's last two blocks, and nothing writes to an overlay that's staged or running.
 - `boot` and `open` only show an unconfirmed update whose image has just been found to have the update's digest. Only `confirm` starts a merge, and only for an update that's on trial and has just passed the same check. Working out that digest is only tested.
-- An update is staged with the digest and the tries that `begin` was given, and keeps that digest. `begin` only accepts an update that names the base's recorded digest.
+- An update is staged with the digest and the tries that `begin` or `resume` was given, and keeps that digest. They only accept an update that names the base's recorded digest.
 - `format` and `finish` flush the image and the overlay before they save a state that describes them.
-- `begin` never uses the disk, and changes nothing when it refuses. An update that it accepts fits, so writing its overlay never reaches the state or runs off the disk.
+- `begin` never uses the disk, and changes nothing when it refuses. An update that it or `resume` accepts fits, so writing its overlay never reaches the state or runs off the disk.
 - A boot only enters a trial after it has saved that there's one try fewer, and never once there are none. Any other boot resumes a merge, or reads the base, and only leaves an update staged if a mend failed. Each goes by the state that it last loaded or saved.
 - Once an update is staged, nothing gives it a try back, and one that's been rejected stays so until the next boot.
 - An index is only accepted if its order covers every changed block once and no other, and never overwrites a block that a later copy needs. So the planner's order is checked on every call, and the planner itself is only tested.
 
 ## What's only tested
-- That loading the state gives the last one saved, or the one that was being saved, after torn writes or damage to either copy. Also that an index reads back as it was written, and that samples of a staged disk, a half-merged one and an encoded `Update` can still be read.
+- That loading the state gives the last one saved, or the one that was being saved, after torn writes or damage to either copy. Also that an index reads back as it was written, and that samples of a paused disk, a staged one, a half-merged one and an encoded `Update` can still be read.
 - Whole updates from end to end. Tests cut the power at every write and flush, with lost, torn and scrambled blocks. Others fail each read, write and flush once, run random updates and repeated faults beside a model that keeps two whole images, or read from several tasks during a merge.
+- That a download is resumed with the bytes that were sent, at most 1 MiB back, after a cut at every write and flush, and after many cuts and disk errors in a row. Also that worn or overwritten blocks aren't skipped, and how often the state is saved.
+- That a download outlives an older boot loader's mending of the state. The test has a model of that loader.
 - That an `Updater` which is out of date never gives wrong bytes, and is noticed even if the state has come back to what it was. Three take random turns, with boots, faults and wear.
 - That a laptop boots with a dead state block, and is then read-only. Also that a worn copy makes no difference to what boots, after a cut at any point of any call.
 - That the digest and the checksums cover every block. So a wrong payload, or damage to the overlay or to a base block that the new image reads, is noticed.
@@ -131,4 +171,4 @@ These are claims about one call each. That they add up to a whole merge also nee
 - The simulated disk.
 
 ## What's checked as it runs
-The image's digest is checked by `finish`, at each trial boot, by `open` until the update is confirmed, and by `confirm`. During a merge only the index's checksum is, until the last batch checks the whole base. A block that wears out isn't noticed until the next of those checks, so reads can give its wrong bytes in the meantime.
+The image's digest is checked by `finish`, at each trial boot, by `open` until the update is confirmed, and by `confirm`. A kept download's bytes are checked by `resume`. During a merge only the index's checksum is, until the last batch checks the whole base. A block that wears out isn't noticed until the next of those checks, so reads can give its wrong bytes in the meantime.

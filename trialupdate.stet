@@ -246,7 +246,9 @@ pub fn Updater.format(image_blocks: Int) -> Updater fails DiskError | Problem us
     has_two_copies() or last mirror.find returned none or mirror.find failed _
   }
 
-  claim if succeeds { result.state.phase is :idle(_) and result.is_sound() }
+  claim if succeeds {
+    result.state.phase is :idle(_) and result.state.kept is none and result.is_sound()
+  }
 
   state_at = find_state()
   if not 1 <= image_blocks <= state_at { fail Problem.bad_size }
