@@ -2,7 +2,8 @@
 
 ## Open questions
 Each has the answer that the package uses today.
-- **Is a kept block that can't be read a worn one?** No, since the fault may pass, and starting afresh would lose what was kept. `resume` fails with a `DiskError`, and changes nothing. If the fault doesn't pass, the caller has to use `begin` or `discard`.
+- **Can a confirmation be taken back after a first batch that failed or was cut short?** Only if the whole old image still has its digest. That batch may have overwritten some of it, though the status shows every block waiting. Rule 2 then holds, so `discard` fails with `wrong_phase`, and the merge has to be finished.
+- **Should `discard` refuse to go back to an old image that has worn?** No, as in a trial. It doesn't look at the base unless a merge may have written to it.
 
 ## Rules that must always hold
 1. The system that I have is untouched until I confirm the update.
@@ -16,6 +17,7 @@ Each has the answer that the package uses today.
 9. An `Updater` that's out of date never changes my disk, and never gives me wrong bytes within one boot.
 10. The bytes that `resume` tells me to skip are on the disk, and are exactly those that I sent for that same update.
 11. However often the power is cut, each cut costs me at most 1 MiB of what was accepted.
+12. Once `discard` has succeeded, nothing merges that update, unless I send it and confirm it again.
 
 ## Other rules
 - The image is read-only, and people's files belong on another partition.
@@ -27,11 +29,14 @@ Each has the answer that the package uses today.
 - Whole blocks from the start of the payload are kept, for one download at a time. A power cut or a disk error, even in `finish`, loses nothing that was already kept. `receive` saves at most twice for each MiB, besides once at the start.
 - Once a download has been paused, cut short or discarded, the status gives the outcome of the update before.
 - Only the same update is resumed, with the same two digests and the same changes in the same order. If any kept byte has worn or been overwritten, `resume` starts afresh.
+- `resume` fails with a `DiskError` if a kept block can't be read, and changes nothing, since the fault may pass. If it doesn't, the caller has to use `begin` or `discard`.
 - `resume` gives `begin`'s refusals first, and only then looks at whether its `Updater` is out of date. `pause` looks even if it has nothing new to keep.
 - A kept download is forgotten before one that started afresh first writes, when an update is staged or `finish` fails with `wrong_digest`, and by `format` and `discard`. So pausing a fresh download that has no whole block leaves the earlier one kept, and discarding it doesn't.
 - The version from before downloads were kept boots a disk that has one, and the download survives that boot, even if it mends a copy of the state.
 - There's one update at a time. Another is refused until the first has been merged or discarded.
 - An update that's discarded while it's running is read until the next boot, and can't be confirmed.
+- A confirmed update can be discarded until its first batch has been merged, after any number of boots. It's then rejected, just like one on trial, so `open` fails with `damaged` if it has worn.
+- An earlier version left no record of starting its first batch. So its confirmation is only taken back if the whole old image still has its digest. It can boot an update that this version confirmed, but mustn't be the one to start merging it.
 - Two `Updater`s can each begin or resume a download. The first to keep, forget or finish one makes the other out of date. If their blocks have overwritten each other, `finish` fails with `wrong_digest`, and `resume` starts afresh.
 - A state block that accepts writes but never reads back doesn't stop updates. That disk breaks the promises in device.stet, so rule 8 doesn't cover it, and a torn save can lose its one real copy.
 - A dead state block that comes back before the next boot may have a later state, from a save that was cut short. `open` goes by that state, so it can show an update as on trial though the boot left it staged. The boot's `Updater` is then out of date.
@@ -39,6 +44,6 @@ Each has the answer that the package uses today.
 - A copy always gets the old image's bytes, even if the update changes its source too.
 - `open` fails with `damaged` if an unconfirmed update that the last boot chose has been damaged. The next boot discards it.
 - The index has one copy. If it's damaged during a merge, `boot` and `open` fail, since neither image can be read. The disk then has to be imaged again.
-- An update that wears out after it's confirmed is still booted and merged, since there's no way back. The status says `corrupt` until the next update is staged. A version of this package from before that outcome can't read it, but can read any other state that this one saves.
+- An update that wears out after it's confirmed is still booted and merged, unless it's discarded in time. The status says `corrupt` until the next update is staged. A version of this package from before that outcome can't read it, but can read any other state that this one saves.
 - A base that can't be read when the merge ends isn't corrupt, since the fault may pass. The last batch fails with a `DiskError`, and the merge doesn't end until it can be read.
-- A batch that a power cut left in the journal is finished whole, even if `max_blocks` is now smaller.
+- A batch that a power cut left in the journal is finished whole by the next `merge_batch`, even if `max_blocks` is now smaller.
