@@ -102,11 +102,12 @@ pub unique type Updater {
   claim every pub method except [begin, resume] {
     before mirror.save(_, _) { device.is_all_flushed() and has_two_copies() }
   }
-  // Reads always go by the saved state, and between boots only a merge changes where they go.
+  // Reads always go by the saved state, and between boots only a merge changes where they go, or
+  // giving up on one.
   claim every pub method {
     if (old self).is_sound() { @is_sound() }
   }
-  claim every pub method except [merge_batch] { identical(@view, old @view) }
+  claim every pub method except [merge_batch, discard] { identical(@view, old @view) }
   claim every pub method except [merge_batch] { @state.base_digest == old @state.base_digest }
   // An overlay that's staged or running isn't written to.
   claim every pub method except [merge_batch] {
@@ -636,8 +637,9 @@ pub fn Updater.finish(edit self) fails DiskError | Problem uses BlockDevice {
   @enter(:staged(finished, tries))
 }
 
-// Gives up on an update that hasn't been confirmed, and forgets any kept download. If the update is
-// running, reads go on giving its image until the next boot.
+// Gives up on an update, and forgets any kept download. If the update is running, reads go on
+// giving its image until the next boot. It's too late once a batch has been merged, or once one
+// that failed has overwritten any of the old image.
 pub fn Updater.discard(edit self) fails DiskError | Problem uses BlockDevice {
   claim if succeeds {
     @incoming is none and @state.kept is none and @state.phase is :idle(_) | :rejected(_)
@@ -646,14 +648,28 @@ pub fn Updater.discard(edit self) fails DiskError | Problem uses BlockDevice {
   claim @is_read_only
     == (old @is_read_only or has_failed_to_write_state() or BlockDevice.flush failed _)
 
+  // Reads only move if they went through the journal.
+  claim @view.index == old @view.index
+  claim if (old self).is_sound() and old @view.progress.journaled == 0 {
+    identical(@view, old @view)
+  }
+
   if @state.kept is none and @incoming.take() is not none { return }
   @prepare_to_write()
   @incoming = none
-  @flush_and_enter(@state.after_discard() else fail Problem.wrong_phase)
+  next = @state.after_discard() else fail Problem.wrong_phase
+  if @state.phase is :merging(_, _) and not @has_old_image() { fail Problem.wrong_phase }
+  @flush_and_enter(next)
+  if next is :rejected(_) { @view.drop_journal() }
 }
 
-// Accepts the update that's running on trial. After this there's no way back to the old image, so
-// it first checks that reading through the overlay still gives the new one.
+// Reads the whole base, to see whether a first batch that wasn't recorded has overwritten any.
+fn Updater.has_old_image(self) -> Bool {
+  View.of_base(@state.image_blocks).digest() == @state.base_digest
+}
+
+// Accepts the update that's running on trial. Merging it will leave no way back to the old image,
+// so this first checks that reading through the overlay still gives the new one.
 pub fn Updater.confirm(edit self) fails DiskError | Problem uses BlockDevice {
   claim before mirror.save(_, saved) {
     old @state.phase is :trial(running, _)

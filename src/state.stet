@@ -134,7 +134,8 @@ pub fn Phase.after_boot(self) -> Phase {
 }
 
 // Returns the next phase, or none if there's nothing to discard or it's too late. A system that's
-// running from the overlay needs it until the next boot.
+// running from the overlay needs it until the next boot. A batch is written before it's recorded,
+// so it can be too late for a confirmed update even if this returns a phase.
 pub fn State.after_discard(self) -> Phase? {
   claim if result is some(next) { next.live_overlay() == @phase.live_overlay() }
 
@@ -142,6 +143,7 @@ pub fn State.after_discard(self) -> Phase? {
     :idle(_) if @kept is not none => @phase
     :staged(_, _) => :idle(:discarded)
     :trial(overlay, _) | :rejected(overlay) => :rejected(overlay)
+    :merging(overlay, progress) if progress.merged == 0 => :rejected(overlay)
     :idle(_) | :merging(_, _) => none
   }
 }

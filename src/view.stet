@@ -69,7 +69,8 @@ pub spec fn View.follows(self, earlier: View, next: State) -> Bool {
 
   match next.phase {
     :idle(_) | :staged(_, _) => @suits(next)
-    :trial(_, _) | :rejected(_) => identical(self, earlier)
+    :trial(_, _) => identical(self, earlier)
+    :rejected(_) => @index == earlier.index and @progress == Progress {}
     :merging(overlay, progress) =>
       @index == earlier.index and @progress == progress and @journal_at == next.journal_at(overlay)
   }
@@ -127,6 +128,9 @@ pub fn View.advance(edit self, progress: Progress, journal_at: Size) {
   @journal_at = journal_at
 }
 
+// Reads a first batch from its sources again, once its update has been rejected.
+pub fn View.drop_journal(edit self) { @advance(Progress {}, @journal_at) }
+
 // Returns the view for a state that follows this view's own, with no boot between them.
 pub fn View.following(self, next: State) -> View {
   claim result.follows(self, next)
@@ -134,6 +138,7 @@ pub fn View.following(self, next: State) -> View {
   if next.phase.live_overlay() is none { return View.of_base(next.image_blocks) }
   var moved = self
   if next.phase is :merging(overlay, progress) { moved.advance(progress, next.journal_at(overlay)) }
+  if next.phase is :rejected(_) { moved.drop_journal() }
   moved
 }
 

@@ -1,4 +1,4 @@
-// Wears out a block after the update has been confirmed, when there's no way back.
+// Wears out a block after the update has been confirmed, and merges it all the same.
 import sha256
 import ../device { BlockDevice, DiskError, block_size }
 import ../helpers { confirmed, image_of, shows }

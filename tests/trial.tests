@@ -65,10 +65,9 @@ test "the caller chooses the number of tries, and the last one can be confirmed"
   expect updater.status() == :merging(1)
 }
 
-test "a confirmed update is booted from then on, and can't be discarded" {
+test "a confirmed update is booted from then on" {
   var updater = Updater.boot()
   updater.confirm()
-  expect updater.discard() fails Problem.wrong_phase
   expect updater.confirm() fails Problem.wrong_phase
   for _ in 0..5 { expect shows(Updater.boot(), new_system) }
 }

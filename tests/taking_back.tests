@@ -1,0 +1,154 @@
+// Discards an update that has been confirmed.
+import sha256
+import ../device { BlockDevice, DiskError }
+import ../helpers { confirmed, disk_with, image_of, shows }
+import ../simdisk { Cut }
+import ../trialupdate { Problem, Updater }
+import ./dead_block { DeadBlock }
+import ./laptop { fresh_disk, merge_all, new_system, old_system, overlay_at, updater_at }
+
+with BlockDevice = fresh_disk()
+
+const cuts = [Cut.keep_all, Cut.lose_all] + List.filled_by(6, seed => Cut.mixed(u32(seed)))
+
+fn expect_boots_old_system() {
+  updater = Updater.boot()
+  expect updater.status() == :idle(:discarded) and shows(updater, old_system)
+  expect updater.digest() == sha256.sha256(image_of(old_system))
+}
+
+fn expect_too_late(edit updater: Updater) {
+  disk = copy BlockDevice.contents
+  status = updater.status()
+  expect updater.discard() fails Problem.wrong_phase
+  expect BlockDevice.contents == disk and updater.status() == status
+}
+
+test "a confirmed update that's discarded is read until the next boot, and can't be merged" {
+  var updater = updater_at(:confirmed)
+  updater.discard()
+  expect updater.status() == :rejected
+  expect shows(updater, new_system) and shows(Updater.open(), new_system)
+  expect updater.merge_batch() fails Problem.wrong_phase
+  expect updater.confirm() fails Problem.wrong_phase
+  updater.discard()
+  expect_boots_old_system()
+}
+
+test "it can be discarded many boots later, and then sent again" {
+  var updater = updater_at(:confirmed)
+  for _ in 0..5 {
+    updater = Updater.boot()
+    expect updater.status() == :merging(8) and shows(updater, new_system)
+  }
+
+  updater.discard()
+  BlockDevice.cut_power(:lose_all)
+  expect_boots_old_system()
+
+  updater = updater_at(:on_trial)
+  expect updater.status() == :trial(2)
+  updater.confirm()
+  merge_all(edit updater)
+  expect updater.status() == :idle(:installed) and shows(updater, new_system)
+}
+
+test "it's too late once a batch has been merged" {
+  var updater = updater_at(:half_merged)
+  expect updater.status() == :merging(5)
+  expect_too_late(edit updater)
+  updater = Updater.boot()
+  expect_too_late(edit updater)
+  merge_all(edit updater)
+  expect updater.status() == :idle(:installed) and shows(updater, new_system)
+}
+
+test "an Updater can't merge what another has discarded" {
+  var older = updater_at(:confirmed), newer = Updater.open()
+  newer.discard()
+  writes = BlockDevice.counts.writes
+  expect older.merge_batch() fails Problem.must_reopen
+  expect BlockDevice.counts.writes == writes
+  expect_boots_old_system()
+}
+
+test "a cut while it's discarded boots one whole image" {
+  var updater = updater_at(:confirmed)
+  BlockDevice.fail_after(each(0..5))  // A flush, and then a save.
+  expect updater.discard() fails DiskError {}
+  BlockDevice.cut_power(each(cuts))
+
+  updater = Updater.boot()
+  if updater.status() == :merging(8) {
+    expect shows(updater, new_system)
+  } else {
+    expect_boots_old_system()
+  }
+}
+
+test "an update that changes no block can be discarded until its one batch" {
+  var updater = confirmed(old_system, old_system)
+  expect updater.status() == :merging(0)
+  updater.discard()
+  expect_boots_old_system()
+
+  updater = confirmed(old_system, old_system)
+  updater.merge_batch()
+  expect_too_late(edit updater)
+}
+
+test "so can one whose overlay has worn" {
+  _ = updater_at(:confirmed)
+  BlockDevice.damage(overlay_at * device.block_size)
+  var updater = Updater.boot()
+  expect updater.status() == :merging(8)
+  updater.discard()
+  expect Updater.open() fails Problem.damaged
+  expect_boots_old_system()
+}
+
+// The status shows every block waiting until the batch is recorded, which is after it's written.
+test "after a first batch that failed, it can be discarded only if the old image is still whole" {
+  set_time_limit(120s)
+  promised = each(new_system, "abXYef.h", "bcdefghX")
+  spare_blocks = each(3, 8)
+  max_blocks = each(1, 3, 8)
+  cut = each(cuts)
+  var calls: Size = 0
+  loop {
+    for reboots in [false, true] {
+      with BlockDevice = disk_with(old_system, spare_blocks) {
+        var updater = confirmed(old_system, promised)
+        BlockDevice.fail_after(calls)
+        var has_failed = false
+        updater.merge_batch(max_blocks) catch DiskError(_) { has_failed = true }
+        if not has_failed { return }
+        if reboots { BlockDevice.cut_power(cut) } else { BlockDevice.recover() }
+        updater = if reboots { Updater.boot() } else { Updater.open() }
+
+        if BlockDevice.contents.starts_with(image_of(old_system)) {
+          updater.discard()
+          expect updater.status() == :rejected and shows(updater, promised)
+          BlockDevice.cut_power(cut)
+          expect_boots_old_system()
+        } else {
+          expect_too_late(edit updater)
+          merge_all(edit updater)
+          expect updater.status() == :idle(:installed) and shows(updater, promised)
+        }
+      }
+    }
+
+    calls += 1
+  }
+}
+
+test "nor does the Updater whose batch failed go back to a half-written image" {
+  var updater = confirmed(old_system, "abXYef.h")
+  with BlockDevice = DeadBlock { at: 6, is_readable: true } {
+    expect updater.merge_batch() fails DiskError {}
+  }
+
+  expect updater.status() == :merging(3)
+  expect_too_late(edit updater)
+}
