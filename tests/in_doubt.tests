@@ -53,6 +53,20 @@ test "so can a trial whose confirmation or discarding failed" {
   expect_only_reads(edit updater, new_system)
 }
 
+test "so can a confirmed update whose discarding failed, even with its first batch in the journal" {
+  var updater = confirmed(old_system, new_system)
+  if each(false, true) {
+    BlockDevice.fail_after(2 + calls_in_a_save)
+    expect updater.merge_batch(3) fails DiskError {}
+    BlockDevice.cut_power(:lose_all)
+    updater = Updater.boot()
+  }
+
+  BlockDevice.fail_after(each(0..calls_in_a_decision))
+  expect updater.discard() fails DiskError {}
+  expect_only_reads(edit updater, new_system)
+}
+
 test "so can a merge that failed to record its journal, its batch or its end" {
   var updater = confirmed(old_system, new_system)
 

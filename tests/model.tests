@@ -17,7 +17,18 @@ const tries = 2
 type Stage = idle | staged | trial | rejected | merging
 
 // The images are pictures, as in helpers.tests.
-data Model { stage: Stage = :idle, base: List<u8>, second: List<u8> = [], boots: Int = 0 }
+data Model {
+  stage: Stage = :idle,
+  base: List<u8>,
+  second: List<u8> = [],
+  boots: Int = 0,
+  has_merged_a_batch: Bool = false,
+}
+
+// A confirmation can be taken back until a batch has been merged, if the old system is still there.
+fn Model.can_discard(self) -> Bool {
+  not @has_merged_a_batch and BlockDevice.contents.starts_with(image_of(@base))
+}
 
 fn Model.visible(self) -> [u8] {
   if @stage is :idle | :staged { @base } else { @second }
@@ -92,7 +103,7 @@ fn random_action(model: Model, edit rng: Rng) -> Action {
     :staged => if rng.chance(0.1) { :discard } else { :boot }
     :trial => if rng.chance(0.1) { :discard } else { :confirm }
     :rejected => :boot
-    :merging => :merge(1 + rng.below(6))
+    :merging => if rng.chance(0.15) { :discard } else { :merge(1 + rng.below(6)) }
   }
 }
 
@@ -139,6 +150,13 @@ fn retry_merge(edit updater: Updater, edit rng: Rng) {
 fn take_step(edit updater: Updater, model: Model, edit rng: Rng) -> Model {
   action = random_action(model, edit rng)
   writes = BlockDevice.counts.writes
+  status = updater.status()
+  if action is :discard and not model.can_discard() {
+    expect updater.discard() fails Problem.wrong_phase
+    expect BlockDevice.counts.writes == writes
+    return model
+  }
+
   if rng.chance(0.4) { BlockDevice.fail_after(rng.below(12)) }
 
   var is_done = true
@@ -167,6 +185,10 @@ fn take_step(edit updater: Updater, model: Model, edit rng: Rng) -> Model {
   after = model.after(action)
   if after.agrees_with(updater.status()) { return after }
   expect not is_done or action is :merge(_)
+  if action is :merge(_) and (is_done or updater.status() != status) {
+    return Model { ..model, has_merged_a_batch: true }
+  }
+
   model
 }
 

@@ -30,6 +30,12 @@ fn running_picture(updater: Updater) -> Text {
     else panic("the digest isn't of any image")
 }
 
+fn has_begun_merging(updater: Updater) -> Bool {
+  state = saved_state() else panic("the disk has no state")
+  (state.phase is :merging(_, progress) and progress.merged > 0)
+    or sha256.sha256(BlockDevice.contents[..updater.image_size()]) != state.base_digest
+}
+
 // Makes one of the calls that the Updater's own status allows.
 fn Program.act(edit self, edit rng: Rng) {
   match @updater.status() {
@@ -51,6 +57,9 @@ fn Program.act(edit self, edit rng: Rng) {
     }
     :trial(_) if rng.chance(0.8) => @updater.confirm()
     :staged | :trial(_) | :rejected => @updater.discard()
+    :merging(_) if rng.chance(0.2) => @updater.discard() catch Problem(:wrong_phase) {
+      expect has_begun_merging(@updater)
+    }
     :merging(_) => @updater.merge_batch(1 + rng.below(4))
   }
 }

@@ -62,3 +62,24 @@ test "and so they do if each task has an Updater of its own, and reopens it when
     }
   })
 }
+
+test "if one task discards while another merges, just one of them has its way" {
+  simulate(only: [], () => {
+    with BlockDevice = disk_with("abcdefgh", 6) {
+      _ = confirmed("abcdefgh", "Xabcd.hg")
+      has_won = tasks.map([true, false], discards => {
+        var updater = Updater.open()
+        _ = tasks.sleep(1ms)
+        {
+          if discards { updater.discard() } else { updater.merge_batch(2) }
+          true
+        } catch Problem(:must_reopen | :wrong_phase) {
+          false
+        }
+      })
+
+      expect has_won[0] != has_won[1]
+      expect shows(Updater.boot(), if has_won[0] { "abcdefgh" } else { "Xabcd.hg" })
+    }
+  })
+}

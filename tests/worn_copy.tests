@@ -38,6 +38,7 @@ const calls: List<(Stage, Call)> = [
   (:on_trial, :discard),
   (:rejected, :boot),
   (:rejected, :discard),
+  (:confirmed, :discard),
   (:confirmed, :merge(1)),
   (:confirmed, :merge(3)),
   (:half_merged, :boot),
