@@ -137,7 +137,7 @@ pub unique type Updater {
     before mirror.save(_, saved) {
       saved.phase.boots_allowed() <= (old @state.phase).boots_allowed()
         and if old @state.phase is :rejected(_) {
-          saved == (old @state).without_download().replacing(old @state)
+          saved == (old @state).without_extras().replacing(old @state)
         }
     }
   }
@@ -316,7 +316,7 @@ pub fn Updater.boot() -> Updater fails DiskError | Problem uses BlockDevice {
   claim before mirror.save(_, saved) {
     last mirror.load returned Found { state: found, .. }
       and found.phase is not :idle(_)
-      and saved == State { ..found, phase: saved.phase, serial: saved.serial, kept: none }
+      and saved == State { ..found.without_extras(), phase: saved.phase, serial: saved.serial }
       and saved.phase.follows(found.phase)
   }
 
@@ -433,7 +433,7 @@ pub fn Updater.read(self, offset: Int, edit out: [u8]) fails DiskError | Problem
   claim if fails Problem(_) and not fails Problem(:out_of_range) {
     fails Problem(:must_reopen)
       and last mirror.peek returned saved
-      and saved != @state.without_download()
+      and saved != @state.without_extras()
   }
 
   // It checks the state whenever another Updater could have started or advanced a merge, and then
@@ -445,12 +445,12 @@ pub fn Updater.read(self, offset: Int, edit out: [u8]) fails DiskError | Problem
   claim every disk: List<u8> {
     if succeeds and view.was_read_from(disk) {
       if mirror.peek never called
-          or (last mirror.peek returned saved and saved == @state.without_download()) {
+          or (last mirror.peek returned saved and saved == @state.without_extras()) {
         every at, byte in out { byte == @view.byte(disk, offset + at) }
       } else {
         @attempt is some(attempt)
           and last mirror.peek returned saved
-          and saved == attempt.state.without_download()
+          and saved == attempt.state.without_extras()
           and every at, byte in out { byte == attempt.view.byte(disk, offset + at) }
       }
     }
@@ -468,8 +468,8 @@ fn Updater.current_view(self) -> read View {
   if @state.phase is not :trial(_, _) | :merging(_, _) and not @is_read_only { return @view }
 
   saved = mirror.peek(@state_at)
-  if saved == @state.without_download() { return @view }
-  if @attempt is some(attempt) and saved == attempt.state.without_download() { return attempt.view }
+  if saved == @state.without_extras() { return @view }
+  if @attempt is some(attempt) and saved == attempt.state.without_extras() { return attempt.view }
   fail Problem.must_reopen
 }
 
@@ -658,14 +658,15 @@ pub fn Updater.discard(edit self) fails DiskError | Problem uses BlockDevice {
   @prepare_to_write()
   @incoming = none
   next = @state.after_discard() else fail Problem.wrong_phase
-  if @state.phase is :merging(_, _) and not @has_old_image() { fail Problem.wrong_phase }
+  if @state.phase is :merging(_, _) and @may_have_lost_old_image() { fail Problem.wrong_phase }
   @flush_and_enter(next)
   if next is :rejected(_) { @view.drop_journal() }
 }
 
-// Reads the whole base, to see whether a first batch that wasn't recorded has overwritten any.
-fn Updater.has_old_image(self) -> Bool {
-  View.of_base(@state.image_blocks).digest() == @state.base_digest
+// Whether a first batch that wasn't recorded may have overwritten the base. Unless the state rules
+// that out, this reads the whole base, and can't tell wear from a torn write.
+fn Updater.may_have_lost_old_image(self) -> Bool {
+  not @state.is_base_untouched and View.of_base(@state.image_blocks).digest() != @state.base_digest
 }
 
 // Accepts the update that's running on trial. Merging it will leave no way back to the old image,
@@ -812,7 +813,7 @@ fn Updater.move_batch(
   if chosen.needs_journal {
     batch.write_to_journal(journal_at, @buffer[..size])
     journaled = Progress { ..progress, journaled: chosen.count }
-    spec next_state = State { ..@state, phase: :merging(confirmed, journaled) }.replacing(@state)
+    spec next_state = @state.followed_by(@state.base_digest, :merging(confirmed, journaled))
     proof if is_sound {
       batch.journal_step(shown, next_state, targets, contents, journal_at)
     }
@@ -820,6 +821,10 @@ fn Updater.move_batch(
     proof batch.safe_writes(shown.index, next_state, targets)
     @enter(:merging(confirmed, journaled))
     @view.advance(journaled, journal_at)
+  } else if @state.is_base_untouched {
+    // The state has to stop saying so before the base is written.
+    BlockDevice.flush()
+    @enter(@state.phase)
   }
 
   prove @state.journal_at(confirmed) == journal_at
@@ -850,8 +855,7 @@ fn Updater.move_batch(
     return true
   }
 
-  spec next_state =
-    State { ..@state, phase: :merging(confirmed, Progress { merged }) }.replacing(@state)
+  spec next_state = @state.followed_by(@state.base_digest, :merging(confirmed, Progress { merged }))
   proof if is_sound {
     batch.merge_step(shown, next_state, targets, contents, journal_at)
   }
@@ -911,7 +915,7 @@ fn Updater.flush_and_enter(edit self, phase: Phase) {
 fn Updater.keep(edit self, kept: Download?) {
   require @incoming is none
   claim identical(@view, old @view) and @state_at == old @state_at and @incoming is none
-  claim @state == State { ..old @state, serial: @state.serial, kept: @state.kept }
+  claim @state.without_extras() == State { ..(old @state).without_extras(), serial: @state.serial }
   claim @state.kept == if succeeds { kept } else { old @state.kept }
 
   if kept == @state.kept { return }
@@ -942,11 +946,11 @@ fn Updater.save(edit self, base_digest: Digest, phase: Phase, kept: Download? = 
   // If it fails, reads can go by the state that it was saving.
   claim if fails {
     @attempt is some(attempt)
-      and attempt.state == State { ..@state, base_digest, phase, kept }.replacing(@state)
+      and attempt.state == @state.followed_by(base_digest, phase, kept)
       and attempt.view.follows(@view, attempt.state)
   }
 
-  next = State { ..@state, base_digest, phase, kept }.replacing(@state)
+  next = @state.followed_by(base_digest, phase, kept)
   @is_read_only = true
   mirror.save(@state_at, next) catch error {
     @attempt = Attempt { state: next, view: @view.following(next) }

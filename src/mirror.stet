@@ -7,8 +7,9 @@
 //
 // A copy has an 8-byte signature, the CRC-32C of the rest of the block, the size of the encoded
 // State, and then that State. The block's second half has the size and the encoding of any kept
-// Download, and ends with the state's serial, as a u64. Earlier versions ignore those that they
-// don't know, and write zeros there. The other numbers are u32s, and all are little-endian.
+// Download. It ends with a byte that's 1 if the base is untouched, and the state's serial, as a
+// u64. Earlier versions ignore those that they don't know, and write zeros there. The other numbers
+// are u32s, and all are little-endian.
 
 import bytes
 import crc
@@ -23,6 +24,7 @@ const checksum_at = 8
 const state_at = 12
 const kept_at = block_size / 2
 const serial_at = block_size - 8
+const untouched_at = serial_at - 1
 
 // The copies are at `first` and the block after it. Mend them and flush before each save, since
 // the first copy may be the only good one.
@@ -64,17 +66,17 @@ pub fn find(first: Size) -> Found? {
   other = read_copy(first + 1) catch _ { none }
   if other == state { return Found { state, bad_copy: none } }
 
-  // An older boot loader leaves the download out of a copy that it mends.
-  if other is some(whole) and whole.without_download() == state {
+  // An older boot loader leaves the extras out of a copy that it mends.
+  if other is some(whole) and whole.without_extras() == state {
     return Found { state: whole, bad_copy: first }
   }
 
   Found { state, bad_copy: first + 1 }
 }
 
-// Returns the state that `find` would, without its download. It reads only the first copy if that's
+// Returns the state that `find` would, without its extras. It reads only the first copy if that's
 // intact.
-pub fn peek(first: Size) -> State? { first_intact(first)?.1.without_download() }
+pub fn peek(first: Size) -> State? { first_intact(first)?.1.without_extras() }
 
 // Writes the bad copy again, so that both have the state.
 pub fn mend(found: Found) {
@@ -116,9 +118,10 @@ fn encode(state: State) -> [u8; block_size] {
   block[..checksum_at].copy_from(signature)
   store_sized(edit block[state_at..kept_at], bytes.encode(state))
   if state.kept is some(kept) {
-    store_sized(edit block[kept_at..serial_at], bytes.encode(kept))
+    store_sized(edit block[kept_at..untouched_at], bytes.encode(kept))
   }
 
+  block[untouched_at] = u8(state.is_base_untouched)
   block.store_le64(serial_at, state.serial)
   block.store_le32(checksum_at, crc.crc32c(0, block[state_at..]))
   block
@@ -130,7 +133,8 @@ fn decode(block: [u8; block_size]) -> State? {
   State {
     ..try bytes.try_decode<State>(try load_sized(block[state_at..kept_at])),
     serial: block.load_le64(serial_at),
-    kept: bytes.try_decode<Download>(try load_sized(block[kept_at..serial_at])),
+    kept: bytes.try_decode<Download>(try load_sized(block[kept_at..untouched_at])),
+    is_base_untouched: block[untouched_at] == 1,
   }
 }
 

@@ -14,14 +14,17 @@ pub data State {
   phase: Phase,
   serial: u64 = 0,
   kept: Download? = none,
+  // The update is confirmed, and its merge is known not to have written to the base.
+  is_base_untouched: Bool = false,
 }
 
 // A failed trial can bring back an earlier updater, which would refuse a field that it doesn't
-// know. So mirror.stet keeps the serial and the download apart.
+// know. So mirror.stet keeps the later ones apart.
 pub State is Bytes {
   is_saved = true
   skip serial
   skip kept
+  skip is_base_untouched
 }
 
 // The first blocks of an update's payload, which come straight after the base image.
@@ -75,8 +78,17 @@ pub fn State.replacing(self, earlier: State) -> State {
   State { ..self, serial: if is_change { earlier.serial +% 1 } else { earlier.serial } }
 }
 
+// Returns the state to save in place of this one. Only a confirmation says that the base is
+// untouched, so any later save stops saying so.
+pub fn State.followed_by(self, base_digest: Digest, phase: Phase, kept: Download? = none) -> State {
+  is_base_untouched = @phase is :trial(_, _) and phase is :merging(_, _)
+  State { ..self, base_digest, phase, kept, is_base_untouched }.replacing(self)
+}
+
 // What an earlier version reads of this state. The serial still tells it from any other.
-pub fn State.without_download(self) -> State { State { ..self, kept: none } }
+pub fn State.without_extras(self) -> State {
+  State { ..self, kept: none, is_base_untouched: false }
+}
 
 pub fn State.kept_blocks(self) -> Block { @kept?.blocks else 0 }
 

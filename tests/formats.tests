@@ -4,9 +4,9 @@ import bytes
 import codec
 import sha256
 import ../device { BlockDevice, block_size }
-import ../helpers { disk_with, image_of, shows, stage }
+import ../helpers { confirmed, disk_with, image_of, shows, stage }
 import ../simdisk { SimDisk }
-import ../trialupdate { Updater }
+import ../trialupdate { Problem, Updater }
 import ../update { Update, diff }
 
 const old_system = "abcdefgh"
@@ -27,6 +27,13 @@ const staged_state = """
   545249414c555044afb41269680000008355db78e896ed58200be52ccbf065040195f81c2828ae1addf61e97087d7573
   9926622d50ae218532c24b0f85ec05a02fb583d0e32bfa184c5820f0ad1ac5b1f2fb1b8f07c6e4b00d7c05517d018f2d
   7de65846d7c9ba7b61d2d91b457be7101befff3844020308
+  """
+
+// This has no record of whether a first batch has begun. Its serial is 3.
+const confirmed_state = """
+  545249414c555044596039646e0000008355db78e896ed58200be52ccbf065040195f81c2828ae1addf61e97087d7573
+  9926622d50ae218532c2285585ec05a02fb583d0e32bfa184c5820f0ad1ac5b1f2fb1b8f07c6e4b00d7c05517d018f2d
+  7de65846d7c9ba7b61d2d91b457be7101befff38440282ed0c49a3000008
   """
 
 // One block has been merged, and the next three are in the journal.
@@ -59,9 +66,11 @@ fn block_of(hex: Str) -> List<u8> {
 }
 
 // The overlay has X, the h that breaks the swap, and the index.
-fn sample_disk(base: Str, journal: Str, state: Str) -> SimDisk {
+fn sample_disk(base: Str, journal: Str, state: Str, serial: u64 = 0) -> SimDisk {
+  var saved = block_of(state)
+  saved.store_le64(block_size - 8, serial)
   overlay = image_of("Xh") + block_of(sample_index)
-  contents = image_of(base) + overlay + image_of(journal) + block_of(state) + block_of(state)
+  contents = image_of(base) + overlay + image_of(journal) + saved + saved
   SimDisk.new(contents.size / block_size, contents)
 }
 
@@ -100,6 +109,33 @@ test "a state is saved as an earlier version did, apart from its checksum and it
     saved = BlockDevice.contents.last_items(block_size)
     sample = block_of(staged_state)
     expect saved[..8] == sample[..8] and saved[12..block_size - 8] == sample[12..block_size - 8]
+  }
+}
+
+test "so is a confirmed one, apart from the byte before those too" {
+  with BlockDevice = disk_with(old_system, 7) {
+    _ = confirmed(old_system, new_system)
+    saved = BlockDevice.contents.last_items(block_size)
+    sample = block_of(confirmed_state)
+    expect saved[..8] == sample[..8] and saved[12..block_size - 9] == sample[12..block_size - 9]
+  }
+}
+
+test "an earlier version's confirmation can be taken back" {
+  with BlockDevice = sample_disk(old_system, "....", confirmed_state, serial: 3) {
+    var updater = Updater.boot()
+    updater.discard()
+    updater = Updater.boot()
+    expect updater.status() == :idle(:discarded) and shows(updater, old_system)
+  }
+}
+
+test "but not if that version was cut short in its first batch" {
+  with BlockDevice = sample_disk("abcd?fgh", "....", confirmed_state, serial: 3) {
+    var updater = Updater.boot()
+    expect updater.status() == :merging(8)
+    expect updater.discard() fails Problem.wrong_phase
+    expect_merges(edit updater)
   }
 }
 

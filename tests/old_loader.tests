@@ -1,14 +1,14 @@
 // The boot loader is a version from before downloads were kept, and the system is this one.
 import crc
 import ../device { BlockDevice, DiskError, block_size }
-import ../helpers { image_of, shows }
+import ../helpers { confirmed, image_of, shows }
 import ../trialupdate { Updater }
 import ./dead_block { DeadBlock }
 import ./paused { new_system, old_system, paused_disk, state_at, update_to }
 
 with BlockDevice = paused_disk()
 
-// What that version makes of a copy of the state: all but the download, or none if it's worn.
+// What that version makes of a copy of the state: all but the extras, or none if it's worn.
 fn old_reading(at: Size) -> List<u8>? {
   var block = copy BlockDevice.contents.chunk(at, block_size)
   if not block.starts_with("TRIALUPD") { return none }
@@ -69,4 +69,12 @@ test "the old system is still read if the copy that it mended then dies" {
   }
 
   expect resume() == 8192
+}
+
+test "the record that a merge hasn't touched the base outlives its mending too" {
+  _ = confirmed(old_system, new_system)
+  healthy = copy BlockDevice.contents
+  BlockDevice.damage((state_at + each(0, 1)) * block_size)
+  old_boot()
+  expect shows(Updater.open(), new_system) and BlockDevice.contents == healthy
 }

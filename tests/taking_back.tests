@@ -5,7 +5,7 @@ import ../helpers { confirmed, disk_with, image_of, shows }
 import ../simdisk { Cut }
 import ../trialupdate { Problem, Updater }
 import ./dead_block { DeadBlock }
-import ./laptop { fresh_disk, merge_all, new_system, old_system, overlay_at, updater_at }
+import ./laptop { fresh_disk, merge_all, new_system, old_system, overlay_at, state_at, updater_at }
 
 with BlockDevice = fresh_disk()
 
@@ -107,6 +107,28 @@ test "so can one whose overlay has worn" {
   expect_boots_old_system()
 }
 
+test "so can one whose base has worn, before or since, as in a trial" {
+  // The update replaces this block, and doesn't copy it.
+  worn_at = 5 * device.block_size
+  has_worn_before = each(true, false)
+  if has_worn_before { BlockDevice.damage(worn_at) }
+  _ = updater_at(:confirmed)
+  if not has_worn_before { BlockDevice.damage(worn_at) }
+
+  var updater = Updater.boot()
+  updater.discard()
+  expect updater.status() == :rejected and shows(updater, new_system)
+  BlockDevice.damage(worn_at)  // This flips the bit back.
+  expect_boots_old_system()
+}
+
+test "discarding reads only the state, unless a first batch has failed" {
+  var updater = updater_at(:confirmed)
+  earlier = BlockDevice.read.calls.size
+  updater.discard()
+  expect BlockDevice.read.calls[earlier..].all(call => call.args.first >= state_at)
+}
+
 // The status shows every block waiting until the batch is recorded, which is after it's written.
 test "after a first batch that failed, it can be discarded only if the old image is still whole" {
   set_time_limit(120s)
@@ -151,4 +173,15 @@ test "nor does the Updater whose batch failed go back to a half-written image" {
 
   expect updater.status() == :merging(3)
   expect_too_late(edit updater)
+}
+
+test "if the base then can't be read, that's a disk error, and it can be tried again" {
+  var updater = confirmed(old_system, "abXYef.h")
+  with BlockDevice = DeadBlock { at: 2, is_readable: false } {
+    expect updater.merge_batch() fails DiskError {}
+    expect updater.discard() fails DiskError {}
+  }
+
+  updater.discard()
+  expect_boots_old_system()
 }
