@@ -148,6 +148,16 @@ pub unique type Updater {
   claim every pub method except [confirm, merge_batch] {
     before mirror.save(_, saved) { saved.phase is not :merging(_, _) }
   }
+  // Only a confirmation records that the base is untouched, and the base is never written while the
+  // last saved state says so.
+  claim every pub method except [confirm] {
+    before mirror.save(_, saved) { not saved.is_base_untouched }
+  }
+  claim every pub method {
+    before BlockDevice.write(first, _) {
+      if first < old @state.image_blocks and old @state.is_base_untouched { mirror.save returned _ }
+    }
+  }
   // The state only becomes "installed" once the whole base has been found to have its digest.
   claim every pub method {
     before mirror.save(_, saved) {
@@ -648,6 +658,39 @@ pub fn Updater.discard(edit self) fails DiskError | Problem uses BlockDevice {
   claim @is_read_only
     == (old @is_read_only or has_failed_to_write_state() or BlockDevice.flush failed _)
 
+  // It never goes back to an old image that a merge has written over.
+  claim before mirror.save(_, saved) {
+    if old @state.phase is :merging(confirmed, progress) {
+      saved.phase == :rejected(confirmed)
+        and progress.merged == 0
+        and (old @state.is_base_untouched or base_matches(old @state))
+    }
+  }
+
+  // A confirmation is only taken back by saving that, and otherwise nothing changes.
+  claim if old @state.phase is :merging(confirmed, _) {
+    if succeeds {
+      @state.phase == :rejected(confirmed) and mirror.save returned _
+    } else {
+      @state == old @state
+    }
+  }
+
+  // Until a batch is recorded, only the disk, another Updater or a lost old image can stop it.
+  claim if old @state.phase is :merging(_, progress) and not old @is_read_only {
+    fails DiskError
+      or not is_current(old @state)
+      or if progress.merged == 0 and (old @state.is_base_untouched or base_matches(old @state)) {
+        succeeds
+      } else {
+        fails Problem(:wrong_phase) and mirror.save never called
+      }
+  }
+
+  claim if fails Problem(:wrong_phase) and old @state.phase is :merging(_, progress) {
+    progress.merged > 0 or View.digest returned _
+  }
+
   // Reads only move if they went through the journal.
   claim @view.index == old @view.index
   claim if (old self).is_sound() and old @view.progress.journaled == 0 {
@@ -676,6 +719,7 @@ pub fn Updater.confirm(edit self) fails DiskError | Problem uses BlockDevice {
     old @state.phase is :trial(running, _)
       and last overlay.read_if_intact(running) returned some(_)
       and saved.phase == :merging(running, Progress {})
+      and saved.is_base_untouched
   }
 
   claim if @state.phase is :merging(_, _) {
