@@ -4,6 +4,7 @@
 Each has the answer that the package uses today.
 - **Can a confirmation be taken back after a first batch that failed or was cut short?** Only if the whole old image still has its digest. That batch may have overwritten some of it, though the status shows every block waiting. Rule 2 then holds, so `discard` fails with `wrong_phase`, and the merge has to be finished.
 - **Should `discard` refuse to go back to an old image that has worn?** No, as in a trial. It doesn't look at the base unless a merge may have written to it.
+- **Can a confirmation be taken back once its index has worn?** Only through an `Updater` that's already open. `boot` and `open` still fail with `damaged`, though the old image may be whole.
 
 ## Rules that must always hold
 1. The system that I have is untouched until I confirm the update.
@@ -36,6 +37,7 @@ Each has the answer that the package uses today.
 - There's one update at a time. Another is refused until the first has been merged or discarded.
 - An update that's discarded while it's running is read until the next boot, and can't be confirmed.
 - A confirmed update can be discarded until its first batch has been merged, after any number of boots. It's then rejected, just like one on trial, so `open` fails with `damaged` if it has worn.
+- While an `Updater` is receiving and knows of no kept download, its `discard` only drops its own download, and not an update that another has staged or confirmed since.
 - An earlier version left no record of starting its first batch. So its confirmation is only taken back if the whole old image still has its digest. It can boot an update that this version confirmed, but mustn't be the one to start merging it.
 - Two `Updater`s can each begin or resume a download. The first to keep, forget or finish one makes the other out of date. If their blocks have overwritten each other, `finish` fails with `wrong_digest`, and `resume` starts afresh.
 - A state block that accepts writes but never reads back doesn't stop updates. That disk breaks the promises in device.stet, so rule 8 doesn't cover it, and a torn save can lose its one real copy.
@@ -43,7 +45,7 @@ Each has the answer that the package uses today.
 - If both copies of the state wear out, an `Updater` can't tell whether it's out of date, so it acts as if it were.
 - A copy always gets the old image's bytes, even if the update changes its source too.
 - `open` fails with `damaged` if an unconfirmed update that the last boot chose has been damaged. The next boot discards it.
-- The index has one copy. If it's damaged during a merge, `boot` and `open` fail, since neither image can be read. The disk then has to be imaged again.
+- The index has one copy. If it's damaged during a merge, `boot` and `open` fail, since the new image can't be read. The disk then has to be imaged again.
 - An update that wears out after it's confirmed is still booted and merged, unless it's discarded in time. The status says `corrupt` until the next update is staged. A version of this package from before that outcome can't read it, but can read any other state that this one saves.
 - A base that can't be read when the merge ends isn't corrupt, since the fault may pass. The last batch fails with a `DiskError`, and the merge doesn't end until it can be read.
 - A batch that a power cut left in the journal is finished whole by the next `merge_batch`, even if `max_blocks` is now smaller.
