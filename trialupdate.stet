@@ -687,6 +687,7 @@ pub fn Updater.discard(edit self) fails DiskError | Problem uses BlockDevice {
       }
   }
 
+  // It doesn't take the old image for lost without looking.
   claim if fails Problem(:wrong_phase) and old @state.phase is :merging(_, progress) {
     progress.merged > 0 or View.digest returned _
   }
