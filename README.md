@@ -127,7 +127,13 @@ A first batch that needs no journal saves the state once more, to record that th
 `receive` hashes what it writes, and flushes and saves the state at most once for each MiB, and once more if there's an earlier download to forget. `resume` reads all the kept bytes, which takes 0.2 s for the first update's 221 MiB.
 
 ## What's proved
-The proofs cover calls that return or fail. They take it that the disk keeps the promises in device.stet, and that calls don't overlap in time.
+Each proof is about one call, whether it succeeds or fails. It takes it that the disk keeps the promises in device.stet, and that calls don't overlap in time. The *state* is the disk's record of how far an update has got, and the *index* says where each block of the new image is.
+
+The proofs leave out four things, which are only tested:
+- **That a call succeeds when it should.** Apart from `read`, no call is proved to. So it isn't proved that a laptop boots, that a merge finishes, or that a confirmation can be taken back.
+- **That the state and the index read back as they were saved,** even after a cut or a mend. That's what carries a rule from one call or boot to the next. REVIEWS.md has two cases where several faults together lose the state, or bring back an earlier one.
+- **That a digest is worked out correctly,** and covers all of its image, download or update.
+- **That `status`, `digest` and `kept` report what the state says.**
 
 **Reads**
 - A read is refused only if it's outside the image, or if it doesn't find its `Updater`'s state on the disk. Unless the disk fails, it gives each byte from the place that the index and the saved state call for: the base, the overlay, the journal, or zeros. That's just the base unless an update is running or merging.
@@ -138,16 +144,15 @@ The proofs cover calls that return or fail. They take it that the disk keeps the
 **Power cuts in a merge.** Each step is proved to keep the image that reads gave before it, for any update, batch size and point of failure:
 - No write touches the overlay, or a block that reads need in the last saved state, and only a save or a mend writes to the state's blocks. So a cut or a torn write can't change that state's image.
 - A new state is only saved once every block that it moves has been written to its new place, with the bytes that reads gave for it, and flushed. So the new state has the same image.
-- During a merge, `boot` and `open` go on from the state that they load, with that state's index.
+- During a merge, a `boot` or `open` that succeeds goes on from the state that it loads, with that state's index.
 - Each `merge_batch` that succeeds gets further, and the last records the update's digest.
-- A merge only ends as `installed` after the last batch has been written, and the whole base has then been found to have the update's digest. It only ends as `corrupt` if it hasn't. Any other save of `installed` leaves the outcome and the digest as they were. Working out that digest is only tested.
-
-These are claims about one call each. That they add up to a whole merge also needs the state and the index to read back from the disk as they were, which is only tested.
+- A merge only ends as `installed` after the last batch has been written, and the whole base has then been found to have the update's digest. One that passes that check never ends as `corrupt`, and no call changes the outcome to `installed` without it.
 
 **Taking back a confirmation**
-- `discard` only takes one back if no batch has been recorded, and either the state says that the base is untouched or the whole base has just been found to have the old image's digest. Working out that digest is only tested.
-- In those cases it succeeds, unless the disk fails or its `Updater` has to be reopened. It has then saved the update as rejected, and no `Updater` with that state can confirm or merge it. When it refuses with `wrong_phase`, it saves nothing.
-- Every confirmation saves that the base is untouched, and no other call of an open `Updater` does. Nothing writes to the base while the last saved state says so.
+- `discard` only takes one back if no batch has been recorded, and either the state says that the base is untouched or the whole base has just been found to have the old image's digest.
+- If it succeeds, it has saved the update as rejected, and no `Updater` with that state can confirm or merge it.
+- It only refuses one with `wrong_phase` if a batch has been recorded, or after checking the base. It then saves nothing.
+- Any state that `confirm` saves says that the base is untouched, and no other call of an open `Updater` saves that. Nothing writes to the base while the last saved state says so.
 
 **The saved state**
 - An open `Updater` only writes once it has found its own state on the disk, in that same call. If one copy was bad, it writes nothing else until it has mended that.
@@ -155,19 +160,20 @@ These are claims about one call each. That they add up to a whole merge also nee
 - Once a save or a mend has failed in one of its calls, an `Updater` writes nothing more.
 
 **Downloads**
-- While an update is being received, less than 1 MiB of what has been accepted is beyond what its `Updater`'s last saved state keeps. A `pause` that succeeds keeps every whole block.
+- While an update is being received, all but the last MiB that `receive` has accepted has been saved as kept. A `pause` that succeeds keeps every whole block.
 - A download is only saved as kept after a flush. Before a merge, no write touches a block that the last saved state keeps, so a fresh download forgets the kept one first.
 - Once a download has written a block or been resumed, `receive` and `pause` only save that same download, with no fewer blocks. `finish` only forgets it to stage it, or for a wrong digest. A boot saves nothing while the status is idle.
-- `resume` never writes, changes nothing when it fails, and only succeeds once it has found its own state on the disk. It skips either nothing or just the kept blocks. It only skips them if the update has the SHA-256 that was saved with them, and they've just been found to have theirs. That this is the SHA-256 of the bytes that were sent, and working it out from the disk, are only tested.
-- No download is kept after a `format`, `finish` or `discard` that succeeds, or after `wrong_digest`, in the state that the `Updater` last knew.
+- `resume` never writes, changes nothing when it fails, and only succeeds once it has found its own state on the disk.
+- `resume` skips either nothing or just the kept blocks. It only skips them if the update and those blocks both match the digests that were saved for them. That a match means the same changes in the same order, and the bytes that were sent, is only tested.
+- An `Updater` knows of no kept download after its `format`, `finish` or `discard` succeeds, or after `wrong_digest`. But a `discard` while it's receiving can miss what another `Updater` has kept or staged since.
 
 **Before a merge**
 - Only `merge_batch` writes to the base image, and only during a merge. `boot` and `open` write only to the disk's last two blocks, and nothing writes to an overlay that's staged or running.
-- `boot` and `open` only show an unconfirmed update whose image has just been found to have the update's digest. Only `confirm` starts a merge, and only for an update that's on trial and has just passed the same check. Working out that digest is only tested.
+- `boot` and `open` only show an unconfirmed update whose image has just been found to have the update's digest. Only `confirm` starts a merge, and only for an update that's on trial and has just passed the same check.
 - An update is staged with the digest and the tries that `begin` or `resume` was given, and keeps that digest. They only accept an update that names the base's recorded digest.
 - `format` and `finish` flush the image and the overlay before they save a state that describes them.
 - `begin` never uses the disk, and changes nothing when it refuses. An update that it or `resume` accepts fits, so writing its overlay never reaches the state or runs off the disk.
-- A boot only enters a trial after it has saved that there's one try fewer, and never once there are none. Any other boot resumes a merge, or reads the base, and only leaves an update staged if a mend failed. Each goes by the state that it last loaded or saved.
+- A boot only enters a trial after it has saved that there's one try fewer, and never once there are none. Any other boot that succeeds resumes a merge or reads the base, and only leaves an update staged if a mend failed. Each goes by the state that it last loaded or saved.
 - Once an update is staged, nothing gives it a try back, and one that's been rejected stays so until the next boot.
 - An index is only accepted if its order covers every changed block once and no other, and never overwrites a block that a later copy needs. So the planner's order is checked on every call, and the planner itself is only tested.
 
