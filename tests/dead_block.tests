@@ -81,6 +81,22 @@ test "every boot outside a trial succeeds and changes nothing, until the block c
   expect updater.status() == :idle(:installed) and shows(updater, new_system)
 }
 
+test "a staged update waits for a block that reads well and can't be written" {
+  _ = updater_at(:staged)
+  with BlockDevice = DeadBlock { at: state_at + each(0, 1), is_readable: true } {
+    for _ in 0..5 {
+      var booted = Updater.boot()
+      opened = Updater.open()
+      expect booted.status() == :staged and shows(booted, old_system)
+      expect opened.status() == :staged and shows(opened, old_system)
+      expect booted.discard() fails Problem.must_reopen
+    }
+  }
+
+  updater = Updater.boot()
+  expect updater.status() == :trial(2) and shows(updater, new_system)
+}
+
 test "a block that dies under any batch of a merge, with its bytes intact, stops no boot" {
   var updater = updater_at(:confirmed)
   for _ in 0..each(0..3) { updater.merge_batch(3) }
