@@ -1,6 +1,7 @@
 // One of the state's two blocks goes bad, and can't be written again.
 import ../device { BlockDevice, DiskError, block_size }
 import ../helpers { shows, stage }
+import ../simdisk { Cut }
 import ../trialupdate { Problem, Status, Updater }
 import ./laptop { Stage, fresh_disk, merge_all, new_system, old_system, state_at, updater_at }
 
@@ -95,6 +96,50 @@ test "a staged update waits for a block that reads well and can't be written" {
 
   updater = Updater.boot()
   expect updater.status() == :trial(2) and shows(updater, new_system)
+}
+
+// What a write that fails leaves in its block.
+type Remains = old_bytes | new_bytes | noise
+
+data Unwritable { at: Int, remains: Remains }
+
+Unwritable is BlockDevice {
+  forward block_count, read, flush
+
+  fn write(self, first: Int, bytes: [u8]) fails DiskError {
+    if first != @at { return BlockDevice.write(first, bytes) }
+    match @remains {
+      :old_bytes => {}
+      :new_bytes => BlockDevice.write(first, bytes)
+      :noise => BlockDevice.write(first, List.filled(bytes.size, u8(0xa5)))
+    }
+
+    fail DiskError {}
+  }
+}
+
+const cuts = [Cut.keep_all, Cut.lose_all] + List.filled_by(8, seed => Cut.mixed(u32(seed)))
+
+test "outside a trial, however a block's writes fail and wherever a boot is cut, the next succeeds" {
+  set_time_limit(120s)
+  (reached, status, picture, later_status) = each(boots)
+  _ = updater_at(reached)
+  if each(none, 0, 1) is some(worn) { BlockDevice.damage((state_at + worn) * block_size) }
+  unwritable = Unwritable { at: state_at + each(0, 1), remains: each(Remains.all) }
+  BlockDevice.fail_after(each(0..9))
+  with BlockDevice = unwritable {
+    _ = Updater.boot() catch DiskError(_) {}
+  }
+
+  BlockDevice.cut_power(each(cuts))
+
+  with BlockDevice = unwritable {
+    for updater in [Updater.boot(), Updater.open()] {
+      expect updater.status() == status and shows(updater, picture)
+    }
+  }
+
+  expect Updater.boot().status() == later_status
 }
 
 test "a block that dies under any batch of a merge, with its bytes intact, stops no boot" {
