@@ -62,7 +62,7 @@ Several `Updater`s can be open on one disk, as when one program serves reads and
 
 A corrupt image boots and reads as it is, and `digest` gives the one that was promised. To mend it, send an update from that digest that replaces the bad blocks.
 
-A worn copy of the state is mended by `boot` and `open`, and before any save. If its block can't be written, `boot` and `open` go on from the good copy, with an `Updater` that reads as usual and refuses every change with `must_reopen`. A staged update then stays staged, and a merge waits, until a boot can write the block. But `boot` fails with a `DiskError` if the update is already on trial or rejected, or if a save fails though both copies were good.
+A worn copy of the state is mended by `boot` and `open`, and before any save. If its block can't be written, `boot` and `open` go on from the good copy, with an `Updater` that reads as usual and refuses every change with `must_reopen`. A staged update then stays staged, with no try spent, and a merge waits, until a boot can write the block. It's the same for a staged update if the block still reads well, since `boot` writes both blocks again before it starts a trial. But `boot` fails with a `DiskError` if the update is already on trial or rejected, or if a save fails though both copies were good.
 
 `diff` makes an `Update` from two images in memory, or you can list its changes yourself. Send it with `bytes.encode`. `SimDisk` has a write cache that `cut_power` loses or tears, and `fail_after` chooses the moment. To use another disk, provide the `BlockDevice` port, whose calls can't wait.
 

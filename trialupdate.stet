@@ -281,7 +281,7 @@ pub fn Updater.format(image_blocks: Int) -> Updater fails DiskError | Problem us
 
 // Chooses the image to run. Call it once at each power-on. It spends one of an update's tries, or
 // discards the update if it has none left, or has been rejected or damaged. If a copy of the state
-// can't be mended, a staged update waits for a later boot.
+// can't be written, a staged update waits for a later boot.
 pub fn Updater.boot() -> Updater fails DiskError | Problem uses BlockDevice {
   claim before BlockDevice.write(first, _) { is_state_block(first) }
   claim before mirror.save(_, _) { device.is_all_flushed() and has_two_copies() }
@@ -318,8 +318,18 @@ pub fn Updater.boot() -> Updater fails DiskError | Problem uses BlockDevice {
   // If it doesn't enter a trial, it boots the base or a merge. So an update never runs for free.
   claim if succeeds {
     result.state.phase is :idle(_) | :trial(_, _) | :merging(_, _)
-      or (result.state.phase is :staged(_, _) and mirror.mend failed _)
+      or (result.state.phase is :staged(_, _) and (mirror.mend failed _ or mirror.rewrite failed _))
   }
+
+  // It only tries the blocks with the state that they both have, and saves nothing if that fails.
+  claim before mirror.rewrite(_, written) {
+    device.is_all_flushed()
+      and has_two_copies()
+      and is_current(written)
+      and mirror.save never called
+  }
+
+  claim before mirror.save(_, _) { mirror.rewrite never failed }
 
   // It goes by the state that's on the disk, and changes nothing there but the phase and serial. It
   // doesn't save at all when idle, which is when a download may be kept.
@@ -339,6 +349,15 @@ pub fn Updater.boot() -> Updater fails DiskError | Problem uses BlockDevice {
   }
 
   var updater = Updater.load()
+
+  // A save that only reached one copy would leave the update on trial, and stop every later boot.
+  if updater.state.phase is :staged(_, _) and not updater.is_read_only {
+    mirror.rewrite(updater.state_at, updater.state) catch _ {
+      check_disk_works(updater.state_at)
+      updater.is_read_only = true
+    }
+  }
+
   if updater.is_read_only {
     // A save could tear the only good copy, and a trial can't go on or end without one.
     if updater.state.phase is :trial(_, _) | :rejected(_) { fail DiskError {} }
@@ -383,7 +402,7 @@ fn Updater.load() -> Updater {
   found = mirror.load(state_at)
   var is_read_only = false
   mirror.mend(found) catch _ {
-    _ = mirror.find(state_at)  // This fails if it's the whole disk that has stopped.
+    check_disk_works(state_at)
     is_read_only = true
   }
 
@@ -391,6 +410,9 @@ fn Updater.load() -> Updater {
   if saved.blocks_in_use() > state_at { fail Problem.bad_size }
   Updater { state: saved, state_at, view: View.of_base(saved.image_blocks), is_read_only }
 }
+
+// After a write has failed, this fails too if it's the whole disk that has stopped.
+fn check_disk_works(state_at: Size) { _ = mirror.find(state_at) }
 
 fn Updater.restore_view(edit self) {
   proved require @view.block_count() == @state.image_blocks and @view.shows_base()

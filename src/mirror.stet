@@ -37,9 +37,7 @@ pub fn save(first: Size, state: State) {
   claim every BlockDevice.write(at, _) returned _ { at >= first }
   claim if succeeds { BlockDevice.write.calls.size == copies and is_flushed() }
 
-  block = encode(state)
-  write_copy(first, block)
-  write_copy(first + 1, block)
+  write_copies(first, encode(state))
 }
 
 // The last state that was saved, or one whose save was interrupted. A copy is bad if it doesn't
@@ -88,6 +86,18 @@ pub fn mend(found: Found) {
   if found.bad_copy is some(at) { write_copy(at, encode(found.state)) }
 }
 
+// Finds out whether both blocks can be written, by giving them the state that they already have.
+// Unlike a save, it leaves that state on the disk wherever it stops. Mend them and flush first.
+pub fn rewrite(first: Size, state: State) {
+  claim before BlockDevice.write(at, block) {
+    at == first + BlockDevice.write.calls.size and block.size == block_size and is_flushed()
+  }
+
+  claim if succeeds { BlockDevice.write.calls.size == copies and is_flushed() }
+
+  write_copies(first, encode(state))
+}
+
 // Returns the first copy that's intact, and its state.
 fn first_intact(first: Size) -> (Size, State)? {
   var first_is_readable = true
@@ -106,6 +116,11 @@ fn read_copy(at: Size) -> State? {
   var block = [u8(0); block_size]
   BlockDevice.read(at, edit block)
   decode(block)
+}
+
+fn write_copies(first: Size, block: [u8]) {
+  write_copy(first, block)
+  write_copy(first + 1, block)
 }
 
 fn write_copy(at: Size, block: [u8]) {

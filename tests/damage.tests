@@ -53,13 +53,13 @@ test "a boot that fails before it has discarded a damaged overlay doesn't let it
   stage_update()
   damage_overlay(each(0, stored_blocks * block_size))
 
-  // A flush, and then two saves: one spends a try, and the other discards the update.
-  calls = each(0..9)
+  // A flush, a rewrite and two saves: one spends a try, and the other discards the update.
+  calls = each(0..13)
   BlockDevice.fail_after(calls)
   expect Updater.boot() fails DiskError {}
   BlockDevice.recover()
 
-  if 1 <= calls <= 4 {
+  if 5 <= calls <= 8 {
     expect Updater.open() fails Problem.damaged
   } else {
     expect shows(Updater.open(), old_system)
@@ -101,7 +101,7 @@ test "and it stops the confirmation, with nothing written" {
 test "and it can't be opened after a boot that failed" {
   stage_update()
   BlockDevice.damage(each(needed_base_blocks) * block_size)
-  BlockDevice.fail_after(each(1..5))
+  BlockDevice.fail_after(each(5..9))
   expect Updater.boot() fails DiskError {}
   BlockDevice.recover()
   expect Updater.open() fails Problem.damaged

@@ -161,7 +161,7 @@ test "a boot that would have to end a trial or spend a try fails, and keeps the 
 
 test "if a dead block comes back with a later state, the old system isn't read from a merged base" {
   _ = updater_at(:staged)
-  BlockDevice.fail_after(3)  // This stops the boot once the first copy says that it's on trial.
+  BlockDevice.fail_after(7)  // This stops the boot once the first copy says that it's on trial.
   expect Updater.boot() fails DiskError {}
   BlockDevice.cut_power(:lose_all)
 
