@@ -36,6 +36,14 @@ const confirmed_state = """
   7de65846d7c9ba7b61d2d91b457be7101befff38440282ed0c49a3000008
   """
 
+// This differs only in its checksum, since the byte before its serial says that the base is
+// untouched.
+const untouched_state = """
+  545249414c55504411b607906e0000008355db78e896ed58200be52ccbf065040195f81c2828ae1addf61e97087d7573
+  9926622d50ae218532c2285585ec05a02fb583d0e32bfa184c5820f0ad1ac5b1f2fb1b8f07c6e4b00d7c05517d018f2d
+  7de65846d7c9ba7b61d2d91b457be7101befff38440282ed0c49a3000008
+  """
+
 // One block has been merged, and the next three are in the journal.
 const merging_state = """
   545249414c5550441af661a56e0000008355db78e896ed58200be52ccbf065040195f81c2828ae1addf61e97087d7573
@@ -68,6 +76,7 @@ fn block_of(hex: Str) -> List<u8> {
 // The overlay has X, the h that breaks the swap, and the index.
 fn sample_disk(base: Str, journal: Str, state: Str, serial: u64 = 0) -> SimDisk {
   var saved = block_of(state)
+  saved[block_size - 9] = u8(state == untouched_state)
   saved.store_le64(block_size - 8, serial)
   overlay = image_of("Xh") + block_of(sample_index)
   contents = image_of(base) + overlay + image_of(journal) + saved + saved
@@ -122,7 +131,8 @@ test "so is a confirmed one, apart from the byte before those too" {
 }
 
 test "an earlier version's confirmation can be taken back" {
-  with BlockDevice = sample_disk(old_system, "....", confirmed_state, serial: 3) {
+  state = each(confirmed_state, untouched_state)
+  with BlockDevice = sample_disk(old_system, "....", state, serial: 3) {
     var updater = Updater.boot()
     updater.discard()
     updater = Updater.boot()
@@ -130,8 +140,9 @@ test "an earlier version's confirmation can be taken back" {
   }
 }
 
-test "but not if that version was cut short in its first batch" {
-  with BlockDevice = sample_disk("abcd?fgh", "....", confirmed_state, serial: 3) {
+test "but not if an earlier version was cut short in its first batch" {
+  state = each(confirmed_state, untouched_state)
+  with BlockDevice = sample_disk(each("abcd?fgh", "abcddfgh"), "....", state, serial: 3) {
     var updater = Updater.boot()
     expect updater.status() == :merging(8)
     expect updater.discard() fails Problem.wrong_phase

@@ -122,6 +122,29 @@ test "so can one whose base has worn, before or since, as in a trial" {
   expect_boots_old_system()
 }
 
+test "it's too late once a block that only the old image uses has worn" {
+  var updater = updater_at(:confirmed)
+  BlockDevice.damage(5 * device.block_size)
+  expect_too_late(edit updater)
+
+  updater = Updater.boot()
+  expect updater.status() == :merging(8) and shows(updater, new_system)
+  merge_all(edit updater)
+  expect updater.status() == :idle(:installed) and shows(updater, new_system)
+}
+
+test "or once a version that didn't record the start of its merge has written a block" {
+  _ = updater_at(:confirmed)
+  BlockDevice.write(4, image_of("d"))
+  BlockDevice.cut_power(:keep_all)
+
+  var updater = Updater.boot()
+  expect updater.status() == :merging(8) and shows(updater, new_system)
+  expect_too_late(edit updater)
+  merge_all(edit updater)
+  expect updater.status() == :idle(:installed) and shows(updater, new_system)
+}
+
 test "discarding reads only the state, unless a first batch has failed" {
   var updater = updater_at(:confirmed)
   earlier = BlockDevice.read.calls.size
