@@ -148,6 +148,10 @@ pub unique type Updater {
   claim every pub method except [confirm, merge_batch] {
     before mirror.save(_, saved) { saved.phase is not :merging(_, _) }
   }
+  // A confirmed update is only given up for an old image that has just been found to be whole.
+  claim every pub method except [merge_batch] {
+    before mirror.save(_, _) { old @state.phase is not :merging(_, _) or base_matches(old @state) }
+  }
   // Only a confirmation records that the base is untouched, and the base is never written while the
   // last saved state says so.
   claim every pub method except [confirm] {
