@@ -2,8 +2,6 @@
 
 ## Open questions
 Each has the answer that the package uses today.
-- **Can a confirmation be taken back after a first batch that failed or was cut short?** Only if the whole old image still has its digest. That batch may have overwritten some of it, though the status shows every block waiting. Rule 2 then holds, so `discard` fails with `wrong_phase`, and the merge has to be finished.
-- **Should `discard` refuse to go back to an old image that has worn?** No, as in a trial. It doesn't look at the base unless a merge may have written to it.
 - **Can a confirmation be taken back once its index has worn?** Only through an `Updater` that's already open. `boot` and `open` still fail with `damaged`, though the old image may be whole.
 
 ## Rules that must always hold
@@ -19,6 +17,7 @@ Each has the answer that the package uses today.
 10. The bytes that `resume` tells me to skip are on the disk, and are exactly those that I sent for that same update.
 11. However often the power is cut, each cut costs me at most 1 MiB of what was accepted.
 12. Once `discard` has succeeded, nothing merges that update, unless I send it and confirm it again.
+13. I'm never taken back from a confirmed update to an old system that isn't whole.
 
 ## Other rules
 - The image is read-only, and people's files belong on another partition.
@@ -38,7 +37,7 @@ Each has the answer that the package uses today.
 - An update that's discarded while it's running is read until the next boot, and can't be confirmed.
 - A confirmed update can be discarded until its first batch has been merged, after any number of boots. It's then rejected, just like one on trial, so `open` fails with `damaged` if it has worn.
 - While an `Updater` is receiving and knows of no kept download, its `discard` only drops its own download, and not an update that another has staged or confirmed since.
-- An earlier version left no record of starting its first batch. So its confirmation is only taken back if the whole old image still has its digest. It can boot an update that this version confirmed, but mustn't be the one to start merging it.
+- A confirmation is only taken back if the whole old image still has its digest, whichever version confirmed it or began the merge. So wear, or a first batch that failed after it had overwritten some of that image, makes `discard` fail with `wrong_phase`, and the merge has to be finished. The boot after a `discard` doesn't check the old image again.
 - Two `Updater`s can each begin or resume a download. The first to keep, forget or finish one makes the other out of date. If their blocks have overwritten each other, `finish` fails with `wrong_digest`, and `resume` starts afresh.
 - A state block that accepts writes but never reads back doesn't stop updates. That disk breaks the promises in device.stet, so rule 8 doesn't cover it, and a torn save can lose its one real copy.
 - A boot that can't write both state blocks leaves a staged update staged, even if the fault would have passed at once. A block that dies later in that boot, once the first copy says that the update is on trial, stops boots as it does in any trial.

@@ -51,7 +51,7 @@ This prints `idle(installed), and the first byte is 2`. demo/main.stet goes on t
 | `kept()` | Gives the kept download's `new_digest` and its `size` in bytes, or none. |
 | `finish()` | Checks the whole new image against its digest, and stages it for the next boot. |
 | `confirm()` | Checks and accepts the update that's on trial. It's booted from then on, with no limit on tries. |
-| `discard()` | Gives up on an update, even a confirmed one until its first batch has been merged, and forgets any kept download. |
+| `discard()` | Gives up on an update, and forgets any kept download. For a confirmed update, it first checks that the old image is whole. |
 | `merge_batch(max_blocks = 256)` | Merges the next batch. The last one checks the whole base, and ends as `idle(installed)` or `idle(corrupt)`. |
 
 A refusal is a `Problem`, and a fault in the disk is a `DiskError`. If the disk fails while the state is being saved or mended, reads go on working, but nothing can be changed until you open it again.
@@ -89,12 +89,11 @@ Always send from the offset that `resume` returns, and not from what `kept` says
 One download is kept at a time. It's forgotten before one that started afresh first writes, when an update is staged or `finish` fails with `wrong_digest`, and by `format` and `discard`. A boot loader from before downloads were kept still boots the disk, and the download is still there afterward.
 
 ## Taking back a confirmation
-`discard` succeeds on a confirmed update **until its first batch has been merged**, however many boots later that is. It then does what it does in a trial: the status is `rejected`, reads go on giving the new image, and the next boot runs the old system as `idle(discarded)`. Once a `merge_batch` has succeeded, it fails with `wrong_phase` and changes nothing. So put off the first batch for as long as you want a way back.
+`discard` succeeds on a confirmed update **until its first batch has been merged**, however many boots later that is, if the old image is whole. It then does what it does in a trial: the status is `rejected`, reads go on giving the new image, and the next boot runs the old system as `idle(discarded)`. Once a `merge_batch` has succeeded, it fails with `wrong_phase` and changes nothing. So put off the first batch for as long as you want a way back.
 
-A first batch that failed or was cut short may have overwritten some of the old image, though the status still shows every block waiting. So after one, `discard` reads the whole base, and fails with `wrong_phase` unless that still has the old image's digest. The merge then has to be finished. It makes the same check if an earlier version of this package confirmed the update.
+The old image may have worn, or a first batch that was cut short may have overwritten some of it, though the status still shows every block waiting. So `discard` reads the whole base, and fails with `wrong_phase` unless that still has the old image's digest. The merge then has to be finished.
 
 ## Limits
-- **An earlier version of this package** can boot an update that this one confirmed, but mustn't start its merge. It wouldn't record that it had started, so if its first batch were cut short, `discard` could go back to a half-written image.
 - **A state block that accepts writes but never reads back** isn't treated as dead, and updates go on. There's then only one real copy of the state, and a power cut during a save can lose it.
 - **A base block that can't be read when a merge ends** makes the last batch fail with a `DiskError`. If it's dead for good, the merge never ends, and that keeps out the next update.
 
@@ -122,7 +121,7 @@ A trial boot reads the whole new image to check its digest, since most of it com
 
 A read in a trial or a merge also reads one block of the state, to see whether it's out of date. So does any read once a save or a mend has failed. A call that writes first reads both copies.
 
-A first batch that needs no journal saves the state once more, to record that the merge has started. `discard` only reads and saves the state, unless it has to check the base, which takes about as long as `finish`.
+`discard` only reads and saves the state, unless the update is confirmed. It then checks the base, which takes about as long as `finish`.
 
 `receive` hashes what it writes, and flushes and saves the state at most once for each MiB, and once more if there's an earlier download to forget. `resume` reads all the kept bytes, which takes 0.2 s for the first update's 221 MiB.
 
@@ -149,10 +148,10 @@ The proofs leave out four things, which are only tested:
 - A merge only ends as `installed` after the last batch has been written, and the whole base has then been found to have the update's digest. One that passes that check never ends as `corrupt`, and no call changes the outcome to `installed` without it.
 
 **Taking back a confirmation**
-- `discard` only takes one back if no batch has been recorded, and either the state says that the base is untouched or the whole base has just been found to have the old image's digest.
+- `discard` only takes one back if no batch has been recorded, and the whole base has just been found to have the old image's digest.
 - If it succeeds, it has saved the update as rejected, and no `Updater` with that state can confirm or merge it.
 - It only refuses one with `wrong_phase` if a batch has been recorded, or after checking the base. It then saves nothing.
-- Any state that `confirm` saves says that the base is untouched, and no other call of an open `Updater` saves that. Nothing writes to the base while the last saved state says so.
+- One earlier version records with a confirmation that the base is untouched, and relies on that. No open `Updater` saves that record, and nothing writes to the base while the last saved state has it.
 
 **The saved state**
 - An open `Updater` only writes once it has found its own state on the disk, in that same call. If one copy was bad, it writes nothing else until it has mended that.
@@ -181,7 +180,7 @@ The proofs leave out four things, which are only tested:
 - That loading the state gives the last one saved, or the one that was being saved, after torn writes or damage to either copy. Also that an index reads back as it was written, and that samples of a paused disk, a staged one, a confirmed one, a half-merged one and an encoded `Update` can still be read.
 - Whole updates from end to end. Tests cut the power at every write and flush, with lost, torn and scrambled blocks. Others fail each read, write and flush once, run random updates and repeated faults beside a model that keeps two whole images, or read from several tasks during a merge.
 - That a download is resumed with the bytes that were sent, at most 1 MiB back, after a cut at every write and flush, and after many cuts and disk errors in a row. Also that worn or overwritten blocks aren't skipped, and how often the state is saved.
-- That a download, or the record that the base is untouched, outlives an older boot loader's mending of the state. The test has a model of that loader.
+- That a download, or an earlier version's record that the base is untouched, outlives an older boot loader's mending of the state. The test has a model of that loader.
 - That a confirmation which is taken back boots the whole old image, even after a cut at every write and flush of a first batch or of `discard`.
 - That an `Updater` which is out of date never gives wrong bytes, and is noticed even if the state has come back to what it was. Three take random turns, with boots, faults and wear.
 - That a laptop boots with a dead state block, and is then read-only. Also that a worn copy makes no difference to what boots, after a cut at any point of any call.
@@ -191,4 +190,4 @@ The proofs leave out four things, which are only tested:
 - The simulated disk.
 
 ## What's checked as it runs
-The image's digest is checked by `finish`, at each trial boot, by `open` until the update is confirmed, and by `confirm`. A kept download's bytes are checked by `resume`, and the old image by `discard` if a first batch may have overwritten it. During a merge only the index's checksum is, until the last batch checks the whole base. A block that wears out isn't noticed until the next of those checks, so reads can give its wrong bytes in the meantime.
+The image's digest is checked by `finish`, at each trial boot, by `open` until the update is confirmed, and by `confirm`. A kept download's bytes are checked by `resume`, and the old image before a confirmation is taken back. During a merge only the index's checksum is, until the last batch checks the whole base. A block that wears out isn't noticed until the next of those checks, so reads can give its wrong bytes in the meantime.

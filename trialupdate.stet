@@ -150,11 +150,13 @@ pub unique type Updater {
   }
   // A confirmed update is only given up for an old image that has just been found to be whole.
   claim every pub method except [merge_batch] {
-    before mirror.save(_, _) { old @state.phase is not :merging(_, _) or base_matches(old @state) }
+    before mirror.save(_, _) {
+      old @state.phase is not :merging(_, _) or base_matches(old @state)
+    }
   }
-  // Only a confirmation records that the base is untouched, and the base is never written while the
-  // last saved state says so.
-  claim every pub method except [confirm] {
+  // Nothing records that the base is untouched, and the base is never written while the last saved
+  // state says so.
+  claim every pub method {
     before mirror.save(_, saved) { not saved.is_base_untouched }
   }
   claim every pub method {
@@ -674,8 +676,8 @@ pub fn Updater.finish(edit self) fails DiskError | Problem uses BlockDevice {
 }
 
 // Gives up on an update, and forgets any kept download. If the update is running, reads go on
-// giving its image until the next boot. It's too late once a batch has been merged, or once one
-// that failed has overwritten any of the old image.
+// giving its image until the next boot. It's too late for a confirmed one once a batch has been
+// merged, or if the old image is no longer whole, so this reads the whole base to find out.
 pub fn Updater.discard(edit self) fails DiskError | Problem uses BlockDevice {
   claim if succeeds {
     @incoming is none and @state.kept is none and @state.phase is :idle(_) | :rejected(_)
@@ -684,12 +686,10 @@ pub fn Updater.discard(edit self) fails DiskError | Problem uses BlockDevice {
   claim @is_read_only
     == (old @is_read_only or has_failed_to_write_state() or BlockDevice.flush failed _)
 
-  // It never goes back to an old image that a merge has written over.
+  // It never goes back once a batch has been merged.
   claim before mirror.save(_, saved) {
     if old @state.phase is :merging(confirmed, progress) {
-      saved.phase == :rejected(confirmed)
-        and progress.merged == 0
-        and (old @state.is_base_untouched or base_matches(old @state))
+      saved.phase == :rejected(confirmed) and progress.merged == 0
     }
   }
 
@@ -706,7 +706,7 @@ pub fn Updater.discard(edit self) fails DiskError | Problem uses BlockDevice {
   claim if old @state.phase is :merging(_, progress) and not old @is_read_only {
     fails DiskError
       or not is_current(old @state)
-      or if progress.merged == 0 and (old @state.is_base_untouched or base_matches(old @state)) {
+      or if progress.merged == 0 and base_matches(old @state) {
         succeeds
       } else {
         fails Problem(:wrong_phase) and mirror.save never called
@@ -728,15 +728,14 @@ pub fn Updater.discard(edit self) fails DiskError | Problem uses BlockDevice {
   @prepare_to_write()
   @incoming = none
   next = @state.after_discard() else fail Problem.wrong_phase
-  if @state.phase is :merging(_, _) and @may_have_lost_old_image() { fail Problem.wrong_phase }
+  if @state.phase is :merging(_, _) and not @is_base_whole() { fail Problem.wrong_phase }
   @flush_and_enter(next)
   if next is :rejected(_) { @view.drop_journal() }
 }
 
-// Whether a first batch that wasn't recorded may have overwritten the base. Unless the state rules
-// that out, this reads the whole base, and can't tell wear from a torn write.
-fn Updater.may_have_lost_old_image(self) -> Bool {
-  not @state.is_base_untouched and View.of_base(@state.image_blocks).digest() != @state.base_digest
+// Only reading it all can tell, since neither wear nor a batch that was cut short leaves a record.
+fn Updater.is_base_whole(self) -> Bool {
+  View.of_base(@state.image_blocks).digest() == @state.base_digest
 }
 
 // Accepts the update that's running on trial. Merging it will leave no way back to the old image,
@@ -746,7 +745,6 @@ pub fn Updater.confirm(edit self) fails DiskError | Problem uses BlockDevice {
     old @state.phase is :trial(running, _)
       and last overlay.read_if_intact(running) returned some(_)
       and saved.phase == :merging(running, Progress {})
-      and saved.is_base_untouched
   }
 
   claim if @state.phase is :merging(_, _) {
@@ -893,7 +891,7 @@ fn Updater.move_batch(
     @enter(:merging(confirmed, journaled))
     @view.advance(journaled, journal_at)
   } else if @state.is_base_untouched {
-    // The state has to stop saying so before the base is written.
+    // The version that recorded this would believe it, and go back to a half-written image.
     BlockDevice.flush()
     @enter(@state.phase)
   }

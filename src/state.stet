@@ -14,7 +14,8 @@ pub data State {
   phase: Phase,
   serial: u64 = 0,
   kept: Download? = none,
-  // The update is confirmed, and its merge is known not to have written to the base.
+  // One earlier version saves this with a confirmation, and then takes that back without checking
+  // the base. This one only clears it.
   is_base_untouched: Bool = false,
 }
 
@@ -78,11 +79,9 @@ pub fn State.replacing(self, earlier: State) -> State {
   State { ..self, serial: if is_change { earlier.serial +% 1 } else { earlier.serial } }
 }
 
-// Returns the state to save in place of this one. Only a confirmation says that the base is
-// untouched, so any later save stops saying so.
+// Returns the state to save in place of this one.
 pub fn State.followed_by(self, base_digest: Digest, phase: Phase, kept: Download? = none) -> State {
-  is_base_untouched = @phase is :trial(_, _) and phase is :merging(_, _)
-  State { ..self, base_digest, phase, kept, is_base_untouched }.replacing(self)
+  State { ..self, base_digest, phase, kept, is_base_untouched: false }.replacing(self)
 }
 
 // What an earlier version reads of this state. The serial still tells it from any other.

@@ -3,7 +3,7 @@
 import bytes
 import codec
 import sha256
-import ../device { BlockDevice, block_size }
+import ../device { BlockDevice, DiskError, block_size }
 import ../helpers { confirmed, disk_with, image_of, shows, stage }
 import ../simdisk { SimDisk }
 import ../trialupdate { Problem, Updater }
@@ -121,12 +121,12 @@ test "a state is saved as an earlier version did, apart from its checksum and it
   }
 }
 
-test "so is a confirmed one, apart from the byte before those too" {
+test "so is a confirmed one" {
   with BlockDevice = disk_with(old_system, 7) {
     _ = confirmed(old_system, new_system)
     saved = BlockDevice.contents.last_items(block_size)
     sample = block_of(confirmed_state)
-    expect saved[..8] == sample[..8] and saved[12..block_size - 9] == sample[12..block_size - 9]
+    expect saved[..8] == sample[..8] and saved[12..block_size - 8] == sample[12..block_size - 8]
   }
 }
 
@@ -147,6 +147,21 @@ test "but not if an earlier version was cut short in its first batch" {
     expect updater.status() == :merging(8)
     expect updater.discard() fails Problem.wrong_phase
     expect_merges(edit updater)
+  }
+}
+
+pub fn untouched_disk() -> SimDisk { sample_disk(old_system, "....", untouched_state, serial: 3) }
+
+// The version that saved it would go back to the base without a check.
+test "its record that the base is untouched is gone before the base is written" {
+  with BlockDevice = untouched_disk() {
+    var updater = Updater.boot()
+    BlockDevice.fail_after(each(0..16))
+    updater.merge_batch(each(1, 4)) catch DiskError(_) {}
+    BlockDevice.cut_power(each(:keep_all, :lose_all))
+    is_recorded =
+      [15, 16].any(at => BlockDevice.contents.chunk(at, block_size)[block_size - 9] == 1)
+    expect not is_recorded or BlockDevice.contents.starts_with(image_of(old_system))
   }
 }
 

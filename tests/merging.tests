@@ -76,9 +76,7 @@ test "neighboring blocks are merged by one write" {
   var updater = confirmed(old_system, "abcdabX.")
   writes = BlockDevice.counts.writes
   expect merge_while_reading(edit updater, "abcdabX.", 8) == 1
-
-  // A first batch saves the state before it writes, as well as after.
-  expect BlockDevice.counts.writes == writes + 1 + 2 * trialupdate.state_blocks
+  expect BlockDevice.counts.writes == writes + 1 + trialupdate.state_blocks
 }
 
 test "a later batch that needs no journal saves only once" {

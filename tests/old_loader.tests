@@ -1,9 +1,10 @@
 // The boot loader is a version from before downloads were kept, and the system is this one.
 import crc
 import ../device { BlockDevice, DiskError, block_size }
-import ../helpers { confirmed, image_of, shows }
+import ../helpers { image_of, shows }
 import ../trialupdate { Updater }
 import ./dead_block { DeadBlock }
+import ./formats { untouched_disk }
 import ./paused { new_system, old_system, paused_disk, state_at, update_to }
 
 with BlockDevice = paused_disk()
@@ -20,11 +21,12 @@ fn old_reading(at: Size) -> List<u8>? {
 
 // It goes by the first copy that's intact, and writes what it read over one that differs.
 fn old_boot() {
-  first = old_reading(state_at)
-  second = old_reading(state_at + 1)
+  at = BlockDevice.block_count() - 2
+  first = old_reading(at)
+  second = old_reading(at + 1)
   if first == second { return }
   block = (first else second) else panic("both copies are worn")
-  BlockDevice.write(if first is none { state_at } else { state_at + 1 }, block)
+  BlockDevice.write(if first is none { at } else { at + 1 }, block)
   BlockDevice.flush()
 }
 
@@ -72,9 +74,10 @@ test "the old system is still read if the copy that it mended then dies" {
 }
 
 test "the record that a merge hasn't touched the base outlives its mending too" {
-  _ = confirmed(old_system, new_system)
-  healthy = copy BlockDevice.contents
-  BlockDevice.damage((state_at + each(0, 1)) * block_size)
-  old_boot()
-  expect shows(Updater.open(), new_system) and BlockDevice.contents == healthy
+  with BlockDevice = untouched_disk() {
+    healthy = copy BlockDevice.contents
+    BlockDevice.damage((BlockDevice.block_count() - each(1, 2)) * block_size)
+    old_boot()
+    expect shows(Updater.open(), "Xabcd.hg") and BlockDevice.contents == healthy
+  }
 }

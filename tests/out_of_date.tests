@@ -90,9 +90,9 @@ test "with both copies worn, one can't tell whether it's out of date, so it refu
   expect updater.confirm() fails Problem.must_reopen
 }
 
-shared type Meter { blocks_read: Int = 0 }
+pub shared type Meter { pub blocks_read: Int = 0 }
 
-Meter is BlockDevice {
+pub Meter is BlockDevice {
   forward block_count, write, flush
 
   fn read(edit self, first: Int, edit out: [u8]) fails DiskError {

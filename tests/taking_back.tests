@@ -1,11 +1,12 @@
 // Discards an update that has been confirmed.
 import sha256
-import ../device { BlockDevice, DiskError }
+import ../device { BlockDevice, DiskError, block_size }
 import ../helpers { confirmed, disk_with, image_of, shows }
 import ../simdisk { Cut }
-import ../trialupdate { Problem, Updater }
+import ../trialupdate { Problem, Updater, state_blocks }
 import ./dead_block { DeadBlock }
 import ./laptop { fresh_disk, merge_all, new_system, old_system, overlay_at, state_at, updater_at }
+import ./out_of_date { Meter }
 
 with BlockDevice = fresh_disk()
 
@@ -99,7 +100,7 @@ test "an update that changes no block can be discarded until its one batch" {
 
 test "so can one whose overlay has worn" {
   _ = updater_at(:confirmed)
-  BlockDevice.damage(overlay_at * device.block_size)
+  BlockDevice.damage(overlay_at * block_size)
   var updater = Updater.boot()
   expect updater.status() == :merging(8)
   updater.discard()
@@ -107,24 +108,11 @@ test "so can one whose overlay has worn" {
   expect_boots_old_system()
 }
 
-test "so can one whose base has worn, before or since, as in a trial" {
-  // The update replaces this block, and doesn't copy it.
-  worn_at = 5 * device.block_size
-  has_worn_before = each(true, false)
-  if has_worn_before { BlockDevice.damage(worn_at) }
-  _ = updater_at(:confirmed)
-  if not has_worn_before { BlockDevice.damage(worn_at) }
-
-  var updater = Updater.boot()
-  updater.discard()
-  expect updater.status() == :rejected and shows(updater, new_system)
-  BlockDevice.damage(worn_at)  // This flips the bit back.
-  expect_boots_old_system()
-}
-
 test "it's too late once a block that only the old image uses has worn" {
+  has_worn_before = each(true, false)
+  if has_worn_before { BlockDevice.damage(5 * block_size) }
   var updater = updater_at(:confirmed)
-  BlockDevice.damage(5 * device.block_size)
+  if not has_worn_before { BlockDevice.damage(5 * block_size) }
   expect_too_late(edit updater)
 
   updater = Updater.boot()
@@ -145,11 +133,18 @@ test "or once a version that didn't record the start of its merge has written a 
   expect updater.status() == :idle(:installed) and shows(updater, new_system)
 }
 
-test "discarding reads only the state, unless a first batch has failed" {
-  var updater = updater_at(:confirmed)
+test "before it's confirmed, an update is discarded without a look at the base" {
+  var updater = updater_at(each(:staged, :on_trial, :rejected))
+  BlockDevice.damage(5 * block_size)
   earlier = BlockDevice.read.calls.size
   updater.discard()
   expect BlockDevice.read.calls[earlier..].all(call => call.args.first >= state_at)
+}
+
+test "afterward it takes one pass over the base" {
+  var updater = updater_at(:confirmed), meter = Meter {}
+  with BlockDevice = edit meter { updater.discard() }
+  expect meter.blocks_read == state_blocks + old_system.size
 }
 
 // The status shows every block waiting until the batch is recorded, which is after it's written.
