@@ -1,0 +1,57 @@
+// The index wears out after the update has been confirmed.
+import sha256
+import ../device { BlockDevice, DiskError, block_size }
+import ../helpers { image_of, shows }
+import ../simdisk { Cut }
+import ../trialupdate { Problem, Updater }
+import ./dead_block { DeadBlock }
+import ./laptop { Stage, fresh_disk, index_at, new_system, old_system, updater_at }
+
+with BlockDevice = fresh_disk()
+
+const cuts = [Cut.keep_all, Cut.lose_all] + List.filled_by(8, seed => Cut.mixed(u32(seed)))
+
+fn expect_drops_update() {
+  for updater in [Updater.boot(), Updater.open()] {
+    expect updater.status() == :idle(:damaged) and shows(updater, old_system)
+    expect updater.digest() == sha256.sha256(image_of(old_system))
+  }
+}
+
+test "before the first batch, a boot drops the update, and it can be sent again" {
+  _ = updater_at(:confirmed)
+  BlockDevice.damage(index_at * block_size)
+  expect Updater.open() fails Problem.damaged
+  expect_drops_update()
+
+  updater = updater_at(:on_trial)
+  expect updater.status() == :trial(2) and shows(updater, new_system)
+}
+
+test "so does the next, if that boot is cut" {
+  _ = updater_at(:confirmed)
+  BlockDevice.damage(index_at * block_size)
+  BlockDevice.fail_after(each(0..5))  // A flush, and then a save.
+  expect Updater.boot() fails DiskError {}
+  BlockDevice.cut_power(each(cuts))
+  expect_drops_update()
+}
+
+test "after a batch, or if the old image has worn too, a boot fails and changes nothing" {
+  reached = each(Stage.half_merged, :confirmed)
+  _ = updater_at(reached)
+  if reached == :confirmed { BlockDevice.damage(5 * block_size) }
+  BlockDevice.damage(index_at * block_size)
+  disk = copy BlockDevice.contents
+  expect Updater.boot() fails Problem.damaged
+  expect BlockDevice.contents == disk
+}
+
+test "an index that only can't be read is a disk error, and the update is kept" {
+  _ = updater_at(:confirmed)
+  with BlockDevice = DeadBlock { at: index_at, is_readable: false } {
+    expect Updater.boot() fails DiskError {}
+  }
+
+  expect Updater.boot().status() == :merging(8)
+}
