@@ -306,6 +306,15 @@ pub fn Updater.boot() -> Updater fails DiskError | Problem uses BlockDevice {
       and (found.phase is not :merging(_, _) or result.state == found)
   }
 
+  // It doesn't leave a laptop with no system while the old one is whole and the state can be saved.
+  claim if fails Problem(:damaged) {
+    last mirror.load returned Found { state: found, .. }
+      and found.phase is :merging(_, progress)
+      and (progress.merged > 0
+        or mirror.mend failed _
+        or (View.digest returned _ and not base_matches(found)))
+  }
+
   // It only boots on trial once it has saved that there's one try fewer.
   claim if succeeds and result.state.phase is :trial(_, tries_left) {
     last mirror.load returned Found { state: found, .. }

@@ -55,3 +55,22 @@ test "an index that only can't be read is a disk error, and the update is kept" 
 
   expect Updater.boot().status() == :merging(8)
 }
+
+test "whichever block wears, and wherever a first batch was cut, a whole old system means a boot" {
+  set_time_limit(120s)
+  var updater = updater_at(:confirmed)
+  BlockDevice.fail_after(each(0..10))
+  updater.merge_batch(each(1, 3)) catch DiskError(_) {}
+  BlockDevice.cut_power(each(:keep_all, :lose_all))
+  _ = Updater.open()  // This mends the state, so that one copy can wear.
+  worn = each(0..BlockDevice.block_count())
+  BlockDevice.damage(worn * block_size)
+
+  if worn != index_at {
+    expect Updater.boot().status() is :merging(_)
+  } else if BlockDevice.contents.starts_with(image_of(old_system)) {
+    expect_drops_update()
+  } else {
+    expect Updater.boot() fails Problem.damaged
+  }
+}
