@@ -1,8 +1,7 @@
 # Notes
 
 ## Open questions
-Each has the answer that the package uses today.
-- **Can a confirmation be taken back once its index has worn?** Only through an `Updater` that's already open. `boot` and `open` still fail with `damaged`, though the old image may be whole.
+None.
 
 ## Rules that must always hold
 1. The system that I have is untouched until I confirm the update.
@@ -45,7 +44,7 @@ Each has the answer that the package uses today.
 - If both copies of the state wear out, an `Updater` can't tell whether it's out of date, so it acts as if it were.
 - A copy always gets the old image's bytes, even if the update changes its source too.
 - `open` fails with `damaged` if an unconfirmed update that the last boot chose has been damaged. The next boot discards it.
-- The index has one copy. If it's damaged during a merge, `boot` and `open` fail, since the new image can't be read. The disk then has to be imaged again.
+- The index has one copy. If it's damaged after `confirm`, `open` fails with `damaged`. So does `boot`, and the disk has to be imaged again, unless no batch has been merged and the whole old image still has its digest. The boot then drops the update, as `idle(damaged)`, which needs both state blocks to be writable. An index that merely can't be read is a `DiskError`, and the update is kept.
 - An update that wears out after it's confirmed is still booted and merged, unless it's discarded in time. The status says `corrupt` until the next update is staged. A version of this package from before that outcome can't read it, but can read any other state that this one saves.
 - A base that can't be read when the merge ends isn't corrupt, since the fault may pass. The last batch fails with a `DiskError`, and the merge doesn't end until it can be read.
 - A batch that a power cut left in the journal is finished whole by the next `merge_batch`, even if `max_blocks` is now smaller.

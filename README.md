@@ -93,6 +93,8 @@ One download is kept at a time. It's forgotten before one that started afresh fi
 
 The old image may have worn, or a first batch that was cut short may have overwritten some of it, though the status still shows every block waiting. So `discard` reads the whole base, and fails with `wrong_phase` unless that still has the old image's digest. The merge then has to be finished.
 
+`boot` takes a confirmation back by itself if the update's index has been damaged, on the same two conditions. It runs the old system as `idle(damaged)`, and the update can be sent again. If it's too late for that, it fails with `damaged`.
+
 ## Limits
 - **A state block that accepts writes but never reads back** isn't treated as dead, and updates go on. There's then only one real copy of the state, and a power cut during a save can lose it.
 - **A base block that can't be read when a merge ends** makes the last batch fail with a `DiskError`. If it's dead for good, the merge never ends, and that keeps out the next update.
@@ -117,7 +119,7 @@ bench/main.stet takes an image's size in MiB. These are its results for 4096, on
 | Everything shifted by one block | 256 KiB | 0.6 µs | 0.7 µs | 2.6 s | 2.6 s | 4.0 s |
 | Every block shuffled | 4.2 MiB | 0.6 µs | 0.9 µs | 3.2 s | 3.1 s | 4.4 s |
 
-A trial boot reads the whole new image to check its digest, since most of it comes from the base. So do `confirm`, and `open` until the update is confirmed or gone. Other boots read only the state and, during a merge, the index. The last batch of a merge reads the whole base, which takes about as long as `finish`.
+A trial boot reads the whole new image to check its digest, since most of it comes from the base. So do `confirm`, and `open` until the update is confirmed or gone. Other boots read only the state and, during a merge, the index, unless that's damaged. The last batch of a merge reads the whole base, which takes about as long as `finish`.
 
 A read in a trial or a merge also reads one block of the state, to see whether it's out of date. So does any read once a save or a mend has failed. A call that writes first reads both copies.
 
@@ -143,7 +145,7 @@ The proofs leave out four things, which are only tested:
 **Power cuts in a merge.** Each step is proved to keep the image that reads gave before it, for any update, batch size and point of failure:
 - No write touches the overlay, or a block that reads need in the last saved state, and only a save or a mend writes to the state's blocks. So a cut or a torn write can't change that state's image.
 - A new state is only saved once every block that it moves has been written to its new place, with the bytes that reads gave for it, and flushed. So the new state has the same image.
-- During a merge, a `boot` or `open` that succeeds goes on from the state that it loads, with that state's index.
+- During a merge, a `boot` or `open` that succeeds goes on from the state that it loads, with that state's index, unless that boot takes the confirmation back.
 - Each `merge_batch` that succeeds gets further, and the last records the update's digest.
 - A merge only ends as `installed` after the last batch has been written, and the whole base has then been found to have the update's digest. One that passes that check never ends as `corrupt`, and no call changes the outcome to `installed` without it.
 
@@ -151,6 +153,7 @@ The proofs leave out four things, which are only tested:
 - `discard` only takes one back if no batch has been recorded, and the whole base has just been found to have the old image's digest.
 - If it succeeds, it has saved the update as rejected, and no `Updater` with that state can confirm or merge it.
 - It only refuses one with `wrong_phase` if a batch has been recorded, or after checking the base. It then saves nothing.
+- `boot` only takes one back on those same two conditions, and only if it has found the update too damaged to read. It only fails with `damaged` if a batch has been recorded, the base has failed that check, or a mend has failed.
 - One earlier version records with a confirmation that the base is untouched, and relies on that. No open `Updater` saves that record, and nothing writes to the base while the last saved state has it.
 
 **The saved state**

@@ -286,24 +286,34 @@ pub fn Updater.format(image_blocks: Int) -> Updater fails DiskError | Problem us
 }
 
 // Chooses the image to run. Call it once at each power-on. It spends one of an update's tries, or
-// discards the update if it has none left, or has been rejected or damaged. If a copy of the state
-// can't be written, a staged update waits for a later boot.
+// discards the update if it has none left, or has been rejected or damaged. A confirmed one is only
+// discarded if its index is damaged and the old image is whole. If a copy of the state can't be
+// written, a staged update waits for a later boot.
 pub fn Updater.boot() -> Updater fails DiskError | Problem uses BlockDevice {
   claim before BlockDevice.write(first, _) { is_state_block(first) }
   claim before mirror.save(_, _) { device.is_all_flushed() and has_two_copies() }
   claim if succeeds { result.is_sound() and result.has_checked_overlay() }
 
-  // It never confirms an update, and never gives up on one that has been confirmed.
+  // It never confirms an update. It only gives up a confirmed one that can't be read, before its
+  // first batch, and for an old image that has just been found to be whole.
   claim before mirror.save(_, saved) {
     saved.phase is not :merging(_, _)
       and last mirror.load returned Found { state: found, .. }
-      and found.phase is not :merging(_, _)
+      and if found.phase is :merging(_, progress) {
+        saved.phase is :idle(:damaged)
+          and Updater.restore_view failed Problem(:damaged)
+          and progress.merged == 0
+          and base_matches(found)
+      }
   }
 
   claim if succeeds {
     last mirror.load returned Found { state: found, .. }
-      and (result.state.phase is :merging(_, _)) == (found.phase is :merging(_, _))
-      and (found.phase is not :merging(_, _) or result.state == found)
+      and if found.phase is :merging(_, _) {
+        result.state == found or result.state.phase is :idle(:damaged)
+      } else {
+        result.state.phase is not :merging(_, _)
+      }
   }
 
   // It doesn't leave a laptop with no system while the old one is whole and the state can be saved.
@@ -390,7 +400,10 @@ pub fn Updater.boot() -> Updater fails DiskError | Problem uses BlockDevice {
       none => updater.enter(:idle(:damaged))
     }
   } else {
-    updater.restore_view()
+    updater.restore_view() catch Problem(:damaged) {
+      if not updater.can_go_back() { fail Problem.damaged }
+      updater.enter(:idle(:damaged))
+    }
   }
 
   updater
@@ -433,16 +446,20 @@ fn Updater.restore_view(edit self) {
   proved require @view.block_count() == @state.image_blocks and @view.shows_base()
   claim identical(self, Updater { ..old self, view: @view })
   claim if succeeds { @view.suits(@state) and @has_checked_overlay() }
+  claim if fails {
+    identical(@view, old @view) and @state.phase is not :idle(_) | :staged(_, _)
+  }
 
   match @state.phase {
     :idle(_) | :staged(_, _) => {}
     :trial(running, _) | :rejected(running) => {
       @view = overlay.read_if_intact(running, @state.image_blocks) else fail Problem.damaged
     }
-    // There's no old image to go back to, so only the index has to be intact.
+    // There may be no old image to go back to, so only the index has to be intact.
     :merging(confirmed, progress) => {
-      @view = View(overlay.read_index(confirmed, @state.image_blocks) else fail Problem.damaged)
-      if progress.merged + progress.journaled > @view.index.order.size { fail Problem.damaged }
+      intact = overlay.read_index(confirmed, @state.image_blocks) else fail Problem.damaged
+      if progress.merged + progress.journaled > intact.order.size { fail Problem.damaged }
+      @view = View(intact)
       @view.advance(progress, @state.journal_at(confirmed))
     }
   }
@@ -737,14 +754,17 @@ pub fn Updater.discard(edit self) fails DiskError | Problem uses BlockDevice {
   @prepare_to_write()
   @incoming = none
   next = @state.after_discard() else fail Problem.wrong_phase
-  if @state.phase is :merging(_, _) and not @is_base_whole() { fail Problem.wrong_phase }
+  if @state.phase is :merging(_, _) and not @can_go_back() { fail Problem.wrong_phase }
   @flush_and_enter(next)
   if next is :rejected(_) { @view.drop_journal() }
 }
 
-// Only reading it all can tell, since neither wear nor a batch that was cut short leaves a record.
-fn Updater.is_base_whole(self) -> Bool {
-  View.of_base(@state.image_blocks).digest() == @state.base_digest
+// Whether a confirmed update can be given up for the old image. That takes a pass over the base,
+// since neither wear nor a batch that was cut short leaves a record.
+fn Updater.can_go_back(self) -> Bool {
+  @state.phase is :merging(_, progress)
+    and progress.merged == 0
+    and View.of_base(@state.image_blocks).digest() == @state.base_digest
 }
 
 // Accepts the update that's running on trial. Merging it will leave no way back to the old image,

@@ -48,8 +48,8 @@ pub type Phase =
   | rejected(Overlay)
   | merging(Overlay, Progress)
 
-// How the last update ended. A `damaged` one was dropped before it was confirmed, and a `corrupt`
-// one was merged, but didn't leave the image that it promised.
+// How the last update ended. A `damaged` one was dropped before any of it was merged, and a
+// `corrupt` one was merged, but didn't leave the image that it promised.
 pub type Outcome = no_update | installed | discarded | out_of_tries | damaged | corrupt
 
 // The checksums are CRC-32C.

@@ -117,6 +117,7 @@ test "an overlay that's damaged during its trial can't be confirmed" {
 test "a damaged index is reported, and the half-merged base isn't shown in its place" {
   var updater = Updater.boot()
   updater.confirm()
+  updater.merge_batch(1)
   BlockDevice.damage(index_at)
   expect Updater.boot() fails Problem.damaged
   expect Updater.open() fails Problem.damaged
@@ -125,6 +126,7 @@ test "a damaged index is reported, and the half-merged base isn't shown in its p
 test "so is damage to any byte of it, even one that leaves a safe index" {
   var updater = Updater.boot()
   updater.confirm()
+  updater.merge_batch(1)
   (update, _) = diff(image_of(old_system), image_of(new_system))
   for offset in 0..Plan(update.changes, old_system.size).index_bytes.size {
     BlockDevice.damage(index_at + offset)

@@ -5,7 +5,7 @@ import ../helpers { image_of, shows }
 import ../simdisk { Cut }
 import ../trialupdate { Problem, Updater }
 import ./dead_block { DeadBlock }
-import ./laptop { Stage, fresh_disk, index_at, new_system, old_system, updater_at }
+import ./laptop { Stage, fresh_disk, index_at, new_system, old_system, state_at, updater_at }
 
 with BlockDevice = fresh_disk()
 
@@ -45,6 +45,19 @@ test "after a batch, or if the old image has worn too, a boot fails and changes 
   disk = copy BlockDevice.contents
   expect Updater.boot() fails Problem.damaged
   expect BlockDevice.contents == disk
+}
+
+test "so it does if a copy of the state can't be mended, since a save could tear the other" {
+  _ = updater_at(:confirmed)
+  at = state_at + each(0, 1)
+  for worn in [index_at, at] { BlockDevice.damage(worn * block_size) }
+  disk = copy BlockDevice.contents
+  with BlockDevice = DeadBlock { at, is_readable: true } {
+    expect Updater.boot() fails Problem.damaged
+  }
+
+  expect BlockDevice.contents == disk
+  expect_drops_update()
 }
 
 test "an index that only can't be read is a disk error, and the update is kept" {
