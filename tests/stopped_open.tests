@@ -1,0 +1,85 @@
+// A program is stopped while it mends a copy of the state, and leaves that in the disk's cache. An
+// Updater that was already open goes on, and then the power is cut.
+import ../device { BlockDevice, DiskError, block_size }
+import ../helpers { image_of, shows, stage }
+import ../simdisk { Cut }
+import ../trialupdate { Problem, Updater }
+import ../update { diff }
+import ./laptop { fresh_disk, merge_all, new_system, old_system, state_at, updater_at }
+
+with BlockDevice = fresh_disk()
+
+// It fails the next read of this block.
+pub shared type FailedRead { pub at: Int? }
+
+pub FailedRead is BlockDevice {
+  forward block_count, write, flush
+
+  fn read(edit self, first: Int, edit out: [u8]) fails DiskError {
+    if @at != first { return BlockDevice.read(first, edit out) }
+    @at = none
+    fail DiskError {}
+  }
+}
+
+// Lets this many of the work's writes and flushes succeed, and leaves the cache as it is.
+fn stop_after(calls: Size, work: fn() fails DiskError | Problem) {
+  BlockDevice.fail_after(calls)
+  work() catch problem { expect problem is DiskError(_) | Problem(:must_reopen) }
+  BlockDevice.recover()
+}
+
+fn stop_open(calls: Size, failed_read: Int? = none) {
+  stop_after(calls, () => {
+    with BlockDevice = FailedRead { at: failed_read } { _ = Updater.open() }
+  })
+}
+
+fn expect_installs() {
+  var updater = Updater.boot()
+  expect shows(updater, new_system)
+  merge_all(edit updater)
+  expect updater.status() == :idle(:installed) and shows(updater, new_system)
+}
+
+const cuts = List.filled_by(12, seed => Cut.mixed(u32(seed)))
+
+test "a later state that the cut brings back doesn't count a torn block as merged" {
+  set_time_limit(120s)
+  var a = updater_at(:half_merged), b = Updater.open()
+  stop_after(each(2..6), () => b.merge_batch(1))
+  stop_open(each(1..4), failed_read: state_at)
+  stop_after(each(0..3), () => a.merge_batch(1))
+  BlockDevice.cut_power(each(cuts))
+  expect_installs()
+}
+
+test "the cut doesn't tear both copies" {
+  set_time_limit(120s)
+  var a = updater_at(:half_merged)
+  (worn, unread) = each((state_at, state_at + 1), (state_at + 1, state_at))
+  BlockDevice.damage(worn * block_size)
+  stop_open(each(1..4))
+  stop_after(each(0..4), () => {
+    with BlockDevice = FailedRead { at: unread } { a.merge_batch(3) }
+  })
+
+  BlockDevice.cut_power(each(cuts))
+  expect_installs()
+}
+
+test "nor does it bring back a staged update whose overlay a download has torn" {
+  set_time_limit(120s)
+  var a = Updater.open(), b = Updater.open()
+  stop_after(each(3..8), () => stage(edit b, old_system, new_system))
+  stop_open(each(1..4), failed_read: state_at)
+
+  (update, payload) = diff(image_of(old_system), image_of(new_system))
+  stop_after(2, () => {
+    a.begin(update)
+    a.receive(payload)
+  })
+
+  BlockDevice.cut_power(each(cuts))
+  expect Updater.boot().status() is :idle(:no_update) | :trial(2)
+}
