@@ -82,6 +82,11 @@ pub unique type Updater {
       is_current(old @state) and (has_two_copies() or is_mend(first))
     }
   }
+  // What it found may only be in the disk's cache, if another was stopped while it mended a copy. So
+  // it flushes before it writes, except to go on with a download.
+  claim every pub method except [receive] {
+    before BlockDevice.write(_, _) { BlockDevice.flush returned _ }
+  }
   // The state in memory is the last one that was saved, and it's saved clear of all that it needs.
   claim every pub method {
     if mirror.save never called {

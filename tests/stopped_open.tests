@@ -1,8 +1,10 @@
 // A program is stopped while it mends a copy of the state, and leaves that in the disk's cache. An
 // Updater that was already open goes on, and then the power is cut.
+import random { Rng }
 import ../device { BlockDevice, DiskError, block_size }
 import ../helpers { image_of, shows, stage }
-import ../simdisk { Cut }
+import ../simdisk { Cut, SimDisk }
+import ../src/mirror
 import ../trialupdate { Problem, Updater }
 import ../update { diff }
 import ./laptop { fresh_disk, merge_all, new_system, old_system, state_at, updater_at }
@@ -82,4 +84,57 @@ test "nor does it bring back a staged update whose overlay a download has torn" 
 
   BlockDevice.cut_power(each(cuts))
   expect Updater.boot().status() is :idle(:no_update) | :trial(2)
+}
+
+// Most calls meet a failed read of the state, and are stopped early.
+fn take_turn(edit updater: Updater, edit rng: Rng) {
+  if rng.chance(0.1) and mirror.find(state_at) is some(found) and found.bad_copy is none {
+    BlockDevice.flush()
+    BlockDevice.damage((state_at + rng.below(2)) * block_size)
+  }
+
+  if rng.chance(0.9) {
+    BlockDevice.fail_after(rng.below(if rng.chance(0.6) { 4 } else { 12 }))
+  }
+
+  with BlockDevice = FailedRead { at: state_at + rng.below(3) } {
+    match rng.below(20) {
+      0 => updater.discard()
+      1..=9 => updater = Updater.open()
+      else => updater.merge_batch(1 + rng.below(3))
+    }
+  }
+}
+
+fn expect_whole_after_cut(take disk: SimDisk, cut: Cut) {
+  disk.cut_power(cut)
+  with BlockDevice = take disk {
+    updater = Updater.boot()
+    expect shows(
+      updater,
+      if updater.status() == :idle(:discarded) { old_system } else { new_system },
+    )
+  }
+}
+
+test "whichever programs are stopped after a confirmation, a cut boots a whole image" (seed: Int) {
+  set_time_limit(120s)
+  var rng = random.new(seed), disk = fresh_disk()
+  var updaters = with BlockDevice = edit disk {
+    _ = updater_at(:confirmed)
+    List.filled_by(3, _ => Updater.open())
+  }
+
+  for _ in 0..100 {
+    with BlockDevice = edit disk {
+      take_turn(edit updaters[rng.below(3)], edit rng) catch problem {
+        expect problem is DiskError(_) | Problem(:must_reopen | :wrong_phase)
+      }
+    }
+
+    disk.recover()
+    for _ in 0..4 {
+      expect_whole_after_cut(copy disk, :mixed(u32.wrap(rng.next())))
+    }
+  }
 }
