@@ -1,11 +1,12 @@
 # Notes
 
 ## Open questions
-None.
+Each has the answer that the package uses today.
+- **Should `open` fail when it can't read a copy of the state?** No. It goes by the other, and writes that over the unread one, since the block may be dead for good. But if the unread copy had more, one failed read loses that. A discarded update can then come back under the running old system, against rule 6, if the second block can't be written. A kept download can be lost after an older boot loader's mend. These are bugs 2 and 5 in REVIEWS.md.
 
 ## Rules that must always hold
 1. The system that I have is untouched until I confirm the update.
-2. Once merging begins, every read gives the new image's bytes, whatever power cuts occur.
+2. Once merging begins, every read gives the new image's bytes, whatever power cuts occur and whichever programs are stopped.
 3. An update whose overlay won't fit is refused before anything is written.
 4. An update that keeps failing its trial is discarded, and my old system boots again.
 5. An update that's incomplete, damaged or made for another image is never booted or confirmed.
@@ -37,7 +38,7 @@ None.
 - A confirmed update can be discarded until its first batch has been merged, after any number of boots. It's then rejected, just like one on trial, so `open` fails with `damaged` if it has worn.
 - While an `Updater` is receiving and knows of no kept download, its `discard` only drops its own download, and not an update that another has staged or confirmed since.
 - A confirmation is only taken back if the whole old image still has its digest, whichever version confirmed it or began the merge. So wear, or a first batch that failed after it had overwritten some of that image, makes `discard` fail with `wrong_phase`, and the merge has to be finished. The boot after a `discard` doesn't check the old image again.
-- Two `Updater`s can each begin or resume a download. The first to keep, forget or finish one makes the other out of date. If their blocks have overwritten each other, `finish` fails with `wrong_digest`, and `resume` starts afresh.
+- Two `Updater`s can each begin or resume a download. The first to keep, forget or finish one makes the other out of date. If their blocks have overwritten each other, `finish` fails with `wrong_digest`, and `resume` starts afresh. Since `receive` doesn't flush for each piece, a power cut can also bring back the other's failed `finish` with a torn overlay, which the boot drops as `damaged`.
 - A state block that accepts writes but never reads back doesn't stop updates. That disk breaks the promises in device.stet, so rule 8 doesn't cover it, and a torn save can lose its one real copy.
 - A boot that can't write both state blocks leaves a staged update staged, even if the fault would have passed at once. A block that dies later in that boot, once the first copy says that the update is on trial, stops boots as it does in any trial.
 - A dead state block that comes back before the next boot may have a later state, from a save that was cut short. `open` goes by that state, so it can show an update as on trial though the boot left it staged. The boot's `Updater` is then out of date.

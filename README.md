@@ -121,18 +121,18 @@ bench/main.stet takes an image's size in MiB. These are its results for 4096, on
 
 A trial boot reads the whole new image to check its digest, since most of it comes from the base. So do `confirm`, and `open` until the update is confirmed or gone. Other boots read only the state and, during a merge, the index, unless that's damaged. The last batch of a merge reads the whole base, which takes about as long as `finish`.
 
-A read in a trial or a merge also reads one block of the state, to see whether it's out of date. So does any read once a save or a mend has failed. A call that writes first reads both copies.
+A read in a trial or a merge also reads one block of the state, to see whether it's out of date. So does any read once a save or a mend has failed. A call that writes first reads both copies and flushes, though `receive` only does that flush before a download's first write.
 
 `discard` only reads and saves the state, unless the update is confirmed. It then checks the base, which takes about as long as `finish`.
 
-`receive` hashes what it writes, and flushes and saves the state at most once for each MiB, and once more if there's an earlier download to forget. `resume` reads all the kept bytes, which takes 0.2 s for the first update's 221 MiB.
+`receive` hashes what it writes. After that first flush, it flushes and saves the state at most once for each MiB, and once more if there's an earlier download to forget. `resume` reads all the kept bytes, which takes 0.2 s for the first update's 221 MiB.
 
 ## What's proved
 Each proof is about one call, whether it succeeds or fails. It takes it that the disk keeps the promises in device.stet, and that calls don't overlap in time. The *state* is the disk's record of how far an update has got, and the *index* says where each block of the new image is.
 
 The proofs leave out four things, which are only tested:
 - **That a call succeeds when it should.** Apart from `read`, no call is proved to. So it isn't proved that a laptop boots, that a merge finishes, or that a confirmation can be taken back.
-- **That the state and the index read back as they were saved,** even after a cut or a mend. That's what carries a rule from one call or boot to the next. REVIEWS.md has two cases where several faults together lose the state, or bring back an earlier one.
+- **That the state and the index read back as they were saved,** even after a cut or a mend. That's what carries a rule from one call or boot to the next. NOTES.md has a case where a failed read brings back an earlier state.
 - **That a digest is worked out correctly,** and covers all of its image, download or update.
 - **That `status`, `digest` and `kept` report what the state says.**
 
@@ -158,6 +158,7 @@ The proofs leave out four things, which are only tested:
 
 **The saved state**
 - An open `Updater` only writes once it has found its own state on the disk, in that same call. If one copy was bad, it writes nothing else until it has mended that.
+- It also flushes before it writes, so that a power cut can't bring back another state than the one that it found, or tear the copy that a mend relies on. `receive` is the exception, once its download has written a block since it was begun or resumed.
 - A save only starts once both copies have been found good or mended, and flushed, unless it's `format`'s and no state could be read. The copies are then written and flushed one after the other.
 - Once a save or a mend has failed in one of its calls, an `Updater` writes nothing more.
 
@@ -186,7 +187,8 @@ The proofs leave out four things, which are only tested:
 - That a download, or an earlier version's record that the base is untouched, outlives an older boot loader's mending of the state. The test has a model of that loader.
 - That a confirmation which is taken back boots the whole old image, even after a cut at every write and flush of a first batch or of `discard`.
 - That an `Updater` which is out of date never gives wrong bytes, and is noticed even if the state has come back to what it was. Three take random turns, with boots, faults and wear.
-- That a laptop boots with a dead state block, and is then read-only. Also that a worn copy makes no difference to what boots, after a cut at any point of any call.
+- That a cut after a confirmation boots a whole image, when three `Updater`s' calls and opens have been stopped at random, with failed reads and worn copies of the state.
+- That a laptop boots with a dead state block, whatever its failed writes leave there, and is then read-only. Also that a worn copy makes no difference to what boots, after a cut at any point of any call.
 - That the digest and the checksums cover every block. So a wrong payload, or damage to the overlay or to a base block that the new image reads, is noticed.
 - That `diff` and the planner give the new image, that an update which fits exactly is accepted, and that one which is intact is booted and can be confirmed.
 - The limit on the index's size.

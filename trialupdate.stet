@@ -82,8 +82,8 @@ pub unique type Updater {
       is_current(old @state) and (has_two_copies() or is_mend(first))
     }
   }
-  // What it found may only be in the disk's cache, if another was stopped while it mended a copy. So
-  // it flushes before it writes, except to go on with a download.
+  // What it found may only be in the disk's cache, if another was stopped while it mended a copy.
+  // So it flushes before it writes, except to go on with a download.
   claim every pub method except [receive] {
     before BlockDevice.write(_, _) { BlockDevice.flush returned _ }
   }
@@ -569,6 +569,7 @@ pub fn Updater.begin(edit self, update: Update, tries: Tries = 3) fails Problem 
       and @incoming is some(incoming)
       and incoming.new_digest == update.new_digest
       and incoming.tries == tries
+      and not incoming.has_written
   }
 
   @incoming = @accept(update, tries)
@@ -585,6 +586,7 @@ pub fn Updater.resume(edit self, update: Update, tries: Tries = 3) -> Size fails
       and @incoming is some(incoming)
       and incoming.new_digest == update.new_digest
       and incoming.tries == tries
+      and not incoming.has_written
       and incoming.bytes_received() == result
       and is_current(@state)
   }
@@ -629,6 +631,11 @@ pub fn Updater.receive(edit self, payload: [u8]) fails DiskError | Problem uses 
   // The payload never runs into the state.
   claim never uses BlockDevice.write except [Incoming.receive, mirror.mend, mirror.save]
   claim before Incoming.receive(incoming, _) { incoming.end() <= old @state_at }
+
+  // It flushes before a download's first write, whether that was begun or resumed.
+  claim before BlockDevice.write(_, _) {
+    BlockDevice.flush returned _ or (old @incoming is some(earlier) and earlier.has_written)
+  }
 
   claim before mirror.save(_, saved) { (old self).is_kept_by(saved) }
   claim if succeeds {
@@ -827,6 +834,7 @@ pub fn Updater.merge_batch(edit self, max_blocks: BatchBlocks = 256) fails DiskE
 
   @prepare_to_write()
   :merging(confirmed, progress) = @state.phase else fail Problem.wrong_phase
+  BlockDevice.flush()  // Otherwise a cut could bring back a state that needs the batch's blocks.
   if @move_batch(confirmed, progress, max_blocks) { @end_merge(confirmed.new_digest) }
 }
 
@@ -926,7 +934,6 @@ fn Updater.move_batch(
     @view.advance(journaled, journal_at)
   } else if @state.is_base_untouched {
     // The version that recorded this would believe it, and go back to a half-written image.
-    BlockDevice.flush()
     @enter(@state.phase)
   }
 

@@ -25,7 +25,7 @@ test "one update is refused, one is rolled back, and one is resumed and merged t
       confirmed
       booted the new image: merging(2000)
       the power was cut
-      booted the new image: merging(82)
+      booted the new image: merging(338)
       the base is now the new image: true
 
     """

@@ -5,6 +5,9 @@
 // back an old state, and a merge that went back a batch would read blocks that it has overwritten.
 // Nothing is written on the strength of one copy, so a reader can go by whichever is intact.
 //
+// A copy that reads well may only be in the disk's cache, if a program was stopped while it wrote
+// it. A power cut could then tear it, or bring back another state. So flush before acting on one.
+//
 // A copy has an 8-byte signature, the CRC-32C of the rest of the block, the size of the encoded
 // State, and then that State. The block's second half has the size and the encoding of any kept
 // Download. It ends with a byte that's 1 if the base is untouched, and the state's serial, as a
@@ -78,12 +81,17 @@ pub fn peek(first: Size) -> State? { first_intact(first)?.1.without_extras() }
 
 // Writes the bad copy again, so that both have the state.
 pub fn mend(found: Found) {
-  claim before BlockDevice.write(at, block) { found.bad_copy == at and block.size == block_size }
+  claim before BlockDevice.write(at, block) {
+    found.bad_copy == at and block.size == block_size and device.is_all_flushed()
+  }
+
   claim if succeeds {
     is_flushed() and (found.bad_copy is none or BlockDevice.write called)
   }
 
-  if found.bad_copy is some(at) { write_copy(at, encode(found.state)) }
+  at = found.bad_copy else return
+  BlockDevice.flush()
+  write_copy(at, encode(found.state))
 }
 
 // Finds out whether both blocks can be written, by giving them the state that they already have.

@@ -126,7 +126,7 @@ test "outside a trial, however a block's writes fail and wherever a boot is cut,
   _ = updater_at(reached)
   if each(none, 0, 1) is some(worn) { BlockDevice.damage((state_at + worn) * block_size) }
   unwritable = Unwritable { at: state_at + each(0, 1), remains: each(Remains.all) }
-  BlockDevice.fail_after(each(0..9))
+  BlockDevice.fail_after(each(0..10))
   with BlockDevice = unwritable {
     _ = Updater.boot() catch DiskError(_) {}
   }

@@ -156,7 +156,7 @@ pub fn untouched_disk() -> SimDisk { sample_disk(old_system, "....", untouched_s
 test "its record that the base is untouched is gone before the base is written" {
   with BlockDevice = untouched_disk() {
     var updater = Updater.boot()
-    BlockDevice.fail_after(each(0..16))
+    BlockDevice.fail_after(each(0..17))
     updater.merge_batch(each(1, 4)) catch DiskError(_) {}
     BlockDevice.cut_power(each(:keep_all, :lose_all))
     is_recorded =

@@ -56,7 +56,7 @@ test "so can a trial whose confirmation or discarding failed" {
 test "so can a confirmed update whose discarding failed, even with its first batch in the journal" {
   var updater = confirmed(old_system, new_system)
   if each(false, true) {
-    BlockDevice.fail_after(2 + calls_in_a_save)
+    BlockDevice.fail_after(3 + calls_in_a_save)
     expect updater.merge_batch(3) fails DiskError {}
     BlockDevice.cut_power(:lose_all)
     updater = Updater.boot()
@@ -70,8 +70,8 @@ test "so can a confirmed update whose discarding failed, even with its first bat
 test "so can a merge that failed to record its journal, its batch or its end" {
   var updater = confirmed(old_system, new_system)
 
-  // The journal is written and flushed before the first save, and the base before the second.
-  BlockDevice.fail_after(each(2, 4 + calls_in_a_save) + each(0..calls_in_a_save))
+  // After a flush, the journal is written and flushed before one save, and the base before another.
+  BlockDevice.fail_after(each(3, 5 + calls_in_a_save) + each(0..calls_in_a_save))
   expect updater.merge_batch(each(3, 6)) fails DiskError {}
   expect_only_reads(edit updater, new_system)
 }

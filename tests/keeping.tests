@@ -67,7 +67,7 @@ test "a download isn't forgotten because another was refused, begun or paused wi
 test "it's forgotten before another first writes, wherever the power is cut" {
   other = each("QRSTefgh", ".bcdefgh", "bacdefgh")
   var updater = Updater.open()
-  BlockDevice.fail_after(each(0..11))
+  BlockDevice.fail_after(each(0..if other == "QRSTefgh" { 14 } else { 12 }))
   expect stage(edit updater, old_system, other) fails DiskError {}
   BlockDevice.cut_power(each(:keep_all, :lose_all, :mixed(1), :mixed(2), :mixed(3)))
 

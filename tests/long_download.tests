@@ -97,6 +97,17 @@ test "the state is saved at most once for each MiB, and to finish, whatever the 
   }
 }
 
+test "it's flushed once at the start, and otherwise only to save" {
+  job = Job(600, 600)
+  with BlockDevice = copy job.disk {
+    var updater = Updater.open()
+    flushes = BlockDevice.counts.flushes
+    updater.begin(job.offered)
+    for piece in job.payload.chunks(block_size) { updater.receive(piece) }
+    expect BlockDevice.counts.flushes - flushes == 1 + 2 * (1 + state_blocks)
+  }
+}
+
 test "a byte more than 1 MiB is never left unkept" {
   job = Job(600, 600)
   with BlockDevice = copy job.disk {

@@ -111,8 +111,8 @@ test "a small journal stays clear of the state after a larger batch that didn't 
 test "a batch in the journal is finished whole, even if the next call asks for less" {
   var updater = confirmed(old_system, "Xabcdefg")
 
-  // The journal and the two copies of the state are each written and flushed.
-  BlockDevice.fail_after(6)
+  // After a flush, the journal and the two copies of the state are each written and flushed.
+  BlockDevice.fail_after(7)
   expect updater.merge_batch(5) fails device.DiskError {}
   BlockDevice.cut_power(:mixed(each(u32(0), 1, 2)))
 

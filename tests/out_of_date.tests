@@ -68,7 +68,7 @@ test "one is still out of date once the state has come back to what it was" {
 test "one whose save failed reads the right bytes, however far another then gets" {
   var older = updater_at(:confirmed)
   max_blocks = each(1, 3, 8)
-  BlockDevice.fail_after(each(0..29))
+  BlockDevice.fail_after(each(0..34))
   {
     while older.status() is :merging(_) { older.merge_batch(max_blocks) }
   } catch DiskError(_) {}
@@ -77,7 +77,7 @@ test "one whose save failed reads the right bytes, however far another then gets
 
   var newer = Updater.open()
   expect shows(older, new_system)
-  BlockDevice.fail_after(each(0..13))
+  BlockDevice.fail_after(each(0..15))
   merge_all(edit newer) catch DiskError(_) {}
   BlockDevice.recover()
   expect shows_or_refuses(older, new_system)

@@ -187,7 +187,7 @@ test "a cut anywhere in a later call loses nothing that was kept" {
   var updater = Updater.boot()
   _ = updater.resume(offered)
   if each(true, false) { BlockDevice.damage((state_at + each(0, 1)) * block_size) }
-  BlockDevice.fail_after(each(0..10))
+  BlockDevice.fail_after(each(0..13))
   {
     updater.receive(payload[8192..])
     if each(true, false) { updater.pause() } else { updater.finish() }

@@ -93,7 +93,7 @@ test "there's one update at a time" {
 
 test "a disk error in the payload drops the update, and it can be begun again" {
   var updater = Updater.open()
-  BlockDevice.fail_after(each(0..3))
+  BlockDevice.fail_after(each(0..5))
   expect stage(edit updater, "abcdef", "Xbcdef") fails DiskError {}
   BlockDevice.recover()
   stage(edit updater, "abcdef", "Xbcdef")
@@ -102,7 +102,7 @@ test "a disk error in the payload drops the update, and it can be begun again" {
 
 test "after a disk error in the state, reads go on, but nothing more is written" {
   var updater = Updater.open()
-  BlockDevice.fail_after(each(3..7))
+  BlockDevice.fail_after(each(5..9))
   expect stage(edit updater, "abcdef", "Xbcdef") fails DiskError {}
   BlockDevice.recover()
   expect shows(updater, "abcdef")

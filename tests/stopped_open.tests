@@ -49,7 +49,7 @@ const cuts = List.filled_by(12, seed => Cut.mixed(u32(seed)))
 test "a later state that the cut brings back doesn't count a torn block as merged" {
   set_time_limit(120s)
   var a = updater_at(:half_merged), b = Updater.open()
-  stop_after(each(2..6), () => b.merge_batch(1))
+  stop_after(each(2..7), () => b.merge_batch(1))
   stop_open(each(1..4), failed_read: state_at)
   stop_after(each(0..3), () => a.merge_batch(1))
   BlockDevice.cut_power(each(cuts))
@@ -73,7 +73,7 @@ test "the cut doesn't tear both copies" {
 test "nor does it bring back a staged update whose overlay a download has torn" {
   set_time_limit(120s)
   var a = Updater.open(), b = Updater.open()
-  stop_after(each(3..8), () => stage(edit b, old_system, new_system))
+  stop_after(each(3..10), () => stage(edit b, old_system, new_system))
   stop_open(each(1..4), failed_read: state_at)
 
   (update, payload) = diff(image_of(old_system), image_of(new_system))

@@ -14,7 +14,7 @@ const cuts = List.filled_by(20, seed => Cut.mixed(u32(seed)))
 test "a cut anywhere in a confirmation boots the new image" {
   var updater = updater_at(:on_trial)
   BlockDevice.damage((state_at + each(0, 1)) * block_size)
-  BlockDevice.fail_after(each(0..10))
+  BlockDevice.fail_after(each(0..11))
   updater.confirm() catch DiskError(_) {}
   BlockDevice.cut_power(each(cuts))
 
@@ -108,7 +108,7 @@ test "a worn copy makes no difference to what boots, after a cut anywhere in any
 test "nor does one that another Updater began to mend, and left in the disk's cache" {
   var updater = updater_at(:on_trial)
   BlockDevice.damage((state_at + each(0, 1)) * block_size)
-  BlockDevice.fail_after(each(1, 2))  // The first flush succeeds.
+  BlockDevice.fail_after(each(2, 3))  // The flushes before the mend succeed.
   expect Updater.open() fails DiskError {}
   BlockDevice.recover()
 

@@ -72,7 +72,7 @@ test "an index that only can't be read is a disk error, and the update is kept" 
 test "whichever block wears, and wherever a first batch was cut, a whole old system means a boot" {
   set_time_limit(120s)
   var updater = updater_at(:confirmed)
-  BlockDevice.fail_after(each(0..10))
+  BlockDevice.fail_after(each(0..11))
   updater.merge_batch(each(1, 3)) catch DiskError(_) {}
   BlockDevice.cut_power(each(:keep_all, :lose_all))
   _ = Updater.open()  // This mends the state, so that one copy can wear.
