@@ -1,6 +1,7 @@
 // Two Updaters are open on one disk, and the newer changes the saved state.
 import ../device { BlockDevice, DiskError, block_size }
 import ../helpers { image_of, shows, stage }
+import ../simdisk { Counts }
 import ../trialupdate { Problem, Updater }
 import ../update { diff }
 import ./laptop { Stage, fresh_disk, merge_all, new_system, old_system, state_at, updater_at }
@@ -35,6 +36,20 @@ test "one can't merge again what another has merged" {
 
   booted = Updater.boot()
   expect booted.status() == :idle(:installed) and shows(booted, new_system)
+}
+
+test "one that's merging reads on after each of another's batches, and can't write" {
+  var a = updater_at(:confirmed), b = Updater.open()
+  while a.status() is :merging(_) {
+    a.merge_batch(3)
+    counts = BlockDevice.counts
+    expect shows(b, new_system)
+    expect b.merge_batch() fails Problem.must_reopen
+    expect b.discard() fails Problem.must_reopen
+    expect BlockDevice.counts == Counts { ..counts, reads: BlockDevice.counts.reads }
+  }
+
+  expect a.status() == :idle(:installed)
 }
 
 test "a download can't overwrite an update that another has staged" {
