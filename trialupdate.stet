@@ -505,6 +505,19 @@ pub fn Updater.read(self, offset: Int, edit out: [u8]) fails DiskError | Problem
       and saved != @state.without_extras()
   }
 
+  // No batch of its own update makes it refuse, whoever merges that, and not even the last.
+  claim if fails Problem(:must_reopen) and @state.phase is :merging(confirmed, _) {
+    last mirror.peek returned found
+      and if found is some(saved) {
+        saved.image_blocks != @state.image_blocks or match saved.phase {
+          :merging(other, progress) =>
+            other != confirmed or progress.merged + progress.journaled > @view.index.order.size
+          :idle(_) => saved.base_digest != confirmed.new_digest
+          else => true
+        }
+      }
+  }
+
   // It checks the state whenever another Updater could have started or advanced a merge, and then
   // reads by the state that it found.
   claim if succeeds {

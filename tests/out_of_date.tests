@@ -80,7 +80,7 @@ test "one is still out of date once the state has come back to what it was" {
 }
 
 // The newer one writes to the base before it saves, so the state alone doesn't show that it has.
-test "one whose save failed reads the right bytes, however far another then gets" {
+test "one whose save failed reads on, however far another then gets" {
   var older = updater_at(:confirmed)
   max_blocks = each(1, 3, 8)
   BlockDevice.fail_after(each(0..34))
@@ -95,7 +95,7 @@ test "one whose save failed reads the right bytes, however far another then gets
   BlockDevice.fail_after(each(0..15))
   merge_all(edit newer) catch DiskError(_) {}
   BlockDevice.recover()
-  expect shows_or_refuses(older, new_system)
+  expect shows(older, new_system)
 }
 
 test "with both copies worn, one can't tell whether it's out of date, so it refuses" {

@@ -117,7 +117,9 @@ fn expect_whole_after_cut(take disk: SimDisk, cut: Cut) {
   }
 }
 
-test "whichever programs are stopped after a confirmation, a cut boots a whole image" (seed: Int) {
+test "whichever programs are stopped in a merge, reads go on and a cut boots a whole image" (
+  seed: Int,
+) {
   set_time_limit(120s)
   var rng = random.new(seed), disk = fresh_disk()
   var updaters = with BlockDevice = edit disk {
@@ -130,9 +132,16 @@ test "whichever programs are stopped after a confirmation, a cut boots a whole i
       take_turn(edit updaters[rng.below(3)], edit rng) catch problem {
         expect problem is DiskError(_) | Problem(:must_reopen | :wrong_phase)
       }
+
+      // Only a `discard` may stop reads, even if the state that they find has gone back a batch.
+      BlockDevice.recover()
+      for updater in updaters {
+        expect shows(updater, new_system) catch Problem(:must_reopen) {
+          updater.status() is not :merging(_) or mirror.peek(state_at)?.phase is some(:rejected(_))
+        }
+      }
     }
 
-    disk.recover()
     for _ in 0..4 {
       expect_whole_after_cut(copy disk, :mixed(u32.wrap(rng.next())))
     }
