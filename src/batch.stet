@@ -14,7 +14,7 @@ import ../device { BlockDevice, block_size, is_flushed }
 import ./index { Index, reads }
 import ./lookup { Block, Lookup }
 import ./state { Progress, State }
-import ./view { View, byte_at, is_merged, journal_of, place_at }
+import ./view { View, byte_at, journal_of, place_at }
 
 pub data Batch { count: Size, needs_journal: Bool }
 

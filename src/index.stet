@@ -9,14 +9,32 @@
 // The order is stored, and not worked out again, because the updater that finishes a merge may be
 // a newer version than the one that planned it.
 
-import bitset { BitSet }
 import ./lookup { Block, Lookup, Run, Source, blocks_in, ends_by, max_disk_blocks }
+import ./positions { Positions }
 
 pub const zeros_mark = u32.max_value()
 
-pub type Index { pub readonly lookup: Lookup, pub readonly order: List<u32> }
-  claim is_safe(@lookup, @order)
+pub type Index { pub readonly lookup: Lookup, pub readonly order: List<u32>, positions: Positions }
+  claim is_safe(@lookup, @order) and is_inverse(@positions, @order)
   claim @order.size <= @lookup.block_count < max_disk_blocks
+
+spec fn is_inverse(positions: Positions, order: [u32]) -> Bool {
+  (every at, block in order { positions.of(block) is some(position) and position == at })
+    and every block: Size {
+      if positions.of(block) is some(at) { at < order.size and order[at] == block }
+    }
+}
+
+pub spec fn is_merged(index: Index, merged: Int, block: Int) -> Bool {
+  any at, other in index.order { at < merged and other == block }
+}
+
+// Whether a block is among the first `count` of the order.
+pub inline fn Index.is_among_first(self, count: Size, block: Size) -> Bool {
+  claim result == is_merged(self, count, block)
+
+  count > 0 and @positions.of(block) is some(at) and at < count
+}
 
 // Whether writing the blocks in this order turns the base into the new image.
 pub spec fn is_safe(lookup: Lookup, order: [u32]) -> Bool {
@@ -51,22 +69,20 @@ fn Index.checked(take lookup: Lookup, take order: List<u32>) -> Index? {
   proved require order.size <= lookup.block_count < max_disk_blocks
   claim if result is some(index) { index.lookup == lookup and index.order == order }
 
-  var written = BitSet.new()
+  var written = Positions.new()
   for at, block in order {
-    invariant every other: Int {
-      written.has(other) == any i in 0..at { order[i] == other }
-    }
+    invariant is_inverse(written, order[..at])
 
-    if block >= lookup.block_count or written.has(block) { return none }
-    written.add(block)
-    if lookup.source_of(block) is :disk(source) and written.has(source) { return none }
+    if block >= lookup.block_count or written.of(block) is not none { return none }
+    written.put(block, at)
+    if lookup.source_of(block) is :disk(source) and written.of(source) is not none { return none }
   }
 
   for block in 0..lookup.block_count {
-    if not written.has(block) and lookup.source_of(block) != :disk(block) { return none }
+    if written.of(block) is none and lookup.source_of(block) != :disk(block) { return none }
   }
 
-  Index { lookup, order }
+  Index { lookup, order, positions: written }
 }
 
 // The index of an image that has no overlay.
@@ -75,7 +91,11 @@ pub fn Index.unchanged(image_blocks: Block) -> Index {
   claim result.lookup.block_count == image_blocks and result.order.is_empty()
   claim every block in 0..image_blocks { result.lookup.place(block) == block }
 
-  Index { lookup: Lookup.new([Run { count: image_blocks, source: :disk(0) }]), order: [] }
+  Index {
+    lookup: Lookup.new([Run { count: image_blocks, source: :disk(0) }]),
+    order: [],
+    positions: Positions.new(),
+  }
 }
 
 pub fn encode(runs: [Run], order: [u32]) -> List<u8> {

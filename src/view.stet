@@ -1,10 +1,9 @@
 // Reads an image from wherever its blocks are now.
 
-import bitset { BitSet }
 import sha256
 import ../device { BlockDevice, block_size }
 import ../update { Digest }
-import ./index { Index }
+import ./index { Index, is_merged }
 import ./lookup { Block, Source, nowhere }
 import ./state { Progress, State }
 
@@ -15,20 +14,11 @@ pub type View {
   pub readonly index: Index,
   pub readonly progress: Progress = Progress {},
   pub readonly journal_at: Size = 0,
-  // These are read from the base, since a later batch may have overwritten their sources.
-  merged: BitSet = BitSet.new(),
   // The blocks that are in the journal, in ascending order.
   journaled: List<u32> = [],
 }
   claim @progress.merged + @progress.journaled <= @index.order.size
-  claim every block: Int {
-    @merged.has(block) == is_merged(@index, @progress.merged, block)
-  }
   claim @journaled == journal_of(@index, @progress)
-
-pub spec fn is_merged(index: Index, merged: Int, block: Int) -> Bool {
-  any at, other in index.order { at < merged and other == block }
-}
 
 pub spec fn journal_of(index: Index, progress: Progress) -> [u32] {
   end = progress.merged + progress.journaled
@@ -108,7 +98,8 @@ pub inline fn View.source_of(self, block: Size) -> Source {
   require block < @block_count()
   claim result.place() == @place(block)
 
-  if @merged.has(block) { return :disk(block) }
+  // A later batch may have overwritten a merged block's source.
+  if @index.is_among_first(@progress.merged, block) { return :disk(block) }
   if not @journaled.is_empty() {
     slot = @journaled.partition_point(other => other < block)
     if slot < @journaled.size and @journaled[slot] == block { return :disk(@journal_at + slot) }
@@ -119,10 +110,9 @@ pub inline fn View.source_of(self, block: Size) -> Source {
 
 // Notes that the merge has got this far.
 pub fn View.advance(edit self, progress: Progress, journal_at: Size) {
-  require @progress.merged <= progress.merged <= @index.order.size - progress.journaled
+  require progress.merged + progress.journaled <= @index.order.size
   claim @index == old @index and @progress == progress and @journal_at == journal_at
 
-  for block in @index.order[@progress.merged..progress.merged] { @merged.add(block) }
   @journaled = @index.order[progress.merged..progress.merged + progress.journaled].sorted()
   @progress = progress
   @journal_at = journal_at
