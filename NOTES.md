@@ -42,6 +42,7 @@ Each has the answer that the package uses today.
 - A state block that accepts writes but never reads back doesn't stop updates. That disk breaks the promises in device.stet, so rule 8 doesn't cover it, and a torn save can lose its one real copy.
 - A boot that can't write both state blocks leaves a staged update staged, even if the fault would have passed at once. A block that dies later in that boot, once the first copy says that the update is on trial, stops boots as it does in any trial.
 - A dead state block that comes back before the next boot may have a later state, from a save that was cut short. `open` goes by that state, so it can show an update as on trial though the boot left it staged. The boot's `Updater` is then out of date.
+- An `Updater` whose status is `merging` reads on until the next update is booted, unless its own is discarded. One that's still on trial has to be reopened once another has confirmed the update.
 - If both copies of the state wear out, an `Updater` can't tell whether it's out of date, so it acts as if it were.
 - A copy always gets the old image's bytes, even if the update changes its source too.
 - `open` fails with `damaged` if an unconfirmed update that the last boot chose has been damaged. The next boot discards it.

@@ -56,7 +56,7 @@ This prints `idle(installed), and the first byte is 2`. demo/main.stet goes on t
 
 A refusal is a `Problem`, and a fault in the disk is a `DiskError`. If the disk fails while the state is being saved or mended, reads go on working, but nothing can be changed until you open it again.
 
-Several `Updater`s can be open on one disk, as when one program serves reads and another merges. Once one has changed the saved state, which keeping or forgetting a download does too, the others are out of date. Their calls that would write then fail with `must_reopen` and write nothing, as does `resume`, and their reads either give the right bytes or fail that way too. Call `open` and try again. `begin`, `status`, `kept` and `digest` don't use the disk, so they go by what the `Updater` last knew. You still have to avoid two things:
+Several `Updater`s can be open on one disk, as when one program serves reads and another merges. Once one has changed the saved state, which keeping or forgetting a download does too, the others are out of date. Their calls that would write then fail with `must_reopen` and write nothing, as does `resume`, and their reads either give the right bytes or fail that way too. Call `open` and try again. But **an `Updater` whose status is `merging` reads on** through every batch of that update, even the last, with no reopening. Its status stays as it was, since `begin`, `status`, `kept` and `digest` don't use the disk, and go by what the `Updater` last knew. You still have to avoid two things:
 - **Calls that overlap in time,** even reads, and even through different `Updater`s. Between programs, hold a lock for each call. tests/tasks.tests shows how tasks can take turns.
 - **Reading through an `Updater` that was kept from before a boot,** or from before a `format`.
 
@@ -108,7 +108,7 @@ The index takes up to 24 bytes for each changed block, and far less for long run
 
 The journal is whatever is left, and an update fits without it. But data that has shifted by one block then merges one block at a time, so allow an extra MiB.
 
-In memory, the lookup table takes two bits for each block and four bytes for each run of blocks, and a lookup takes constant time. The merge order takes four bytes more for each changed block. `begin` needs more while it plans: about 20 bytes for each block of the image, for the move above.
+In memory, the lookup table takes two bits for each block and four bytes for each run of blocks, and a lookup takes constant time. The merge order takes four bytes more for each changed block, and about 1 KiB for each MiB of the image that has one. `begin` needs more while it plans: about 20 bytes for each block of the image, for the move above.
 
 ## Speed
 bench/main.stet takes an image's size in MiB. These are its results for 4096, on one core. The disk is in memory, so a real one would add its own time.
@@ -121,7 +121,9 @@ bench/main.stet takes an image's size in MiB. These are its results for 4096, on
 
 A trial boot reads the whole new image to check its digest, since most of it comes from the base. So do `confirm`, and `open` until the update is confirmed or gone. Other boots read only the state and, during a merge, the index, unless that's damaged. The last batch of a merge reads the whole base, which takes about as long as `finish`.
 
-A read in a trial or a merge also reads one block of the state, to see whether it's out of date. So does any read once a save or a mend has failed. A call that writes first reads both copies and flushes, though `receive` only does that flush before a download's first write.
+A read in a trial or a merge also reads one block of the state, to see whether it's out of date. So does any read through a read-only `Updater`. Following another's merge costs no more, except to sort a batch that was left in the journal. With 256 MiB, no journal and a read after each batch, a merge takes 0.35 s through one `Updater` or two.
+
+A staged boot writes both copies of the state once more, to try them. A call that writes first reads both copies and flushes, though `receive` only does that flush before a download's first write.
 
 `discard` only reads and saves the state, unless the update is confirmed. It then checks the base, which takes about as long as `finish`.
 
@@ -138,7 +140,8 @@ The proofs leave out four things, which are only tested:
 
 **Reads**
 - A read is refused only if it's outside the image, or if it doesn't find its `Updater`'s state on the disk. Unless the disk fails, it gives each byte from the place that the index and the saved state call for: the base, the overlay, the journal, or zeros. That's just the base unless an update is running or merging.
-- In a trial or a merge, a read only succeeds once it has found that state, or the one that its `Updater` failed to save, and it goes by the one that it found.
+- In a trial or a merge, a read only succeeds once it has found that state, the one that its `Updater` failed to save, another point in the same merge, or one whose base has the digest that the merge promised. It goes by the one that it found.
+- During a merge, a read isn't refused for finding the same merge at another point, or ended.
 - The lookup table gives each block the place that a plain search of the runs that it was built from would.
 - Between boots, only a merge changes where reads go, apart from `discard` giving up a first batch that's in the journal.
 
@@ -160,6 +163,7 @@ The proofs leave out four things, which are only tested:
 - An open `Updater` only writes once it has found its own state on the disk, in that same call. If one copy was bad, it writes nothing else until it has mended that.
 - It also flushes before it writes, so that a power cut can't bring back another state than the one that it found, or tear the copy that a mend relies on. `receive` is the exception, once its download has written a block since it was begun or resumed.
 - A save only starts once both copies have been found good or mended, and flushed, unless it's `format`'s and no state could be read. The copies are then written and flushed one after the other.
+- A boot only tries the two blocks with the state that it has just found, once both are good and flushed, and saves nothing if that fails.
 - Once a save or a mend has failed in one of its calls, an `Updater` writes nothing more.
 
 **Downloads**
@@ -176,7 +180,7 @@ The proofs leave out four things, which are only tested:
 - An update is staged with the digest and the tries that `begin` or `resume` was given, and keeps that digest. They only accept an update that names the base's recorded digest.
 - `format` and `finish` flush the image and the overlay before they save a state that describes them.
 - `begin` never uses the disk, and changes nothing when it refuses. An update that it or `resume` accepts fits, so writing its overlay never reaches the state or runs off the disk.
-- A boot only enters a trial after it has saved that there's one try fewer, and never once there are none. Any other boot that succeeds resumes a merge or reads the base, and only leaves an update staged if a mend failed. Each goes by the state that it last loaded or saved.
+- A boot only enters a trial after it has saved that there's one try fewer, and never once there are none. Any other boot that succeeds resumes a merge or reads the base, and only leaves an update staged if it failed to mend or try a state block. Each goes by the state that it last loaded or saved.
 - Once an update is staged, nothing gives it a try back, and one that's been rejected stays so until the next boot.
 - An index is only accepted if its order covers every changed block once and no other, and never overwrites a block that a later copy needs. So the planner's order is checked on every call, and the planner itself is only tested.
 
@@ -185,7 +189,8 @@ The proofs leave out four things, which are only tested:
 - Whole updates from end to end. Tests cut the power at every write and flush, with lost, torn and scrambled blocks. Others fail each read, write and flush once, run random updates and repeated faults beside a model that keeps two whole images, or read from several tasks during a merge.
 - That a download is resumed with the bytes that were sent, at most 1 MiB back, after a cut at every write and flush, and after many cuts and disk errors in a row. Also that worn or overwritten blocks aren't skipped, and how often the state is saved.
 - That a download, or an earlier version's record that the base is untouched, outlives an older boot loader's mending of the state. The test has a model of that loader.
-- That a confirmation which is taken back boots the whole old image, even after a cut at every write and flush of a first batch or of `discard`.
+- That a confirmation which is taken back boots the whole old image, even after a cut at every write and flush of a first batch, of `discard`, or of a boot that drops the update.
+- That reads through a second `Updater` give the new image, wherever the merge is stopped.
 - That an `Updater` which is out of date never gives wrong bytes, and is noticed even if the state has come back to what it was. Three take random turns, with boots, faults and wear.
 - That a cut after a confirmation boots a whole image, when three `Updater`s' calls and opens have been stopped at random, with failed reads and worn copies of the state.
 - That a laptop boots with a dead state block, whatever its failed writes leave there, and is then read-only. Also that a worn copy makes no difference to what boots, after a cut at any point of any call.

@@ -45,11 +45,8 @@ pub type Status =
 // A download that has been kept, and how many bytes it has from the start of its payload.
 pub data Kept { new_digest: Digest, size: Size }
 
-// A state that a failed save may have left on the disk, and where it has the image's blocks.
-data Attempt { state: State, view: View }
-
 // Several can be open on one disk, if their calls don't overlap. Once one has changed the saved
-// state, the others are out of date, and have to be opened again.
+// state, the others are out of date, and have to be opened again, except to read during a merge.
 pub unique type Updater {
   state: State,
   state_at: Size,
@@ -60,7 +57,8 @@ pub unique type Updater {
   // A save or a mend failed, so the two copies of the state may differ, and another save could tear
   // the only good one.
   is_read_only: Bool = false,
-  attempt: Attempt? = none,
+  // A state that a failed save may have left on the disk.
+  attempt: State? = none,
 }
   claim @state.image_blocks <= @state_at
   // An update that has been accepted fits in the spare blocks.
@@ -530,29 +528,52 @@ pub fn Updater.read(self, offset: Int, edit out: [u8]) fails DiskError | Problem
           or (last mirror.peek returned saved and saved == @state.without_extras()) {
         every at, byte in out { byte == @view.byte(disk, offset + at) }
       } else {
-        @attempt is some(attempt)
-          and last mirror.peek returned saved
-          and saved == attempt.state.without_extras()
-          and every at, byte in out { byte == attempt.view.byte(disk, offset + at) }
+        last mirror.peek returned some(saved) and every at, byte in out {
+          place = view.place_in_state(@view.index, saved, (offset + at) / block_size)
+          byte == view.byte_at(disk, place, (offset + at) % block_size)
+        }
       }
     }
   }
 
+  // It only goes by another's state if that has the image that this Updater is merging.
+  claim if succeeds and last mirror.peek returned some(saved) {
+    saved == @state.without_extras()
+      or saved == @attempt?.without_extras()
+      or (@state.phase is :merging(confirmed, _) and match saved.phase {
+        :merging(same, _) => same == confirmed
+        else => saved.phase.live_overlay() is none and saved.base_digest == confirmed.new_digest
+      })
+  }
+
   if not 0 <= offset <= @image_size() - out.size { fail Problem.out_of_range }
-  @current_view().read(offset, edit out)
+  saved = @changed_state() else return @view.read(offset, edit out)
+  @view.for_state(saved).read(offset, edit out)
 }
 
-// Returns the view for the state that's on the disk. Another Updater may have gone on from that
-// state, and overwritten any block that it doesn't need.
-fn Updater.current_view(self) -> read View {
+// Returns the state that's on the disk, unless reads can go by this Updater's own. Another may have
+// gone on from that state, and overwritten any block that it doesn't need.
+fn Updater.changed_state(self) -> State? {
   // From any other phase, it takes a boot before a block that reads use can change. But a copy that
   // couldn't be mended may come back, with another phase.
-  if @state.phase is not :trial(_, _) | :merging(_, _) and not @is_read_only { return @view }
+  if @state.phase is not :trial(_, _) | :merging(_, _) and not @is_read_only { return none }
 
-  saved = mirror.peek(@state_at)
-  if saved == @state.without_extras() { return @view }
-  if @attempt is some(attempt) and saved == attempt.state.without_extras() { return attempt.view }
+  saved = mirror.peek(@state_at) else fail Problem.must_reopen
+  if saved == @state.without_extras() { return none }
+  if saved == @attempt?.without_extras() or @is_same_merge(saved) { return saved }
   fail Problem.must_reopen
+}
+
+// Whether a state has this Updater's merge at any point, or the image that it leaves. The point can
+// be an earlier one than the last read found, if a save was stopped between its copies.
+fn Updater.is_same_merge(self, saved: State) -> Bool {
+  :merging(confirmed, _) = @state.phase else return false
+  saved.image_blocks == @state.image_blocks and match saved.phase {
+    :merging(other, progress) =>
+      other == confirmed and progress.merged + progress.journaled <= @view.index.order.size
+    :idle(_) | :staged(_, _) => saved.base_digest == confirmed.new_digest
+    :trial(_, _) | :rejected(_) => false
+  }
 }
 
 pub fn Updater.status(self) -> Status {
@@ -1067,16 +1088,12 @@ fn Updater.save(edit self, base_digest: Digest, phase: Phase, kept: Download? = 
   }
 
   // If it fails, reads can go by the state that it was saving.
-  claim if fails {
-    @attempt is some(attempt)
-      and attempt.state == @state.followed_by(base_digest, phase, kept)
-      and attempt.view.follows(@view, attempt.state)
-  }
+  claim if fails { @attempt == @state.followed_by(base_digest, phase, kept) }
 
   next = @state.followed_by(base_digest, phase, kept)
   @is_read_only = true
   mirror.save(@state_at, next) catch error {
-    @attempt = Attempt { state: next, view: @view.following(next) }
+    @attempt = next
     fail error
   }
 

@@ -3,7 +3,7 @@
 import random { Rng }
 import ../device { BlockDevice, block_size }
 import ../simdisk { SimDisk }
-import ../trialupdate { Updater }
+import ../trialupdate { Updater, state_blocks }
 import ../update { diff }
 
 const mebibyte = 1 << 20
@@ -116,6 +116,28 @@ fn run(old_image: [u8], new_image: [u8], edit rng: Rng) {
   check_image(updater, new_image)
 }
 
+// Merges with a read after each batch, through the same Updater or one that's never reopened.
+fn merge_while_reading(old_image: [u8], new_image: [u8], has_second: Bool, edit rng: Rng) {
+  (update, payload) = diff(old_image, new_image)
+  block_count = old_image.size / block_size
+  var merger = Updater.format(block_count), block = [u8(0); block_size]
+  merger.begin(update)
+  merger.receive(payload)
+  merger.finish()
+  merger = Updater.boot()
+  merger.confirm()
+
+  second = Updater.open()
+  timed(if has_second { "two Updaters" } else { "one Updater" }, () => {
+    while merger.status() is :merging(_) {
+      merger.merge_batch()
+      at = rng.below(block_count) * block_size
+      if has_second { second.read(at, edit block) } else { merger.read(at, edit block) }
+      if not new_image[at..].starts_with(block) { panic("a read gave the wrong bytes") }
+    }
+  })
+}
+
 fn main() -> u8 {
   mebibytes = Env.args().first()?.to_int() else 0
   if not 1 <= mebibytes <= mebibyte {
@@ -131,6 +153,14 @@ fn main() -> u8 {
     new_image = next_version(kind, old_image, edit rng)
     with BlockDevice = SimDisk.new(image_blocks + image_blocks / 10 + 512, old_image) {
       run(old_image, new_image, edit rng)
+    }
+  }
+
+  Console.print("shifted, with no journal and a read after each batch")
+  shifted = next_version(:shifted, old_image, edit rng)
+  for has_second in [false, true] {
+    with BlockDevice = SimDisk.new(image_blocks + 2 + state_blocks, old_image) {
+      merge_while_reading(old_image, shifted, has_second, edit rng)
     }
   }
 

@@ -11,7 +11,8 @@ import ./state { Progress, State }
 pub const scan_blocks = 64
 
 pub type View {
-  pub readonly index: Index,
+  // It's shared, so that a view of another state costs no copy.
+  pub readonly index: Frozen<Index>,
   pub readonly progress: Progress = Progress {},
   pub readonly journal_at: Size = 0,
   // The blocks that are in the journal, in ascending order.
@@ -53,16 +54,12 @@ pub spec fn View.suits(self, saved: State) -> Bool {
   }
 }
 
-// Whether this is the view that `next` calls for, if it has the same update as `earlier`, or none.
-pub spec fn View.follows(self, earlier: View, next: State) -> Bool {
-  opaque
-
-  match next.phase {
-    :idle(_) | :staged(_, _) => @suits(next)
-    :trial(_, _) => identical(self, earlier)
-    :rejected(_) => @index == earlier.index and @progress == Progress {}
-    :merging(overlay, progress) =>
-      @index == earlier.index and @progress == progress and @journal_at == next.journal_at(overlay)
+// Where a saved state calls for a block to be read, if it has this index's update, or none.
+pub spec fn place_in_state(index: Index, saved: State, block: Int) -> Int {
+  match saved.phase {
+    :idle(_) | :staged(_, _) => block
+    :trial(_, _) | :rejected(_) => index.lookup.place(block)
+    :merging(overlay, progress) => place_at(index, progress, saved.journal_at(overlay), block)
   }
 }
 
@@ -82,7 +79,7 @@ pub spec fn View.byte(self, disk: [u8], position: Int) -> u8 {
   byte_at(disk, @place(position / block_size), position % block_size)
 }
 
-pub fn View.new(take index: Index) -> View { View { index } }
+pub fn View.new(take index: Index) -> View { View { index: Frozen.of(index) } }
 
 // The view of an image that has no overlay.
 pub fn View.of_base(image_blocks: Block) -> View {
@@ -121,14 +118,21 @@ pub fn View.advance(edit self, progress: Progress, journal_at: Size) {
 // Reads a first batch from its sources again, once its update has been rejected.
 pub fn View.drop_journal(edit self) { @advance(Progress {}, @journal_at) }
 
-// Returns the view for a state that follows this view's own, with no boot between them.
-pub fn View.following(self, next: State) -> View {
-  claim result.follows(self, next)
+// Returns the view for another state that has this one's update, or none once that's been merged.
+// It takes no longer for a large image.
+pub fn View.for_state(self, saved: State) -> View {
+  claim result.block_count() == @block_count()
+  claim every block in 0..@block_count() {
+    result.place(block) == place_in_state(@index, saved, block)
+  }
 
-  if next.phase.live_overlay() is none { return View.of_base(next.image_blocks) }
-  var moved = self
-  if next.phase is :merging(overlay, progress) { moved.advance(progress, next.journal_at(overlay)) }
-  if next.phase is :rejected(_) { moved.drop_journal() }
+  var moved = View { index: @index }
+  match saved.phase {
+    :idle(_) | :staged(_, _) => moved.advance(Progress { merged: @index.order.size }, 0)
+    :trial(_, _) | :rejected(_) => {}
+    :merging(overlay, progress) => moved.advance(progress, saved.journal_at(overlay))
+  }
+
   moved
 }
 

@@ -1,8 +1,8 @@
 // One Updater reads, and is never reopened, while another merges.
 import ../device { BlockDevice, DiskError, block_size }
-import ../helpers { confirmed, disk_with, shows }
-import ../trialupdate { Updater }
-import ./laptop { fresh_disk, new_system, old_system, updater_at }
+import ../helpers { confirmed, disk_with, image_of, shows, stage }
+import ../trialupdate { Problem, Updater }
+import ./laptop { fresh_disk, merge_all, new_system, old_system, overlay_at, updater_at }
 import ./out_of_date { Meter }
 
 with BlockDevice = fresh_disk()
@@ -52,4 +52,37 @@ test "such a read takes only its own blocks and one of the state" {
     with BlockDevice = edit meter { reader.read(0, edit two_blocks) }
     expect meter.blocks_read == 3
   }
+}
+
+test "they go on through the next download, but not once the base is another image" {
+  var merger = updater_at(:confirmed)
+  reader = Updater.open()
+  merge_all(edit merger)
+  stage(edit merger, new_system, "YZbcd.hg")
+  expect reader.status() == :merging(8) and shows(reader, new_system)
+
+  merger = Updater.boot()
+  merger.confirm()
+  while merger.status() is :merging(_) {
+    merger.merge_batch(1)
+    expect shows(reader, new_system) fails Problem.must_reopen
+  }
+}
+
+test "nor once the update has been dropped" {
+  var other = updater_at(:confirmed)
+  reader = Updater.open()
+  other.discard()
+  expect shows(reader, new_system) fails Problem.must_reopen
+  _ = Updater.boot()
+  expect shows(reader, new_system) fails Problem.must_reopen
+}
+
+test "a last batch that finds the image corrupt doesn't stop them" {
+  var merger = updater_at(:confirmed), last_block = [u8(0); block_size]
+  reader = Updater.open()
+  BlockDevice.damage(overlay_at * block_size)
+  merge_all(edit merger)
+  reader.read(7 * block_size, edit last_block)
+  expect merger.status() == :idle(:corrupt) and last_block[..] == image_of("g")
 }

@@ -40,24 +40,22 @@ test "two readers see only the new image while two tasks merge it" {
   })
 }
 
-test "and so they do if each task has an Updater of its own, and reopens it when it's told to" {
+test "and so they do if each task has an Updater of its own, which only those that merge reopen" {
   simulate(only: [], () => {
     with BlockDevice = disk_with("abcdefgh", 6) {
       _ = confirmed("abcdefgh", "Xabcd.hg")
       tasks.each_index(4, task => {
         var updater = Updater.open()
-        while updater.status() is :merging(_) {
+        while Updater.open().status() is :merging(_) {
           _ = tasks.sleep(1ms)
-          {
-            if task >= 2 { updater.merge_batch(2) }
-            is_right = shows(updater, "Xabcd.hg")
-            expect is_right
-          } catch Problem(:must_reopen) {
-            updater = Updater.open()
+          if task >= 2 and updater.status() is :merging(_) {
+            updater.merge_batch(2) catch Problem(:must_reopen) { updater = Updater.open() }
           }
+
+          expect shows(updater, "Xabcd.hg")
         }
 
-        expect updater.status() == :idle(:installed) and shows(updater, "Xabcd.hg")
+        expect Updater.open().status() == :idle(:installed) and shows(updater, "Xabcd.hg")
       })
     }
   })
