@@ -40,7 +40,7 @@ Each has the answer that the package uses today.
 - A confirmation is only taken back if the whole old image still has its digest, whichever version confirmed it or began the merge. So wear, or a first batch that failed after it had overwritten some of that image, makes `discard` fail with `wrong_phase`, and the merge has to be finished. The boot after a `discard` doesn't check the old image again.
 - Two `Updater`s can each begin or resume a download. The first to keep, forget or finish one makes the other out of date. If their blocks have overwritten each other, `finish` fails with `wrong_digest`, and `resume` starts afresh. Since `receive` doesn't flush for each piece, a power cut can also bring back the other's failed `finish` with a torn overlay, which the boot drops as `damaged`.
 - A state block that accepts writes but never reads back doesn't stop updates. That disk breaks the promises in device.stet, so rule 8 doesn't cover it, and a torn save can lose its one real copy.
-- A boot that can't write both state blocks leaves a staged update staged, even if the fault would have passed at once. A block that dies later in that boot, once the first copy says that the update is on trial, stops boots as it does in any trial.
+- A boot that can't write both state blocks leaves a staged update staged, even if the fault would have passed at once. A block that dies later in that boot, once the first copy says that the update is on trial, stops boots as it does in any trial. So does a second block on which an earlier version's boot has already failed, since that left the first copy saying so.
 - A dead state block that comes back before the next boot may have a later state, from a save that was cut short. `open` goes by that state, so it can show an update as on trial though the boot left it staged. The boot's `Updater` is then out of date.
 - An `Updater` whose status is `merging` reads on until the next update is booted, unless its own is discarded. One that's still on trial has to be reopened once another has confirmed the update.
 - If both copies of the state wear out, an `Updater` can't tell whether it's out of date, so it acts as if it were.

@@ -54,8 +54,8 @@ pub unique type Updater {
   incoming: Incoming? = none,
   // Holds a batch's blocks. It's kept between batches to save allocating it each time.
   buffer: List<u8> = [],
-  // A save or a mend failed, so the two copies of the state may differ, and another save could tear
-  // the only good one.
+  // A write to the state failed, so its two copies may differ, and another save could tear the only
+  // good one.
   is_read_only: Bool = false,
   // A state that a failed save may have left on the disk.
   attempt: State? = none,
@@ -668,6 +668,10 @@ pub fn Updater.receive(edit self, payload: [u8]) fails DiskError | Problem uses 
 
   // It flushes before a download's first write, whether that was begun or resumed.
   claim before BlockDevice.write(_, _) {
+    BlockDevice.flush returned _ or (old @incoming is some(earlier) and earlier.has_written)
+  }
+
+  claim if @incoming is some(now) and now.has_written {
     BlockDevice.flush returned _ or (old @incoming is some(earlier) and earlier.has_written)
   }
 
