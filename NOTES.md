@@ -1,22 +1,22 @@
 # Notes
 
-## Open questions
-Each has the answer that the package uses today.
-- **Should `open` fail when it can't read a copy of the state?** No. It goes by the other, and writes that over the unread one, since the block may be dead for good. But if the unread copy had more, one failed read loses that. A discarded update can then come back under the running old system, against rule 6, if the second block can't be written. A kept download can be lost after an older boot loader's mend. These are bugs 2 and 5 in REVIEWS.md.
-
 ## Rules that must always hold
 1. The system that I have is untouched until I confirm the update.
 2. Once merging begins, every read gives the new image's bytes, whatever power cuts occur and whichever programs are stopped.
 3. An update whose overlay won't fit is refused before anything is written.
 4. An update that keeps failing its trial is discarded, and my old system boots again.
 5. An update that's incomplete, damaged or made for another image is never booted or confirmed.
-6. The image never changes under a running system. Only a boot switches between old and new.
+6. The image never changes under a running system. Only a boot switches between old and new. There are two exceptions, which both take a state block that couldn't be written:
+   - If it's the second block, and `open` then fails to read the first, an update that a boot has dropped can come back.
+   - If the block works again before the next boot, it may have a later state, from a save that was cut short. `open` then shows an update as on trial, though the boot left it staged.
 7. "Installed" means that the merge left exactly the promised image.
 8. One copy of the state that's worn before a call begins never loses the state, wherever the power is cut.
 9. An `Updater` that's out of date never changes my disk, and never gives me wrong bytes within one boot.
 10. The bytes that `resume` tells me to skip are on the disk, and are exactly those that I sent for that same update.
-11. However often the power is cut, each cut costs me at most 1 MiB of what was accepted.
-12. Once `discard` has succeeded, nothing merges that update, unless I send it and confirm it again.
+11. However often the power is cut in a download, each cut costs me at most 1 MiB of what was accepted. The exceptions cost me all of it:
+    - An older boot loader mends a copy of the state, and `open` then fails to read the other copy.
+    - A kept block wears, or another `Updater`'s download overwrites it.
+12. Once `discard` has succeeded, nothing merges that update, unless I send it and confirm it again. The exception is an `Updater` that's receiving and knows of no kept download. Its `discard` only drops its own download, and not an update that another has staged or confirmed since.
 13. I'm never taken back from a confirmed update to an old system that isn't whole.
 
 ## Other rules
@@ -36,12 +36,11 @@ Each has the answer that the package uses today.
 - There's one update at a time. Another is refused until the first has been merged or discarded.
 - An update that's discarded while it's running is read until the next boot, and can't be confirmed.
 - A confirmed update can be discarded until its first batch has been merged, after any number of boots. It's then rejected, just like one on trial, so `open` fails with `damaged` if it has worn.
-- While an `Updater` is receiving and knows of no kept download, its `discard` only drops its own download, and not an update that another has staged or confirmed since.
 - A confirmation is only taken back if the whole old image still has its digest, whichever version confirmed it or began the merge. So wear, or a first batch that failed after it had overwritten some of that image, makes `discard` fail with `wrong_phase`, and the merge has to be finished. The boot after a `discard` doesn't check the old image again.
 - Two `Updater`s can each begin or resume a download. The first to keep, forget or finish one makes the other out of date. If their blocks have overwritten each other, `finish` fails with `wrong_digest`, and `resume` starts afresh. Since `receive` doesn't flush for each piece, a power cut can also bring back the other's failed `finish` with a torn overlay, which the boot drops as `damaged`.
 - A state block that accepts writes but never reads back doesn't stop updates. That disk breaks the promises in device.stet, so rule 8 doesn't cover it, and a torn save can lose its one real copy.
 - A boot that can't write both state blocks leaves a staged update staged, even if the fault would have passed at once. A block that dies later in that boot, once the first copy says that the update is on trial, stops boots as it does in any trial. So does a second block on which an earlier version's boot has already failed, since that left the first copy saying so.
-- A dead state block that comes back before the next boot may have a later state, from a save that was cut short. `open` goes by that state, so it can show an update as on trial though the boot left it staged. The boot's `Updater` is then out of date.
+- `open` goes on from one copy of the state when it can't read the other, and writes that over the unread one, since a laptop with a dead block still has to run.
 - An `Updater` whose status is `merging` reads on until the next update is booted, unless its own is discarded. One that's still on trial has to be reopened once another has confirmed the update.
 - If both copies of the state wear out, an `Updater` can't tell whether it's out of date, so it acts as if it were.
 - A copy always gets the old image's bytes, even if the update changes its source too.
