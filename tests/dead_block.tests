@@ -1,8 +1,9 @@
 // One of the state's two blocks goes bad, and can't be written again.
 import ../device { BlockDevice, DiskError, block_size }
-import ../helpers { shows, stage }
+import ../helpers { image_of, shows, stage }
 import ../simdisk { Cut }
 import ../trialupdate { Problem, Status, Updater }
+import ../update { diff }
 import ./laptop { Stage, fresh_disk, merge_all, new_system, old_system, state_at, updater_at }
 
 with BlockDevice = fresh_disk()
@@ -157,6 +158,26 @@ test "a boot that would have to end a trial or spend a try fails, and keeps the 
   disk = copy BlockDevice.contents
   with BlockDevice = dead_block { expect Updater.boot() fails DiskError {} }
   expect BlockDevice.contents == disk
+}
+
+test "after a rejection, a second block that can't be written stops one boot, and then updates" {
+  _ = updater_at(:rejected)
+  with BlockDevice = DeadBlock { at: state_at + 1, is_readable: true } {
+    expect Updater.boot() fails DiskError {}
+    for _ in 0..2 {
+      var updater = Updater.boot()
+      expect updater.status() == :idle(:discarded) and shows(updater, old_system)
+      (update, _) = diff(image_of(old_system), image_of(new_system))
+      expect updater.begin(update) fails Problem.must_reopen
+    }
+  }
+}
+
+test "after a rejection, a first block that can't be written stops every boot" {
+  _ = updater_at(:rejected)
+  with BlockDevice = DeadBlock { at: state_at, is_readable: true } {
+    for _ in 0..3 { expect Updater.boot() fails DiskError {} }
+  }
 }
 
 test "if a dead block comes back with a later state, the old system isn't read from a merged base" {

@@ -64,6 +64,30 @@ test "a download can't overwrite an update that another has staged" {
   expect booted.status() == :trial(2) and shows(booted, new_system)
 }
 
+test "an Updater on trial has to be reopened once another has confirmed the update" {
+  older = updater_at(:on_trial)
+  var newer = Updater.open()
+  newer.confirm()
+  expect older.status() == :trial(2)
+  expect shows(older, new_system) fails Problem.must_reopen
+
+  reopened = Updater.open()
+  expect reopened.status() == :merging(8) and shows(reopened, new_system)
+}
+
+test "discarding a download leaves alone an update that another Updater has staged since" {
+  var older = Updater.open()
+  older.begin(diff(image_of(old_system), image_of(new_system)).0)
+  _ = updater_at(:staged)
+
+  counts = BlockDevice.counts
+  older.discard()
+  expect BlockDevice.counts == counts and older.status() == :idle(:no_update)
+
+  booted = Updater.boot()
+  expect booted.status() == :trial(2) and shows(booted, new_system)
+}
+
 test "opening and reading a second changes nothing for the first" {
   var older = updater_at(:on_trial)
   expect shows(Updater.open(), new_system) and shows(older, new_system)
