@@ -1,0 +1,184 @@
+// Moves a confirmed update into the base image, a batch at a time.
+
+part of trialupdate
+
+// Merges the next batch of a confirmed update, and records it. Call it until the status is idle,
+// with any reads in between. After a power cut, the merge goes on from the last recorded batch.
+// The last batch reads the whole base, to see whether the update is installed or corrupt.
+pub fn Updater.merge_batch(edit self, max_blocks: BatchBlocks = 256) fails DiskError | Problem
+    uses BlockDevice {
+  claim before BlockDevice.write(first, _) { old @state.phase is :merging(_, _) or is_mend(first) }
+  claim never uses BlockDevice.write except [Updater.move_batch, mirror.mend, mirror.save]
+  claim never uses mirror.save except [Updater.move_batch, Updater.end_merge]
+
+  // The merge only ends with a check of the base, once nothing is left to write to it.
+  claim before mirror.save(_, saved) { saved.phase is not :idle(_) or View.digest returned _ }
+  claim before View.digest(_) { Updater.move_batch returned true }
+  claim before Updater.move_batch { Updater.move_batch never called }
+
+  // The merge keeps to the update that was confirmed, and ends with its digest.
+  claim before mirror.save(_, saved) {
+    old @state.phase is :merging(confirmed, _) and match saved.phase {
+      :merging(same, _) => same == confirmed
+      :idle(:installed) => saved.base_digest == confirmed.new_digest
+      :idle(:corrupt) => saved.base_digest == confirmed.new_digest and not base_matches(saved)
+      else => false
+    }
+  }
+
+  // Only the disk, or another Updater, can stop it from getting further.
+  claim if old @state.phase is :merging(_, earlier) and not old @is_read_only {
+    fails DiskError
+      or not is_current(old @state)
+      or (succeeds and if @state.phase is :merging(_, later) { later.merged > earlier.merged })
+  }
+
+  @prepare_to_write()
+  :merging(confirmed, progress) = @state.phase else fail Problem.wrong_phase
+  BlockDevice.flush()  // Otherwise a cut could bring back a state that needs the batch's blocks.
+  if @move_batch(confirmed, progress, max_blocks) { @end_merge(confirmed.new_digest) }
+}
+
+// Writes the next batch to the base. Returns true if it was the last, which is left unrecorded.
+fn Updater.move_batch(
+  edit self,
+  confirmed: Overlay,
+  progress: Progress,
+  max_blocks: BatchBlocks,
+) -> Bool {
+  proved require @state.phase == :merging(confirmed, progress) and not @is_read_only
+
+  // A write can't hurt the image, however it ends, since it's clear of every block that the last
+  // saved state needs.
+  claim before BlockDevice.write(first, bytes) {
+    count = bytes.size / block_size
+    if (old self).is_sound() {
+      if mirror.save returned _ {
+        last mirror.save(_, saved) returned _ and spares(old @view.index, saved, first, count)
+      } else {
+        spares(old @view.index, old @state, first, count)
+      }
+    }
+  }
+
+  // Nor can it hurt the state, which only a save writes to.
+  claim never uses BlockDevice.write except [
+    batch.write_to_journal,
+    batch.write_to_base,
+    mirror.save,
+  ]
+  claim before batch.write_to_journal(first, contents) {
+    first + contents.size / block_size <= old @state_at
+  }
+
+  claim before batch.write_to_base(targets, _) {
+    if (old self).is_sound() {
+      every target in targets { target < old @state.image_blocks }
+    }
+  }
+
+  // A state is only saved once the disk is sure to show the same image in that state. After the
+  // last batch, it's sure to show that image in the base.
+  claim before BlockDevice.read(_, _) { BlockDevice.write never called }
+  claim before mirror.save(_, saved) {
+    if (old self).is_sound() { batch.keeps_image(old @view, saved) }
+  }
+
+  claim if succeeds and result and (old self).is_sound() {
+    batch.keeps_image(old @view, State { ..old @state, phase: :idle(:installed) })
+  }
+
+  claim if (old self).is_sound() { @is_sound() }
+  claim if succeeds and not result {
+    @state.phase is :merging(_, later) and later.merged > progress.merged
+  }
+
+  journal_at = @state.journal_at(confirmed)
+  chosen = if progress.journaled > 0 {
+    Batch { count: progress.journaled, needs_journal: false }  // It's there already.
+  } else {
+    next = @view.index.order[progress.merged..].first_items(max_blocks)
+    batch.choose(@view.index.lookup, next, @state_at - journal_at)
+  }
+
+  merged = progress.merged + chosen.count
+  targets = @view.index.order[progress.merged..merged].sorted()
+
+  spec shown = @view
+  spec is_sound = @is_sound()
+  prove targets == batch.targets_of(shown.index, progress.merged, chosen.count)
+  prove if is_sound {
+    shown.progress == progress and batch.is_next(shown, targets.size, journal_at)
+  }
+
+  proof batch.targets_are_unread(shown.index, progress, chosen.count, journal_at)
+  proof batch.safe_writes(shown.index, @state, targets)
+
+  size = targets.size * block_size
+  @buffer.grow_to(size, 0)
+  view.gather(edit @buffer[..size], at => @view.source_of(targets[at]))
+  spec contents = @buffer[..size]
+  prove every disk: List<u8> {
+    if view.was_read_from(disk) { batch.is_gathered(shown, disk, targets, contents) }
+  }
+
+  if chosen.needs_journal {
+    batch.write_to_journal(journal_at, @buffer[..size])
+    journaled = Progress { ..progress, journaled: chosen.count }
+    spec next_state = @state.followed_by(@state.base_digest, :merging(confirmed, journaled))
+    proof if is_sound {
+      batch.journal_step(shown, next_state, targets, contents, journal_at)
+    }
+
+    proof batch.safe_writes(shown.index, next_state, targets)
+    @enter(:merging(confirmed, journaled))
+    @view.advance(journaled, journal_at)
+  } else if @state.is_base_untouched {
+    // The version that recorded this would believe it, and go back to a half-written image.
+    @enter(@state.phase)
+  }
+
+  prove @state.journal_at(confirmed) == journal_at
+  prove if is_sound {
+    @state.phase is :merging(same, now)
+      and same == confirmed
+      and @state.image_blocks == shown.block_count()
+      and batch.is_unread(shown.index, now, journal_at, targets)
+  }
+
+  batch.write_to_base(targets, @buffer[..size])
+  prove if is_sound {
+    every BlockDevice.write(first, bytes) returned _ {
+      first >= journal_at or batch.is_part(first, bytes, targets, contents)
+    }
+  }
+
+  prove every place: Int {
+    if batch.is_among(targets, place) { batch.was_written(place) }
+  }
+
+  if merged == @view.index.order.size {
+    spec last_state = State { ..old @state, phase: :idle(:installed) }
+    proof if is_sound {
+      batch.merge_step(shown, last_state, targets, contents, journal_at)
+    }
+
+    return true
+  }
+
+  spec next_state = @state.followed_by(@state.base_digest, :merging(confirmed, Progress { merged }))
+  proof if is_sound {
+    batch.merge_step(shown, next_state, targets, contents, journal_at)
+  }
+
+  @enter(:merging(confirmed, Progress { merged }))
+  @view.advance(Progress { merged }, journal_at)
+  false
+}
+
+fn Updater.end_merge(edit self, promised: Digest) {
+  base = View.of_base(@state.image_blocks)
+  @save(promised, :idle(if base.digest() == promised { :installed } else { :corrupt }))
+  @view = base
+  @buffer = []
+}

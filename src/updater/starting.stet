@@ -1,0 +1,220 @@
+// The three ways to get an Updater: `format`, `boot` and `open`.
+
+part of trialupdate
+
+// Adopts the disk's first blocks as the base image, and reads them all to find its digest. This is
+// for a disk that has just been imaged, since it forgets any update, even one that's half merged.
+pub fn Updater.format(image_blocks: Int) -> Updater fails DiskError | Problem uses BlockDevice {
+  claim before BlockDevice.write(first, _) { first >= image_blocks }
+  claim before mirror.save(_, saved) {
+    saved.phase is :idle(:no_update) and saved.kept is none and device.is_all_flushed()
+  }
+
+  claim before mirror.save(_, _) {
+    has_two_copies() or last mirror.find returned none or mirror.find failed _
+  }
+
+  claim if succeeds {
+    result.state.phase is :idle(_) and result.state.kept is none and result.is_sound()
+  }
+
+  state_at = find_state()
+  if not 1 <= image_blocks <= state_at { fail Problem.bad_size }
+
+  BlockDevice.flush()  // The image may still be in the disk's cache.
+  base = View.of_base(image_blocks)
+  var fresh = State { image_blocks, base_digest: base.digest(), phase: :idle(:no_update) }
+
+  // Whatever state the disk has is kept safe until this one has replaced it.
+  earlier = mirror.find(state_at) catch _ { none }
+  if earlier is some(found) {
+    mirror.mend(found)
+    fresh = fresh.replacing(found.state)
+  }
+
+  mirror.save(state_at, fresh)
+  Updater { state: fresh, state_at, view: base }
+}
+
+// Chooses the image to run. Call it once at each power-on. It spends one of an update's tries, or
+// discards the update if it has none left, or has been rejected or damaged. A confirmed one is only
+// discarded if its index is damaged and the old image is whole. If a copy of the state can't be
+// written, a staged update waits for a later boot.
+pub fn Updater.boot() -> Updater fails DiskError | Problem uses BlockDevice {
+  claim before BlockDevice.write(first, _) { is_state_block(first) }
+  claim before mirror.save(_, _) { device.is_all_flushed() and has_two_copies() }
+  claim if succeeds { result.is_sound() and result.has_checked_overlay() }
+
+  // It never confirms an update. It only gives up a confirmed one that can't be read, before its
+  // first batch, and for an old image that has just been found to be whole.
+  claim before mirror.save(_, saved) {
+    saved.phase is not :merging(_, _)
+      and last mirror.load returned Found { state: found, .. }
+      and if found.phase is :merging(_, progress) {
+        saved.phase is :idle(:damaged)
+          and Updater.restore_view failed Problem(:damaged)
+          and progress.merged == 0
+          and base_matches(found)
+      }
+  }
+
+  claim if succeeds {
+    last mirror.load returned Found { state: found, .. }
+      and if found.phase is :merging(_, _) {
+        result.state == found or result.state.phase is :idle(:damaged)
+      } else {
+        result.state.phase is not :merging(_, _)
+      }
+  }
+
+  // It doesn't leave a laptop with no system while the old one is whole and the state can be saved.
+  claim if fails Problem(:damaged) {
+    last mirror.load returned Found { state: found, .. }
+      and found.phase is :merging(_, progress)
+      and (progress.merged > 0
+        or mirror.mend failed _
+        or (View.digest returned _ and not base_matches(found)))
+  }
+
+  // It only boots on trial once it has saved that there's one try fewer.
+  claim if succeeds and result.state.phase is :trial(_, tries_left) {
+    last mirror.load returned Found { state: found, .. }
+      and tries_left == found.phase.boots_allowed() - 1
+      and any mirror.save(_, saved) returned _ { saved.phase == result.state.phase }
+  }
+
+  // Even a boot that fails saves nothing but a spent try or a discarded update.
+  claim before mirror.save(_, saved) {
+    last mirror.load returned Found { state: found, .. } and match saved.phase {
+      :trial(_, tries_left) => tries_left == found.phase.boots_allowed() - 1
+      else => saved.phase is :idle(:out_of_tries | :discarded | :damaged)
+    }
+  }
+
+  // If it doesn't enter a trial, it boots the base or a merge. So an update never runs for free.
+  claim if succeeds {
+    result.state.phase is :idle(_) | :trial(_, _) | :merging(_, _)
+      or (result.state.phase is :staged(_, _) and (mirror.mend failed _ or mirror.rewrite failed _))
+  }
+
+  // It only tries the blocks with the state that they both have, and saves nothing if that fails.
+  claim before mirror.rewrite(_, written) {
+    device.is_all_flushed()
+      and has_two_copies()
+      and is_current(written)
+      and mirror.save never called
+  }
+
+  claim before mirror.save(_, _) { mirror.rewrite never failed }
+
+  // It goes by the state that's on the disk, and changes nothing there but the phase and serial. It
+  // doesn't save at all when idle, which is when a download may be kept.
+  claim before mirror.save(_, saved) {
+    last mirror.load returned Found { state: found, .. }
+      and found.phase is not :idle(_)
+      and saved == State { ..found.without_extras(), phase: saved.phase, serial: saved.serial }
+      and saved.phase.follows(found.phase)
+  }
+
+  claim if succeeds {
+    if mirror.save never called {
+      last mirror.load returned Found { state: found, .. } and result.state == found
+    } else {
+      last mirror.save(_, saved) returned _ and result.state == saved
+    }
+  }
+
+  var updater = Updater.load()
+
+  // A save that only reached one copy would leave the update on trial, and stop every later boot.
+  if updater.state.phase is :staged(_, _) and not updater.is_read_only {
+    mirror.rewrite(updater.state_at, updater.state) catch _ {
+      check_disk_works(updater.state_at)
+      updater.is_read_only = true
+    }
+  }
+
+  if updater.is_read_only {
+    // A save could tear the only good copy, and a trial can't go on or end without one.
+    if updater.state.phase is :trial(_, _) | :rejected(_) { fail DiskError {} }
+    updater.restore_view()
+    return updater
+  }
+
+  // This comes before the overlay is read, so that one that can't be read runs out of tries too.
+  phase = updater.state.phase.after_boot()
+  if phase != updater.state.phase { updater.enter(phase) }
+
+  if phase is :trial(on_trial, _) {
+    match overlay.read_if_intact(on_trial, updater.state.image_blocks) {
+      some(intact) => updater.view = intact
+      none => updater.enter(:idle(:damaged))
+    }
+  } else {
+    updater.restore_view() catch Problem(:damaged) {
+      if not updater.can_go_back() { fail Problem.damaged }
+      updater.enter(:idle(:damaged))
+    }
+  }
+
+  updater
+}
+
+// Opens the image that the last boot chose, without spending a try. That boot may have failed
+// before its check, so an update that hasn't been confirmed is checked again.
+pub fn Updater.open() -> Updater fails DiskError | Problem uses BlockDevice {
+  claim before BlockDevice.write(first, _) { is_state_block(first) }
+  claim if succeeds { result.is_sound() and result.has_checked_overlay() }
+  claim mirror.save never called
+  claim if succeeds {
+    last mirror.load returned Found { state: found, .. } and result.state == found
+  }
+
+  var updater = Updater.load()
+  updater.restore_view()
+  updater
+}
+
+fn Updater.restore_view(edit self) {
+  proved require @view.block_count() == @state.image_blocks and @view.shows_base()
+  claim identical(self, Updater { ..old self, view: @view })
+  claim if succeeds { @view.suits(@state) and @has_checked_overlay() }
+  claim if fails {
+    identical(@view, old @view) and @state.phase is not :idle(_) | :staged(_, _)
+  }
+
+  match @state.phase {
+    :idle(_) | :staged(_, _) => {}
+    :trial(running, _) | :rejected(running) => {
+      @view = overlay.read_if_intact(running, @state.image_blocks) else fail Problem.damaged
+    }
+    // There may be no old image to go back to, so only the index has to be intact.
+    :merging(confirmed, progress) => {
+      intact = overlay.read_index(confirmed, @state.image_blocks) else fail Problem.damaged
+      if progress.merged + progress.journaled > intact.order.size { fail Problem.damaged }
+      @view = View(intact)
+      @view.advance(progress, @state.journal_at(confirmed))
+    }
+  }
+}
+
+fn find_state() -> Size {
+  disk_blocks = BlockDevice.block_count()
+  if not state_blocks < disk_blocks <= max_disk_blocks { fail Problem.bad_size }
+  disk_blocks - state_blocks
+}
+
+// Whether the overlay that reads go through is the saved state's, and has just passed its check.
+spec fn Updater.has_checked_overlay(self) -> Bool {
+  match @state.phase {
+    :idle(_) | :staged(_, _) => true
+    :trial(running, _) | :rejected(running) =>
+      last overlay.read_if_intact(running) returned some(intact) and identical(intact, @view)
+    :merging(confirmed, _) =>
+      last overlay.read_index(confirmed) returned some(intact) and intact == @view.index
+  }
+}
+
+spec fn is_state_block(block: Int) -> Bool {
+  last BlockDevice.block_count returned disk_blocks and block >= disk_blocks - state_blocks
+}
