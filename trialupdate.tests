@@ -42,7 +42,8 @@ test "so is one that has merged more than the update changes" {
   with BlockDevice = disk_with("abcd", 3) {
     var updater = confirmed("abcd", "Xbcd")
     :merging(confirmed_overlay, _) = updater.state.phase else panic("it isn't merging")
-    updater.enter(:merging(confirmed_overlay, Progress { merged: 1, journaled: 1 }))
+    too_far = Progress { merged: 1, journaled: 1 }
+    updater.save(updater.state.entering(:merging(confirmed_overlay, too_far)))
     expect Updater.boot() fails Problem.damaged
   }
 }

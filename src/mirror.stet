@@ -5,9 +5,6 @@
 // back an old state, and a merge that went back a batch would read blocks that it has overwritten.
 // Nothing is written on the strength of one copy, so a reader can go by whichever is intact.
 //
-// A copy that reads well may only be in the disk's cache, if a program was stopped while it wrote
-// it. A power cut could then tear it, or bring back another state. So flush before acting on one.
-//
 // A copy has an 8-byte signature, the CRC-32C of the rest of the block, the size of the encoded
 // State, and then that State. The block's second half has the size and the encoding of any kept
 // Download. It ends with a byte that's 1 if the base is untouched, and the state's serial, as a
@@ -47,9 +44,13 @@ pub fn save(first: Size, state: State) {
 // have that state, or can't be read, since writing it again may mend it.
 pub data Found { state: State, bad_copy: Size? }
 
+// Makes the copies, as they read now, sure to survive a power cut. Call it before acting on them.
+// One that reads well may only be in the disk's cache, if a program was stopped while it wrote it.
+// A cut could then tear it, or bring back a state that needs a block which has been overwritten.
+pub fn settle() { BlockDevice.flush() }
+
 pub fn load(first: Size) -> Found {
-  // After a crash with no power cut, what's read here might otherwise still be lost.
-  BlockDevice.flush()
+  settle()
   find(first) else fail Problem.not_formatted
 }
 
@@ -90,7 +91,7 @@ pub fn mend(found: Found) {
   }
 
   at = found.bad_copy else return
-  BlockDevice.flush()
+  settle()
   write_copy(at, encode(found.state))
 }
 

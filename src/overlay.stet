@@ -114,8 +114,6 @@ pub fn Incoming.receive(edit self, payload: [u8]) {
 }
 
 fn Incoming.append(edit self, blocks: [u8]) {
-  // The state that leaves these blocks free may only be in the disk's cache.
-  if not @has_written { BlockDevice.flush() }
   BlockDevice.write(@image_blocks + @written_blocks, blocks)
   @has_written = true
   @written_blocks += blocks.size / block_size
@@ -135,7 +133,6 @@ pub fn Incoming.finish(take self) -> Overlay {
   planned = index.decode(@plan.index_bytes, @image_blocks, @image_blocks + stored_blocks)
     else panic("the planned merge isn't safe")
 
-  BlockDevice.flush()  // The state that leaves these blocks free may only be in the disk's cache.
   rescued_at = @image_blocks + @plan.payload_blocks
   for done in 0..@plan.rescued.size by scan_blocks {
     sources = @plan.rescued[done..].first_items(scan_blocks)

@@ -79,8 +79,18 @@ pub fn State.replacing(self, earlier: State) -> State {
   State { ..self, serial: if is_change { earlier.serial +% 1 } else { earlier.serial } }
 }
 
-// Returns the state to save in place of this one.
-pub fn State.followed_by(self, base_digest: Digest, phase: Phase, kept: Download? = none) -> State {
+// Returns the state to save for a new phase, which forgets any kept download.
+pub fn State.entering(self, phase: Phase) -> State { @followed_by(@base_digest, phase, none) }
+
+// Returns the state to save when a download is kept or forgotten.
+pub fn State.keeping(self, kept: Download?) -> State { @followed_by(@base_digest, @phase, kept) }
+
+// Returns the state to save once a merge has ended.
+pub fn State.after_merge(self, base_digest: Digest, outcome: Outcome) -> State {
+  @followed_by(base_digest, :idle(outcome), none)
+}
+
+fn State.followed_by(self, base_digest: Digest, phase: Phase, kept: Download?) -> State {
   State { ..self, base_digest, phase, kept, is_base_untouched: false }.replacing(self)
 }
 

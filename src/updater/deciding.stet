@@ -21,7 +21,7 @@ pub fn Updater.confirm(edit self) fails DiskError | Problem uses BlockDevice {
   @prepare_to_write()
   :trial(on_trial, _) = @state.phase else fail Problem.wrong_phase
   if overlay.read_if_intact(on_trial, @state.image_blocks) is none { fail Problem.damaged }
-  @flush_and_enter(:merging(on_trial, Progress {}))
+  @save_decision(:merging(on_trial, Progress {}))
 }
 
 // Gives up on an update, and forgets any kept download. If the update is running, reads go on
@@ -78,7 +78,7 @@ pub fn Updater.discard(edit self) fails DiskError | Problem uses BlockDevice {
   @incoming = none
   next = @state.after_discard() else fail Problem.wrong_phase
   if @state.phase is :merging(_, _) and not @can_go_back() { fail Problem.wrong_phase }
-  @flush_and_enter(next)
+  @save_decision(next)
   if next is :rejected(_) { @view.drop_journal() }
 }
 

@@ -52,7 +52,7 @@ pub fn Updater.resume(edit self, update: Update, tries: Tries = 3) -> Size fails
   }
 
   var incoming = @accept(update, tries)
-  if mirror.find(@state_at)?.state != @state { fail Problem.must_reopen }
+  _ = @find_own_state()
   if @state.kept is some(kept) { incoming.resume(kept) }
   offset = incoming.written_blocks * block_size
   @incoming = incoming
@@ -101,10 +101,10 @@ pub fn Updater.receive(edit self, payload: [u8]) fails DiskError | Problem uses 
   will_write = @incoming?.fills_a_block(payload.size) == true
   if will_write { @prepare_to_write() }
   var incoming = @incoming.take() else fail Problem.wrong_phase
-  if will_write and incoming.written_blocks == 0 { @keep(none) }
+  if will_write and not incoming.has_written { @free_spare_blocks(incoming) }
   incoming.receive(payload)
   if incoming.written_blocks - @state.kept_blocks() >= keep_every_blocks {
-    @keep(incoming.so_far())
+    @save_download(incoming.so_far())
   }
 
   @incoming = incoming
@@ -126,7 +126,7 @@ pub fn Updater.pause(edit self) fails DiskError | Problem uses BlockDevice {
 
   if @incoming is not none { @prepare_to_write() }
   incoming = @incoming.take() else fail Problem.wrong_phase
-  if incoming.written_blocks > 0 { @keep(incoming.so_far()) }
+  if incoming.written_blocks > 0 { @save_download(incoming.so_far()) }
 }
 
 // Reads the whole new image through the overlay, and stages the update if that has the right
@@ -154,13 +154,19 @@ pub fn Updater.finish(edit self) fails DiskError | Problem uses BlockDevice {
   if @status() is :receiving(bytes_left) and bytes_left > 0 { fail Problem.payload_too_short }
   incoming = @incoming.take() else fail Problem.wrong_phase
   tries = incoming.tries
-  if incoming.written_blocks == 0 { @keep(none) }
+  @free_spare_blocks(incoming)
   finished = incoming.finish() catch Problem(:wrong_digest) {
-    @keep(none)
+    @save_download(none)
     fail Problem.wrong_digest
   }
 
-  @enter(:staged(finished, tries))
+  @save(@state.entering(:staged(finished, tries)))
+}
+
+// Makes it safe to write this overlay, which overwrites any kept download that it didn't resume.
+fn Updater.free_spare_blocks(edit self, incoming: Incoming) {
+  if incoming.written_blocks == 0 { @save_download(none) }
+  mirror.settle()
 }
 
 // Whether a state keeps the download that's being received, with every block that it had written.

@@ -35,7 +35,7 @@ pub fn Updater.merge_batch(edit self, max_blocks: BatchBlocks = 256) fails DiskE
 
   @prepare_to_write()
   :merging(confirmed, progress) = @state.phase else fail Problem.wrong_phase
-  BlockDevice.flush()  // Otherwise a cut could bring back a state that needs the batch's blocks.
+  mirror.settle()
   if @move_batch(confirmed, progress, max_blocks) { @end_merge(confirmed.new_digest) }
 }
 
@@ -125,17 +125,17 @@ fn Updater.move_batch(
   if chosen.needs_journal {
     batch.write_to_journal(journal_at, @buffer[..size])
     journaled = Progress { ..progress, journaled: chosen.count }
-    spec next_state = @state.followed_by(@state.base_digest, :merging(confirmed, journaled))
+    spec next_state = @state.entering(:merging(confirmed, journaled))
     proof if is_sound {
       batch.journal_step(shown, next_state, targets, contents, journal_at)
     }
 
     proof batch.safe_writes(shown.index, next_state, targets)
-    @enter(:merging(confirmed, journaled))
+    @save(@state.entering(:merging(confirmed, journaled)))
     @view.advance(journaled, journal_at)
   } else if @state.is_base_untouched {
     // The version that recorded this would believe it, and go back to a half-written image.
-    @enter(@state.phase)
+    @save(@state.entering(@state.phase))
   }
 
   prove @state.journal_at(confirmed) == journal_at
@@ -166,19 +166,20 @@ fn Updater.move_batch(
     return true
   }
 
-  spec next_state = @state.followed_by(@state.base_digest, :merging(confirmed, Progress { merged }))
+  spec next_state = @state.entering(:merging(confirmed, Progress { merged }))
   proof if is_sound {
     batch.merge_step(shown, next_state, targets, contents, journal_at)
   }
 
-  @enter(:merging(confirmed, Progress { merged }))
+  @save(@state.entering(:merging(confirmed, Progress { merged })))
   @view.advance(Progress { merged }, journal_at)
   false
 }
 
 fn Updater.end_merge(edit self, promised: Digest) {
   base = View.of_base(@state.image_blocks)
-  @save(promised, :idle(if base.digest() == promised { :installed } else { :corrupt }))
+  outcome: Outcome = if base.digest() == promised { :installed } else { :corrupt }
+  @save(@state.after_merge(promised, outcome))
   @view = base
   @buffer = []
 }

@@ -11,8 +11,7 @@ pub unique type Updater {
   incoming: Incoming? = none,
   // Holds a batch's blocks. It's kept between batches to save allocating it each time.
   buffer: List<u8> = [],
-  // A write to the state failed, so its two copies may differ, and another save could tear the only
-  // good one.
+  // A write to the state has failed, so it writes nothing more. saving.stet says when and why.
   is_read_only: Bool = false,
   // A state that a failed save may have left on the disk.
   attempt: State? = none,
@@ -136,6 +135,7 @@ pub unique type Updater {
   // Once a download has written a block, no other is kept. A power cut costs it at most 1 MiB.
   claim if @incoming is some(incoming) {
     incoming.is_between_calls()
+      and (if incoming.has_written { incoming.written_blocks > 0 })
       and (if incoming.written_blocks > 0 and @state.kept is some(kept) { incoming.covers(kept) })
       and incoming.bytes_received() - @state.kept_blocks() * block_size < 1 << 20
   }

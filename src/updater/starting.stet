@@ -128,10 +128,7 @@ pub fn Updater.boot() -> Updater fails DiskError | Problem uses BlockDevice {
 
   // A save that only reached one copy would leave the update on trial, and stop every later boot.
   if updater.state.phase is :staged(_, _) and not updater.is_read_only {
-    mirror.rewrite(updater.state_at, updater.state) catch _ {
-      check_disk_works(updater.state_at)
-      updater.is_read_only = true
-    }
+    updater.try_state_blocks()
   }
 
   if updater.is_read_only {
@@ -143,17 +140,17 @@ pub fn Updater.boot() -> Updater fails DiskError | Problem uses BlockDevice {
 
   // This comes before the overlay is read, so that one that can't be read runs out of tries too.
   phase = updater.state.phase.after_boot()
-  if phase != updater.state.phase { updater.enter(phase) }
+  if phase != updater.state.phase { updater.save(updater.state.entering(phase)) }
 
   if phase is :trial(on_trial, _) {
     match overlay.read_if_intact(on_trial, updater.state.image_blocks) {
       some(intact) => updater.view = intact
-      none => updater.enter(:idle(:damaged))
+      none => updater.save(updater.state.entering(:idle(:damaged)))
     }
   } else {
     updater.restore_view() catch Problem(:damaged) {
       if not updater.can_go_back() { fail Problem.damaged }
-      updater.enter(:idle(:damaged))
+      updater.save(updater.state.entering(:idle(:damaged)))
     }
   }
 
