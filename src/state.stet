@@ -154,17 +154,14 @@ pub fn Phase.after_boot(self) -> Phase {
   }
 }
 
-// Returns the next phase, or none if there's nothing to discard or it's too late. A system that's
-// running from the overlay needs it until the next boot. A batch is written before it's recorded,
-// so it can be too late for a confirmed update even if this returns a phase.
+// Returns the next phase, or none if there's nothing to discard. A system that's running from the
+// overlay needs it until the next boot. `Updater.can_go_back` says whether it's too late.
 pub fn State.after_discard(self) -> Phase? {
   claim if result is some(next) { next.live_overlay() == @phase.live_overlay() }
 
   match @phase {
-    :idle(_) if @kept is not none => @phase
+    :idle(_) => if @kept is none { none } else { @phase }
     :staged(_, _) => :idle(:discarded)
-    :trial(overlay, _) | :rejected(overlay) => :rejected(overlay)
-    :merging(overlay, progress) if progress.merged == 0 => :rejected(overlay)
-    :idle(_) | :merging(_, _) => none
+    :trial(overlay, _) | :rejected(overlay) | :merging(overlay, _) => :rejected(overlay)
   }
 }

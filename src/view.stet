@@ -105,35 +105,28 @@ pub inline fn View.source_of(self, block: Size) -> Source {
   @index.lookup.source_of(block)
 }
 
-// Notes that the merge has got this far.
-pub fn View.advance(edit self, progress: Progress, journal_at: Size) {
-  require progress.merged + progress.journaled <= @index.order.size
-  claim @index == old @index and @progress == progress and @journal_at == journal_at
-
-  @journaled = @index.order[progress.merged..progress.merged + progress.journaled].sorted()
-  @progress = progress
-  @journal_at = journal_at
-}
-
-// Reads a first batch from its sources again, once its update has been rejected.
-pub fn View.drop_journal(edit self) { @advance(Progress {}, @journal_at) }
-
-// Returns the view for another state that has this one's update, or none once that's been merged.
-// It takes no longer for a large image.
+// Returns the view that a saved state calls for. That state has to have this view's update, or be
+// one that follows its merge, in which every block is in the base. The index is shared, so this
+// takes no longer for a large image.
 pub fn View.for_state(self, saved: State) -> View {
-  claim result.block_count() == @block_count()
+  claim result.index == @index and result.block_count() == @block_count()
   claim every block in 0..@block_count() {
     result.place(block) == place_in_state(@index, saved, block)
   }
 
-  var moved = View { index: @index }
   match saved.phase {
-    :idle(_) | :staged(_, _) => moved.advance(Progress { merged: @index.order.size }, 0)
-    :trial(_, _) | :rejected(_) => {}
-    :merging(overlay, progress) => moved.advance(progress, saved.journal_at(overlay))
+    :idle(_) | :staged(_, _) => @at(Progress { merged: @index.order.size }, @journal_at)
+    :trial(_, _) | :rejected(_) => @at(Progress {}, @journal_at)
+    :merging(overlay, progress) => @at(progress, saved.journal_at(overlay))
   }
+}
 
-  moved
+fn View.at(self, progress: Progress, journal_at: Size) -> View {
+  require progress.merged + progress.journaled <= @index.order.size
+  claim result.index == @index and result.progress == progress and result.journal_at == journal_at
+
+  journaled = @index.order[progress.merged..progress.merged + progress.journaled].sorted()
+  View { index: @index, progress, journal_at, journaled }
 }
 
 // The offset and the size are in bytes, and needn't be whole blocks.

@@ -77,15 +77,15 @@ pub fn Updater.discard(edit self) fails DiskError | Problem uses BlockDevice {
   @prepare_to_write()
   @incoming = none
   next = @state.after_discard() else fail Problem.wrong_phase
-  if @state.phase is :merging(_, _) and not @can_go_back() { fail Problem.wrong_phase }
+  if not @can_go_back() { fail Problem.wrong_phase }
   @save_decision(next)
-  if next is :rejected(_) { @view.drop_journal() }
+  if next is :rejected(_) { @view = @view.for_state(@state) }  // A first batch leaves the journal.
 }
 
-// Whether a confirmed update can be given up for the old image. That takes a pass over the base,
-// since neither wear nor a batch that was cut short leaves a record.
+// Whether the update can still be given up for the old image. One that hasn't been confirmed always
+// can. After that it takes a pass over the base, since neither wear nor a batch that was cut short
+// leaves a record.
 fn Updater.can_go_back(self) -> Bool {
-  @state.phase is :merging(_, progress)
-    and progress.merged == 0
-    and View.of_base(@state.image_blocks).digest() == @state.base_digest
+  :merging(_, progress) = @state.phase else return true
+  progress.merged == 0 and View.of_base(@state.image_blocks).digest() == @state.base_digest
 }

@@ -132,7 +132,7 @@ fn Updater.move_batch(
 
     proof batch.safe_writes(shown.index, next_state, targets)
     @save(@state.entering(:merging(confirmed, journaled)))
-    @view.advance(journaled, journal_at)
+    @view = @view.for_state(@state)
   } else if @state.is_base_untouched {
     // The version that recorded this would believe it, and go back to a half-written image.
     @save(@state.entering(@state.phase))
@@ -172,7 +172,7 @@ fn Updater.move_batch(
   }
 
   @save(@state.entering(:merging(confirmed, Progress { merged })))
-  @view.advance(Progress { merged }, journal_at)
+  @view = @view.for_state(@state)
   false
 }
 

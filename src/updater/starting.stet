@@ -52,7 +52,7 @@ pub fn Updater.boot() -> Updater fails DiskError | Problem uses BlockDevice {
       and last mirror.load returned Found { state: found, .. }
       and if found.phase is :merging(_, progress) {
         saved.phase is :idle(:damaged)
-          and Updater.restore_view failed Problem(:damaged)
+          and Updater.load_view failed Problem(:damaged)
           and progress.merged == 0
           and base_matches(found)
       }
@@ -126,35 +126,29 @@ pub fn Updater.boot() -> Updater fails DiskError | Problem uses BlockDevice {
 
   var updater = Updater.load()
 
-  // A save that only reached one copy would leave the update on trial, and stop every later boot.
-  if updater.state.phase is :staged(_, _) and not updater.is_read_only {
-    updater.try_state_blocks()
-  }
-
-  if updater.is_read_only {
-    // A save could tear the only good copy, and a trial can't go on or end without one.
-    if updater.state.phase is :trial(_, _) | :rejected(_) { fail DiskError {} }
-    updater.restore_view()
-    return updater
-  }
-
   // This comes before the overlay is read, so that one that can't be read runs out of tries too.
-  phase = updater.state.phase.after_boot()
-  if phase != updater.state.phase { updater.save(updater.state.entering(phase)) }
-
-  if phase is :trial(on_trial, _) {
-    match overlay.read_if_intact(on_trial, updater.state.image_blocks) {
-      some(intact) => updater.view = intact
-      none => updater.save(updater.state.entering(:idle(:damaged)))
-    }
-  } else {
-    updater.restore_view() catch Problem(:damaged) {
-      if not updater.can_go_back() { fail Problem.damaged }
-      updater.save(updater.state.entering(:idle(:damaged)))
-    }
+  updater.record_boot()
+  updater.load_view() catch Problem(:damaged) {
+    if updater.is_read_only or not updater.can_go_back() { fail Problem.damaged }
+    updater.save(updater.state.entering(:idle(:damaged)))
   }
 
   updater
+}
+
+// Saves that a try has been spent, or that the update has been discarded.
+fn Updater.record_boot(edit self) {
+  proved require @incoming is none
+
+  // A save that only reached one copy would leave the update on trial, and stop every later boot.
+  if @state.phase is :staged(_, _) and not @is_read_only { @try_state_blocks() }
+
+  next = @state.phase.after_boot()
+  if next == @state.phase { return }
+  if not @is_read_only { return @save(@state.entering(next)) }
+
+  // A staged update can wait for a later boot, but a trial can't go on or end without a save.
+  if @state.phase is not :staged(_, _) { fail DiskError {} }
 }
 
 // Opens the image that the last boot chose, without spending a try. That boot may have failed
@@ -168,11 +162,12 @@ pub fn Updater.open() -> Updater fails DiskError | Problem uses BlockDevice {
   }
 
   var updater = Updater.load()
-  updater.restore_view()
+  updater.load_view()
   updater
 }
 
-fn Updater.restore_view(edit self) {
+// Reads and checks the overlay that the state calls for, if any, and shows the image through it.
+fn Updater.load_view(edit self) {
   proved require @view.block_count() == @state.image_blocks and @view.shows_base()
   claim identical(self, Updater { ..old self, view: @view })
   claim if succeeds { @view.suits(@state) and @has_checked_overlay() }
@@ -189,8 +184,7 @@ fn Updater.restore_view(edit self) {
     :merging(confirmed, progress) => {
       intact = overlay.read_index(confirmed, @state.image_blocks) else fail Problem.damaged
       if progress.merged + progress.journaled > intact.order.size { fail Problem.damaged }
-      @view = View(intact)
-      @view.advance(progress, @state.journal_at(confirmed))
+      @view = View(intact).for_state(@state)
     }
   }
 }
