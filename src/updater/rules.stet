@@ -1,4 +1,5 @@
-// An Updater's fields, and the rules that all of its calls keep.
+// An Updater's fields, and what's proved of all the calls that can change one. The claims are
+// grouped by the rule in NOTES.md that they help to keep, and each call has more of its own.
 
 part of trialupdate
 
@@ -16,32 +17,30 @@ pub unique type Updater {
   // A state that a failed save may have left on the disk.
   attempt: State? = none,
 }
-  claim @state.image_blocks <= @state_at
-  // An update that has been accepted fits in the spare blocks.
-  claim if @incoming is some(incoming) {
-    incoming.image_blocks == @state.image_blocks and incoming.end() <= @state_at
+  // Rule 1: the base image is untouched until the update is confirmed.
+  //
+  // Only a merge writes to the base, or changes its digest.
+  claim every pub method except [merge_batch] {
+    before BlockDevice.write(first, _) { first >= old @state.image_blocks }
   }
-  // Once a save or a mend has failed, nothing more is written.
-  claim if @incoming is not none { @state.phase is :idle(_) and not @is_read_only }
-  claim every pub method except [confirm, discard] {
-    @is_read_only == (old @is_read_only or has_failed_to_write_state())
+  claim every pub method except [merge_batch] { @state.base_digest == old @state.base_digest }
+  // Only a confirmation starts a merge, in memory or on the disk.
+  claim every pub method except [confirm] {
+    if @state.phase is :merging(_, _) { old @state.phase is :merging(_, _) }
   }
+  claim every pub method except [confirm, merge_batch] {
+    before mirror.save(_, saved) { saved.phase is not :merging(_, _) }
+  }
+
+  // Rules 2 and 6: reads give one whole image, and only a boot switches it.
+  //
+  // Reads always go by the saved state, and between boots only a merge changes where they go, or
+  // giving up on one.
   claim every pub method {
-    before BlockDevice.write(_, _) { not old @is_read_only and not has_failed_to_write_state() }
+    if (old self).is_sound() { @is_sound() }
   }
-  // An Updater that's out of date never writes. Nor does any, except to mend, until both copies
-  // have its state. So a reader can go by either copy.
-  claim every pub method {
-    before BlockDevice.write(first, _) {
-      is_current(old @state) and (has_two_copies() or is_mend(first))
-    }
-  }
-  // What it found may only be in the disk's cache, if another was stopped while it mended a copy.
-  // So it flushes before it writes, except to go on with a download.
-  claim every pub method except [receive] {
-    before BlockDevice.write(_, _) { BlockDevice.flush returned _ }
-  }
-  // The state in memory is the last one that was saved, and it's saved clear of all that it needs.
+  claim every pub method except [merge_batch, discard] { identical(@view, old @view) }
+  // The state in memory is the last one that was saved.
   claim every pub method {
     if mirror.save never called {
       @state == old @state
@@ -49,6 +48,19 @@ pub unique type Updater {
       @is_read_only or (last mirror.save(_, saved) returned _ and saved == @state)
     }
   }
+  // An overlay that's staged or running isn't written to.
+  claim every pub method except [merge_batch] {
+    before BlockDevice.write(first, _) { old @state.phase is :idle(_) or first >= old @state_at }
+  }
+
+  // Rule 3: everything fits.
+  //
+  // The image and an update that has been accepted both end before the state.
+  claim @state.image_blocks <= @state_at
+  claim if @incoming is some(incoming) {
+    incoming.image_blocks == @state.image_blocks and incoming.end() <= @state_at
+  }
+  // A state is saved clear of all that it needs.
   claim every pub method {
     before mirror.save(at, saved) {
       at == old @state_at
@@ -56,26 +68,9 @@ pub unique type Updater {
         and (not (old self).is_sound() or saved.blocks_in_use() <= at)
     }
   }
-  // A state never reaches the disk ahead of the blocks that it describes, and a save never puts the
-  // only good copy at risk.
-  claim every pub method except [begin, resume] {
-    before mirror.save(_, _) { device.is_all_flushed() and has_two_copies() }
-  }
-  // Reads always go by the saved state, and between boots only a merge changes where they go, or
-  // giving up on one.
-  claim every pub method {
-    if (old self).is_sound() { @is_sound() }
-  }
-  claim every pub method except [merge_batch, discard] { identical(@view, old @view) }
-  claim every pub method except [merge_batch] { @state.base_digest == old @state.base_digest }
-  // An overlay that's staged or running isn't written to.
-  claim every pub method except [merge_batch] {
-    before BlockDevice.write(first, _) { old @state.phase is :idle(_) or first >= old @state_at }
-  }
-  // Only a merge writes to the base image.
-  claim every pub method except [merge_batch] {
-    before BlockDevice.write(first, _) { first >= old @state.image_blocks }
-  }
+
+  // Rules 4, 5 and 12: only the update that was accepted is run, and only until it's given up.
+  //
   // An update keeps its digest and tries while it's received, and then its overlay until it's gone.
   claim every pub method except [begin, resume] {
     if @incoming is some(now) {
@@ -88,7 +83,7 @@ pub unique type Updater {
   claim every pub method except [finish] {
     before mirror.save(_, saved) { saved.phase.follows(old @state.phase) }
   }
-  // An update never gets a try back, and one that has been rejected stays so until the next boot.
+  // It never gets a try back, and one that has been rejected stays so until the next boot.
   claim every pub method except [finish] {
     @state.phase.boots_allowed() <= (old @state.phase).boots_allowed()
   }
@@ -100,30 +95,8 @@ pub unique type Updater {
         }
     }
   }
-  // Only a confirmation starts a merge, in memory or on the disk.
-  claim every pub method except [confirm] {
-    if @state.phase is :merging(_, _) { old @state.phase is :merging(_, _) }
-  }
-  claim every pub method except [confirm, merge_batch] {
-    before mirror.save(_, saved) { saved.phase is not :merging(_, _) }
-  }
-  // A confirmed update is only given up for an old image that has just been found to be whole.
-  claim every pub method except [merge_batch] {
-    before mirror.save(_, _) {
-      old @state.phase is not :merging(_, _) or base_matches(old @state)
-    }
-  }
-  // Nothing records that the base is untouched, and the base is never written while the last saved
-  // state says so.
-  claim every pub method {
-    before mirror.save(_, saved) { not saved.is_base_untouched }
-  }
-  claim every pub method {
-    before BlockDevice.write(first, _) {
-      if first < old @state.image_blocks and old @state.is_base_untouched { mirror.save returned _ }
-    }
-  }
-  // The state only becomes "installed" once the whole base has been found to have its digest.
+
+  // Rule 7: a merge only ends as "installed" once the base has been found to have its digest.
   claim every pub method {
     before mirror.save(_, saved) {
       if saved.phase is :idle(:installed) {
@@ -132,7 +105,39 @@ pub unique type Updater {
       }
     }
   }
-  // Once a download has written a block, no other is kept. A power cut costs it at most 1 MiB.
+
+  // Rule 8: no write loses the state.
+  //
+  // A state never reaches the disk ahead of the blocks that it describes, and a save never puts the
+  // only good copy at risk.
+  claim every pub method except [begin, resume] {
+    before mirror.save(_, _) { device.is_all_flushed() and has_two_copies() }
+  }
+  // The state that a call finds may only be in the disk's cache. So it flushes before it writes,
+  // except to go on with a download.
+  claim every pub method except [receive] {
+    before BlockDevice.write(_, _) { BlockDevice.flush returned _ }
+  }
+  // Once a save or a mend has failed, nothing more is written.
+  claim every pub method except [confirm, discard] {
+    @is_read_only == (old @is_read_only or has_failed_to_write_state())
+  }
+  claim every pub method {
+    before BlockDevice.write(_, _) { not old @is_read_only and not has_failed_to_write_state() }
+  }
+  claim if @incoming is not none { @state.phase is :idle(_) and not @is_read_only }
+
+  // Rule 9: an Updater that's out of date never writes. Nor does any, except to mend, until both
+  // copies have its state. So a reader can go by either copy.
+  claim every pub method {
+    before BlockDevice.write(first, _) {
+      is_current(old @state) and (has_two_copies() or is_mend(first))
+    }
+  }
+
+  // Rules 10 and 11: what's kept of a download is on the disk, and lacks less than 1 MiB.
+  //
+  // Once a download has written a block, no other is kept.
   claim if @incoming is some(incoming) {
     incoming.is_between_calls()
       and (if incoming.has_written { incoming.written_blocks > 0 })
@@ -151,8 +156,28 @@ pub unique type Updater {
         }
     }
   }
+  // Only `receive` and `pause` keep a download.
   claim every pub method except [receive, pause] {
     before mirror.save(_, saved) { saved.kept is none }
+  }
+
+  // Rule 13: a confirmed update is only given up for an old image that's whole.
+  //
+  // This version goes by a check that it has just made.
+  claim every pub method except [merge_batch] {
+    before mirror.save(_, _) {
+      old @state.phase is not :merging(_, _) or base_matches(old @state)
+    }
+  }
+  // An earlier one goes by its mark. So nothing saves that, and the base is never written while the
+  // last saved state has it.
+  claim every pub method {
+    before mirror.save(_, saved) { not saved.is_base_untouched }
+  }
+  claim every pub method {
+    before BlockDevice.write(first, _) {
+      if first < old @state.image_blocks and old @state.is_base_untouched { mirror.save returned _ }
+    }
   }
 
 // This is true between calls. It isn't a claim on the type, since a call saves the state first and

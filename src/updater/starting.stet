@@ -42,60 +42,6 @@ pub fn Updater.format(image_blocks: Int) -> Updater fails DiskError | Problem us
 // written, a staged update waits for a later boot.
 pub fn Updater.boot() -> Updater fails DiskError | Problem uses BlockDevice {
   claim before BlockDevice.write(first, _) { is_state_block(first) }
-  claim before mirror.save(_, _) { device.is_all_flushed() and has_two_copies() }
-  claim if succeeds { result.is_sound() and result.has_checked_overlay() }
-
-  // It never confirms an update. It only gives up a confirmed one that can't be read, before its
-  // first batch, and for an old image that has just been found to be whole.
-  claim before mirror.save(_, saved) {
-    saved.phase is not :merging(_, _)
-      and last mirror.load returned Found { state: found, .. }
-      and if found.phase is :merging(_, progress) {
-        saved.phase is :idle(:damaged)
-          and Updater.load_view failed Problem(:damaged)
-          and progress.merged == 0
-          and base_matches(found)
-      }
-  }
-
-  claim if succeeds {
-    last mirror.load returned Found { state: found, .. }
-      and if found.phase is :merging(_, _) {
-        result.state == found or result.state.phase is :idle(:damaged)
-      } else {
-        result.state.phase is not :merging(_, _)
-      }
-  }
-
-  // It doesn't leave a laptop with no system while the old one is whole and the state can be saved.
-  claim if fails Problem(:damaged) {
-    last mirror.load returned Found { state: found, .. }
-      and found.phase is :merging(_, progress)
-      and (progress.merged > 0
-        or mirror.mend failed _
-        or (View.digest returned _ and not base_matches(found)))
-  }
-
-  // It only boots on trial once it has saved that there's one try fewer.
-  claim if succeeds and result.state.phase is :trial(_, tries_left) {
-    last mirror.load returned Found { state: found, .. }
-      and tries_left == found.phase.boots_allowed() - 1
-      and any mirror.save(_, saved) returned _ { saved.phase == result.state.phase }
-  }
-
-  // Even a boot that fails saves nothing but a spent try or a discarded update.
-  claim before mirror.save(_, saved) {
-    last mirror.load returned Found { state: found, .. } and match saved.phase {
-      :trial(_, tries_left) => tries_left == found.phase.boots_allowed() - 1
-      else => saved.phase is :idle(:out_of_tries | :discarded | :damaged)
-    }
-  }
-
-  // If it doesn't enter a trial, it boots the base or a merge. So an update never runs for free.
-  claim if succeeds {
-    result.state.phase is :idle(_) | :trial(_, _) | :merging(_, _)
-      or (result.state.phase is :staged(_, _) and (mirror.mend failed _ or mirror.rewrite failed _))
-  }
 
   // It only tries the blocks with the state that they both have, and saves nothing if that fails.
   claim before mirror.rewrite(_, written) {
@@ -105,23 +51,28 @@ pub fn Updater.boot() -> Updater fails DiskError | Problem uses BlockDevice {
       and mirror.save never called
   }
 
-  claim before mirror.save(_, _) { mirror.rewrite never failed }
+  claim before mirror.save(_, _) {
+    device.is_all_flushed() and has_two_copies() and mirror.rewrite never failed
+  }
 
-  // It goes by the state that's on the disk, and changes nothing there but the phase and serial. It
-  // doesn't save at all when idle, which is when a download may be kept.
+  // What it saves, even if it then fails, and what it runs both follow from the state on the disk.
   claim before mirror.save(_, saved) {
-    last mirror.load returned Found { state: found, .. }
-      and found.phase is not :idle(_)
-      and saved == State { ..found.without_extras(), phase: saved.phase, serial: saved.serial }
-      and saved.phase.follows(found.phase)
+    last mirror.load returned Found { state: found, .. } and boot_may_save(found, saved)
   }
 
   claim if succeeds {
-    if mirror.save never called {
-      last mirror.load returned Found { state: found, .. } and result.state == found
-    } else {
-      last mirror.save(_, saved) returned _ and result.state == saved
-    }
+    last mirror.load returned Found { state: found, .. } and boot_may_run(found, result.state)
+  }
+
+  claim if succeeds { result.is_sound() and result.has_checked_overlay() }
+
+  // It doesn't leave a laptop with no system while the old one is whole and the state can be saved.
+  claim if fails Problem(:damaged) {
+    last mirror.load returned Found { state: found, .. }
+      and found.phase is :merging(_, progress)
+      and (progress.merged > 0
+        or mirror.mend failed _
+        or (View.digest returned _ and not base_matches(found)))
   }
 
   var updater = Updater.load()
@@ -208,4 +159,43 @@ spec fn Updater.has_checked_overlay(self) -> Bool {
 
 spec fn is_state_block(block: Int) -> Bool {
   last BlockDevice.block_count returned disk_blocks and block >= disk_blocks - state_blocks
+}
+
+// A boot changes nothing but the phase and the serial, and never confirms an update.
+spec fn boot_may_save(found: State, saved: State) -> Bool {
+  saved == State { ..found.without_extras(), phase: saved.phase, serial: saved.serial }
+    and match found.phase {
+      // This is when a download may be kept.
+      :idle(_) => false
+      // It spends one try of the same update, or discards it.
+      :staged(_, _) | :trial(_, _) | :rejected(_) => match saved.phase {
+        :trial(_, tries_left) =>
+          saved.phase.follows(found.phase) and tries_left == found.phase.boots_allowed() - 1
+        else => saved.phase is :idle(:out_of_tries | :discarded | :damaged)
+      }
+      // It only gives up a confirmed update that can't be read, before its first batch, and for an
+      // old image that has just been found to be whole.
+      :merging(_, progress) => saved.phase is :idle(:damaged)
+        and Updater.load_view failed Problem(:damaged)
+        and progress.merged == 0
+        and base_matches(found)
+    }
+}
+
+// A boot runs the state that it last loaded or saved, and never runs an update for free.
+spec fn boot_may_run(found: State, running: State) -> Bool {
+  is_on_disk = if mirror.save never called {
+    running == found
+  } else {
+    last mirror.save(_, saved) returned _ and running == saved
+  }
+
+  is_on_disk and match running.phase {
+    :idle(outcome) => found.phase is not :merging(_, _) or outcome == :damaged
+    :staged(_, _) => running == found and (mirror.mend failed _ or mirror.rewrite failed _)
+    :trial(_, tries_left) => tries_left == found.phase.boots_allowed() - 1
+      and any mirror.save(_, saved) returned _ { saved.phase == running.phase }
+    :rejected(_) => false
+    :merging(_, _) => running == found
+  }
 }
