@@ -16,7 +16,7 @@ part src/updater/saving       // How those calls save the state.
 part src/updater/rules        // The Updater type, and what's proved of every call.
 
 import ./device { BlockDevice, DiskError, block_size }
-import ./src/batch { Batch, spares }
+import ./src/batch { spares }
 import ./src/mirror { Found }
 import ./src/overlay { Incoming }
 import ./src/plan { Plan }

@@ -13,13 +13,22 @@ part proofs/batch
 import ../device { BlockDevice, block_size, is_flushed }
 import ./index { Index, reads }
 import ./lookup { Block, Lookup }
-import ./state { Progress, State }
+import ./state { Overlay, Progress, State }
 import ./view { View, byte_at, journal_of, place_at }
 
 pub data Batch { count: Size, needs_journal: Bool }
 
+// Returns the batch that's in the journal, or else a new one.
+pub fn choose_next(index: Index, progress: Progress, max_blocks: Int, journal_room: Size) -> Batch {
+  if progress.journaled > 0 {
+    return Batch { count: progress.journaled, needs_journal: false }
+  }
+
+  choose(index.lookup, index.order[progress.merged..].first_items(max_blocks), journal_room)
+}
+
 // Chooses how many of the next blocks in the order to merge.
-pub fn choose(places: Lookup, next: [u32], journal_room: Size) -> Batch {
+fn choose(places: Lookup, next: [u32], journal_room: Size) -> Batch {
   claim min(1, next.size) <= result.count <= next.size
   claim if result.needs_journal {
     result.count <= journal_room
@@ -133,6 +142,16 @@ pub spec fn keeps_image(shown: View, saved: State) -> Bool {
   }
 }
 
+// Fills `contents` with the new image's bytes for each of the targets.
+pub fn read(shown: View, targets: [u32], edit contents: [u8]) {
+  require contents.size == targets.size * block_size
+  claim every disk: List<u8> {
+    if succeeds and view.was_read_from(disk) { is_gathered(shown, disk, targets, contents) }
+  }
+
+  view.gather(edit contents, at => shown.source_of(targets[at]))
+}
+
 // Writes `contents` to the journal, and flushes.
 pub fn write_to_journal(journal_at: Size, contents: [u8]) {
   claim before BlockDevice.write(first, bytes) { first == journal_at and bytes == contents }
@@ -151,6 +170,10 @@ pub fn write_to_base(targets: [u32], contents: [u8]) {
 
   claim if succeeds {
     has_written(targets, contents, targets.size) and is_flushed()
+  }
+
+  claim every place: Int {
+    if succeeds and is_among(targets, place) { was_written(place) }
   }
 
   var start: Size = 0

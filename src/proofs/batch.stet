@@ -70,7 +70,7 @@ pub spec fn is_unread(index: Index, progress: Progress, journal_at: Int, targets
 }
 
 // A batch can be written once it's in the journal, or at once if it has none of its own sources.
-pub proof fn targets_are_unread(index: Index, progress: Progress, count: Size, journal_at: Int) {
+proof fn targets_are_unread(index: Index, progress: Progress, count: Size, journal_at: Int) {
   spec merged = progress.merged
   spec targets = targets_of(index, merged, count)
 
@@ -90,7 +90,7 @@ pub proof fn targets_are_unread(index: Index, progress: Progress, count: Size, j
 }
 
 // It's safe to write beyond what a state uses, or to targets that it doesn't read.
-pub proof fn safe_writes(index: Index, saved: State, targets: [u32]) {
+proof fn safe_writes(index: Index, saved: State, targets: [u32]) {
   require every block: Int {
     if is_among(targets, block) { block < index.lookup.block_count }
   }
@@ -171,8 +171,58 @@ pub spec fn is_next(shown: View, count: Int, journal_at: Int) -> Bool {
       or (shown.progress.journaled == count and shown.journal_at == journal_at))
 }
 
+// Whether any write to the targets leaves alone all that's read in this state.
+spec fn targets_spare(index: Index, saved: State, targets: [u32]) -> Bool {
+  every first: Int {
+    every count: Int {
+      if are_among(targets, first, count) { spares(index, saved, first, count) }
+    }
+  }
+}
+
+// Whether writing a batch to the journal gives `saved` the image that `shown` has.
+spec fn journal_leads_to(
+  shown: View,
+  saved: State,
+  targets: [u32],
+  contents: [u8],
+  at: Int,
+) -> Bool {
+  (every block in 0..shown.block_count() {
+    place = saved_place(shown.index, saved, block)
+    place == shown.place(block) or covers(at, contents, place)
+  })
+    and every disk: List<u8> {
+      if is_gathered(shown, disk, targets, contents) { agrees(shown, disk, saved, at, contents) }
+    }
+}
+
+// Whether writing a batch to its targets does, whatever has been written to the journal.
+spec fn targets_lead_to(
+  shown: View,
+  saved: State,
+  targets: [u32],
+  contents: [u8],
+  at: Int,
+) -> Bool {
+  (every block in 0..shown.block_count() {
+    place = saved_place(shown.index, saved, block)
+    place == shown.place(block) or is_among(targets, place)
+  })
+    and every disk: List<u8> {
+      every first: Int {
+        every bytes: List<u8> {
+          if is_gathered(shown, disk, targets, contents)
+              and (first >= at or is_part(first, bytes, targets, contents)) {
+            agrees(shown, disk, saved, first, bytes)
+          }
+        }
+      }
+    }
+}
+
 // Writing a batch to the journal leads to the state in which it's journaled.
-pub proof fn journal_step(shown: View, saved: State, targets: [u32], contents: [u8], at: Int) {
+proof fn journal_step(shown: View, saved: State, targets: [u32], contents: [u8], at: Int) {
   spec merged = shown.progress.merged
 
   require is_next(shown, targets.size, at), shown.progress.journaled == 0
@@ -183,18 +233,11 @@ pub proof fn journal_step(shown: View, saved: State, targets: [u32], contents: [
     and progress.merged == merged
     and progress.journaled == targets.size
 
-  claim every block in 0..shown.block_count() {
-    place = saved_place(shown.index, saved, block)
-    place == shown.place(block) or covers(at, contents, place)
-  }
-
-  claim every disk: List<u8> {
-    if is_gathered(shown, disk, targets, contents) { agrees(shown, disk, saved, at, contents) }
-  }
+  claim journal_leads_to(shown, saved, targets, contents, at)
 }
 
 // Writing a batch to the base leads to the state in which it's merged, whatever the journal has.
-pub proof fn merge_step(shown: View, saved: State, targets: [u32], contents: [u8], at: Int) {
+proof fn merge_step(shown: View, saved: State, targets: [u32], contents: [u8], at: Int) {
   spec merged = shown.progress.merged
   spec after = Progress { merged: merged + targets.size }
 
@@ -205,21 +248,7 @@ pub proof fn merge_step(shown: View, saved: State, targets: [u32], contents: [u8
     else => after.merged == shown.index.order.size
   }
 
-  claim every block in 0..shown.block_count() {
-    place = saved_place(shown.index, saved, block)
-    place == shown.place(block) or is_among(targets, place)
-  }
-
-  claim every disk: List<u8> {
-    every first: Int {
-      every bytes: List<u8> {
-        if is_gathered(shown, disk, targets, contents)
-            and (first >= at or is_part(first, bytes, targets, contents)) {
-          agrees(shown, disk, saved, first, bytes)
-        }
-      }
-    }
-  }
+  claim targets_lead_to(shown, saved, targets, contents, at)
 
   merge_moves_targets(shown.index, merged, targets.size, at)
   journal_moves_targets(shown.index, merged, targets.size, at)
@@ -236,6 +265,66 @@ pub proof fn merge_step(shown: View, saved: State, targets: [u32], contents: [u8
       } else {
         place == shown.place(block) and not is_among(targets, place)
       }
+  }
+}
+
+// All that a merge needs to know about its next batch. Each write spares the state that was last
+// saved, and leads to the next one.
+pub proof fn step_is_safe(
+  shown: View,
+  state: State,
+  confirmed: Overlay,
+  chosen: Batch,
+  targets: [u32],
+  contents: [u8],
+) {
+  spec merged = shown.progress.merged
+  spec at = state.journal_at(confirmed)
+  spec in_journal =
+    state.entering(:merging(confirmed, Progress { merged, journaled: chosen.count }))
+  spec ended = State { ..state, phase: :idle(:installed) }
+
+  require state.phase == :merging(confirmed, shown.progress) and shown.suits(state)
+  require is_next(shown, chosen.count, at)
+  require targets == targets_of(shown.index, merged, chosen.count)
+  require contents.size == targets.size * block_size
+  require if shown.progress.journaled > 0 {
+    not chosen.needs_journal
+  } else {
+    chosen.needs_journal
+      or is_independent(shown.index.lookup, shown.index.order[merged..merged + chosen.count])
+  }
+
+  claim every target in targets { target < state.image_blocks }
+  claim if chosen.needs_journal {
+    (every count: Int { spares(shown.index, state, at, count) })
+      and journal_leads_to(shown, in_journal, targets, contents, at)
+      and targets_spare(shown.index, in_journal, targets)
+  } else {
+    targets_spare(shown.index, state, targets)
+      and targets_spare(shown.index, state.entering(state.phase), targets)
+  }
+
+  claim every saved: State {
+    if saved.phase == :merging(confirmed, Progress { merged: merged + chosen.count })
+        and saved.image_blocks == state.image_blocks {
+      targets_lead_to(shown, saved, targets, contents, at)
+    }
+  } by {
+    merge_step(shown, saved, targets, contents, at)
+  }
+
+  claim if merged + chosen.count == shown.index.order.size {
+    targets_lead_to(shown, ended, targets, contents, at)
+  }
+
+  targets_are_unread(shown.index, shown.progress, chosen.count, at)
+  safe_writes(shown.index, state, targets)
+  safe_writes(shown.index, state.entering(state.phase), targets)
+  safe_writes(shown.index, in_journal, targets)
+  if chosen.needs_journal { journal_step(shown, in_journal, targets, contents, at) }
+  if merged + chosen.count == shown.index.order.size {
+    merge_step(shown, ended, targets, contents, at)
   }
 }
 

@@ -94,86 +94,34 @@ fn Updater.move_batch(
   }
 
   journal_at = @state.journal_at(confirmed)
-  chosen = if progress.journaled > 0 {
-    Batch { count: progress.journaled, needs_journal: false }  // It's there already.
-  } else {
-    next = @view.index.order[progress.merged..].first_items(max_blocks)
-    batch.choose(@view.index.lookup, next, @state_at - journal_at)
-  }
-
+  chosen = batch.choose_next(@view.index, progress, max_blocks, @state_at - journal_at)
   merged = progress.merged + chosen.count
   targets = @view.index.order[progress.merged..merged].sorted()
-
-  spec shown = @view
-  spec is_sound = @is_sound()
-  prove targets == batch.targets_of(shown.index, progress.merged, chosen.count)
-  prove if is_sound {
-    shown.progress == progress and batch.is_next(shown, targets.size, journal_at)
-  }
-
-  proof batch.targets_are_unread(shown.index, progress, chosen.count, journal_at)
-  proof batch.safe_writes(shown.index, @state, targets)
-
   size = targets.size * block_size
   @buffer.grow_to(size, 0)
-  view.gather(edit @buffer[..size], at => @view.source_of(targets[at]))
-  spec contents = @buffer[..size]
-  prove every disk: List<u8> {
-    if view.was_read_from(disk) { batch.is_gathered(shown, disk, targets, contents) }
+  batch.read(@view, targets, edit @buffer[..size])
+  proof if @is_sound() {
+    batch.step_is_safe(@view, @state, confirmed, chosen, targets, @buffer[..size])
   }
 
   if chosen.needs_journal {
     batch.write_to_journal(journal_at, @buffer[..size])
-    journaled = Progress { ..progress, journaled: chosen.count }
-    spec next_state = @state.entering(:merging(confirmed, journaled))
-    proof if is_sound {
-      batch.journal_step(shown, next_state, targets, contents, journal_at)
-    }
-
-    proof batch.safe_writes(shown.index, next_state, targets)
-    @save(@state.entering(:merging(confirmed, journaled)))
-    @view = @view.for_state(@state)
+    @record_progress(confirmed, Progress { ..progress, journaled: chosen.count })
   } else if @state.is_base_untouched {
     // The version that recorded this would believe it, and go back to a half-written image.
     @save(@state.entering(@state.phase))
   }
 
-  prove @state.journal_at(confirmed) == journal_at
-  prove if is_sound {
-    @state.phase is :merging(same, now)
-      and same == confirmed
-      and @state.image_blocks == shown.block_count()
-      and batch.is_unread(shown.index, now, journal_at, targets)
-  }
-
   batch.write_to_base(targets, @buffer[..size])
-  prove if is_sound {
-    every BlockDevice.write(first, bytes) returned _ {
-      first >= journal_at or batch.is_part(first, bytes, targets, contents)
-    }
-  }
-
-  prove every place: Int {
-    if batch.is_among(targets, place) { batch.was_written(place) }
-  }
-
-  if merged == @view.index.order.size {
-    spec last_state = State { ..old @state, phase: :idle(:installed) }
-    proof if is_sound {
-      batch.merge_step(shown, last_state, targets, contents, journal_at)
-    }
-
-    return true
-  }
-
-  spec next_state = @state.entering(:merging(confirmed, Progress { merged }))
-  proof if is_sound {
-    batch.merge_step(shown, next_state, targets, contents, journal_at)
-  }
-
-  @save(@state.entering(:merging(confirmed, Progress { merged })))
-  @view = @view.for_state(@state)
+  if merged == @view.index.order.size { return true }
+  @record_progress(confirmed, Progress { merged })
   false
+}
+
+// Saves how far the merge has got, and then reads by that.
+inline fn Updater.record_progress(edit self, confirmed: Overlay, progress: Progress) {
+  @save(@state.entering(:merging(confirmed, progress)))
+  @view = @view.for_state(@state)
 }
 
 fn Updater.end_merge(edit self, promised: Digest) {
