@@ -32,7 +32,7 @@ pub type Outcome = state.Outcome
 // The number of blocks at the end of the disk that hold the state.
 pub const state_blocks = mirror.copies
 
-// 4 TiB.
+// The largest disk that can be used, which is 4 TiB.
 pub const max_disk_blocks = 1 << 30
 
 // How many times an update may be booted without being confirmed.

@@ -9,14 +9,14 @@
 // The order is stored, and not worked out again, because the updater that finishes a merge may be
 // a newer version than the one that planned it.
 
-import ./lookup { Block, Lookup, Run, Source, blocks_in, ends_by, max_disk_blocks }
+import ./lookup { Block, Lookup, Run, Source, blocks_in, ends_by, block_limit }
 import ./positions { Positions }
 
 pub const zeros_mark = u32.max_value()
 
 pub type Index { pub readonly lookup: Lookup, pub readonly order: List<u32>, positions: Positions }
   claim is_safe(@lookup, @order) and is_inverse(@positions, @order)
-  claim @order.size <= @lookup.block_count < max_disk_blocks
+  claim @order.size <= @lookup.block_count < block_limit
 
 spec fn is_inverse(positions: Positions, order: [u32]) -> Bool {
   (every at, block in order { positions.of(block) is some(position) and position == at })
@@ -66,7 +66,7 @@ pub spec fn Index.reads_below(self, limit: Int) -> Bool {
 
 // Every overlay's index is checked here, so the planner's order doesn't have to be trusted.
 fn Index.checked(take lookup: Lookup, take order: List<u32>) -> Index? {
-  proved require order.size <= lookup.block_count < max_disk_blocks
+  proved require order.size <= lookup.block_count < block_limit
   claim if result is some(index) { index.lookup == lookup and index.order == order }
 
   var written = Positions.new()

@@ -6,16 +6,17 @@
 
 part proofs/lookup
 
-// The distance between two blocks has to fit in an i32. This is 8 TiB, less one block.
-pub const max_disk_blocks = (1 << 31) - 1
+// Every block's number is below this, since the distance between two has to fit in an i32. It's
+// twice the largest disk, so that an update which won't fit can still be planned and refused.
+pub const block_limit = (1 << 31) - 1
 
-pub type Block = Int where 0 <= it < max_disk_blocks
+pub type Block = Int where 0 <= it < block_limit
 
 // The base image starts the disk, so a block that's unchanged is its own source.
 pub type Source = zeros | disk(Block)
 
 // The next `count` blocks of the image. They're all zeros, or on the disk from `source` onward.
-pub data Run { count: Int, source: Source } where 1 <= count <= max_disk_blocks
+pub data Run { count: Int, source: Source } where 1 <= count <= block_limit
 
 // Claims describe a source by its place, which is its block on the disk, or this for zeros.
 pub const nowhere = -1
@@ -58,12 +59,12 @@ pub type Lookup {
   // For each run, what to add to one of its blocks to get that block's source.
   shifts: List<i32>,
 }
-  claim @block_count <= max_disk_blocks and is_table(@groups, @shifts, @block_count)
+  claim @block_count <= block_limit and is_table(@groups, @shifts, @block_count)
 
 pub spec fn Lookup.place(self, block: Int) -> Int { place_by_table(@groups, @shifts, block) }
 
 pub fn Lookup.new(runs: [Run]) -> Lookup {
-  proved require blocks_in(runs) <= max_disk_blocks and ends_by(runs, max_disk_blocks)
+  proved require blocks_in(runs) <= block_limit and ends_by(runs, block_limit)
   claim result.block_count == blocks_in(runs)
   claim every block in 0..result.block_count { result.place(block) == place_in(runs, block) }
 

@@ -34,8 +34,8 @@ test "every block can start a run" {
 }
 
 test "a source can be the last block of the largest disk" {
-  lookup = Lookup.new([Run { count: 1, source: :disk(max_disk_blocks - 1) }])
-  expect lookup.source_of(0) == :disk(max_disk_blocks - 1)
+  lookup = Lookup.new([Run { count: 1, source: :disk(block_limit - 1) }])
+  expect lookup.source_of(0) == :disk(block_limit - 1)
 }
 
 test "neighbors join into one run" {

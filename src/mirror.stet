@@ -7,9 +7,9 @@
 //
 // A copy has an 8-byte signature, the CRC-32C of the rest of the block, the size of the encoded
 // State, and then that State. The block's second half has the size and the encoding of any kept
-// Download. It ends with a byte that's 1 if the base is untouched, and the state's serial, as a
-// u64. Earlier versions ignore those that they don't know, and write zeros there. The other numbers
-// are u32s, and all are little-endian.
+// Download. It ends with a byte that's 1 for the "base untouched" mark, and the state's serial, as
+// a u64. Earlier versions ignore those that they don't know, and write zeros there. The other
+// numbers are u32s, and all are little-endian.
 
 import bytes
 import crc
@@ -20,11 +20,13 @@ import ./state { Download, State }
 pub const copies = 2
 
 const signature = "TRIALUPD"
-const checksum_at = 8
-const state_at = 12
-const kept_at = block_size / 2
-const serial_at = block_size - 8
-const untouched_at = serial_at - 1
+
+// In bytes from the start of a copy.
+const checksum_offset = 8
+const state_offset = 12
+const kept_offset = block_size / 2
+const serial_offset = block_size - 8
+const mark_offset = serial_offset - 1
 
 // The copies are at `first` and the block after it. Mend them and flush before each save, since
 // the first copy may be the only good one.
@@ -97,6 +99,9 @@ pub fn mend(found: Found) {
 
 // Finds out whether both blocks can be written, by giving them the state that they already have.
 // Unlike a save, it leaves that state on the disk wherever it stops. Mend them and flush first.
+//
+// It does just what `save` does, but claims take each call of `save` for a change of state. This
+// has a name of its own so that they can tell the two apart.
 pub fn rewrite(first: Size, state: State) {
   claim before BlockDevice.write(at, block) {
     at == first + BlockDevice.write.calls.size and block.size == block_size and is_flushed()
@@ -139,26 +144,26 @@ fn write_copy(at: Size, block: [u8]) {
 
 fn encode(state: State) -> [u8; block_size] {
   var block = [u8(0); block_size]
-  block[..checksum_at].copy_from(signature)
-  store_sized(edit block[state_at..kept_at], bytes.encode(state))
+  block[..checksum_offset].copy_from(signature)
+  store_sized(edit block[state_offset..kept_offset], bytes.encode(state))
   if state.kept is some(kept) {
-    store_sized(edit block[kept_at..untouched_at], bytes.encode(kept))
+    store_sized(edit block[kept_offset..mark_offset], bytes.encode(kept))
   }
 
-  block[untouched_at] = u8(state.is_base_untouched)
-  block.store_le64(serial_at, state.serial)
-  block.store_le32(checksum_at, crc.crc32c(0, block[state_at..]))
+  block[mark_offset] = u8(state.has_untouched_mark)
+  block.store_le64(serial_offset, state.serial)
+  block.store_le32(checksum_offset, crc.crc32c(0, block[state_offset..]))
   block
 }
 
 fn decode(block: [u8; block_size]) -> State? {
   if not block.starts_with(signature) { return none }
-  if block.load_le32(checksum_at) != crc.crc32c(0, block[state_at..]) { return none }
+  if block.load_le32(checksum_offset) != crc.crc32c(0, block[state_offset..]) { return none }
   State {
-    ..try bytes.try_decode<State>(try load_sized(block[state_at..kept_at])),
-    serial: block.load_le64(serial_at),
-    kept: bytes.try_decode<Download>(try load_sized(block[kept_at..untouched_at])),
-    is_base_untouched: block[untouched_at] == 1,
+    ..try bytes.try_decode<State>(try load_sized(block[state_offset..kept_offset])),
+    serial: block.load_le64(serial_offset),
+    kept: bytes.try_decode<Download>(try load_sized(block[kept_offset..mark_offset])),
+    has_untouched_mark: block[mark_offset] == 1,
   }
 }
 

@@ -30,8 +30,8 @@ test "a kept download reads back, and leaves alone all that an earlier version r
   expect decode(block) == with_download(state)
 
   without = encode(State { ..state, kept: none })
-  expect block[state_at..kept_at] == without[state_at..kept_at]
-  expect block[serial_at..] == without[serial_at..]
+  expect block[state_offset..kept_offset] == without[state_offset..kept_offset]
+  expect block[serial_offset..] == without[serial_offset..]
 }
 
 test "a blank disk has no state" { expect reload() fails Problem.not_formatted }

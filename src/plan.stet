@@ -12,7 +12,7 @@ import ./ordering
 import ./problem { Problem }
 
 // The plan for an update that's too large still needs a number for each of its overlay's blocks.
-pub type ImageBlocks = Int where 1 <= it <= lookup.max_disk_blocks / 2
+pub type ImageBlocks = Int where 1 <= it <= lookup.block_limit / 2
 
 pub data Plan {
   payload_blocks: Size,

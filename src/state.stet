@@ -14,9 +14,10 @@ pub data State {
   phase: Phase,
   serial: u64 = 0,
   kept: Download? = none,
-  // One earlier version saves this with a confirmation, and then takes that back without checking
-  // the base. This one only clears it.
-  is_base_untouched: Bool = false,
+  // One earlier version marks a confirmation as "base untouched", and then takes it back without
+  // checking the base. The mark may be untrue, so this one never sets or believes it. It only
+  // carries it through a mend, and clears it before it writes to the base.
+  has_untouched_mark: Bool = false,
 }
 
 // A failed trial can bring back an earlier updater, which would refuse a field that it doesn't
@@ -25,7 +26,7 @@ pub State is Bytes {
   is_saved = true
   skip serial
   skip kept
-  skip is_base_untouched
+  skip has_untouched_mark
 }
 
 // The first blocks of an update's payload, which come straight after the base image.
@@ -91,12 +92,12 @@ pub fn State.after_merge(self, base_digest: Digest, outcome: Outcome) -> State {
 }
 
 fn State.followed_by(self, base_digest: Digest, phase: Phase, kept: Download?) -> State {
-  State { ..self, base_digest, phase, kept, is_base_untouched: false }.replacing(self)
+  State { ..self, base_digest, phase, kept, has_untouched_mark: false }.replacing(self)
 }
 
 // What an earlier version reads of this state. The serial still tells it from any other.
 pub fn State.without_extras(self) -> State {
-  State { ..self, kept: none, is_base_untouched: false }
+  State { ..self, kept: none, has_untouched_mark: false }
 }
 
 pub fn State.kept_blocks(self) -> Block { @kept?.blocks else 0 }

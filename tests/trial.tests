@@ -10,8 +10,8 @@ const old_system = "abcdef"
 const new_system = "baX.cY"
 
 // The overlay has X and Y, a block that breaks the swap, and then the index.
-const stored_at = 6 * 4096
-const index_at = 9 * 4096
+const stored_offset = 6 * 4096
+const index_offset = 9 * 4096
 
 fn staged_disk() -> SimDisk {
   var disk = disk_with(old_system, 4)
@@ -102,14 +102,14 @@ test "a running update that's discarded stays readable until the next boot" {
 }
 
 test "a damaged overlay isn't booted" {
-  BlockDevice.damage(each(stored_at, index_at - 1, index_at, index_at + 8))
+  BlockDevice.damage(each(stored_offset, index_offset - 1, index_offset, index_offset + 8))
   updater = Updater.boot()
   expect updater.status() == :idle(:damaged) and shows(updater, old_system)
 }
 
 test "an overlay that's damaged during its trial can't be confirmed" {
   var updater = Updater.boot()
-  BlockDevice.damage(each(stored_at, index_at))
+  BlockDevice.damage(each(stored_offset, index_offset))
   expect updater.confirm() fails Problem.damaged
   expect shows(Updater.boot(), old_system)
 }
@@ -118,7 +118,7 @@ test "a damaged index is reported, and the half-merged base isn't shown in its p
   var updater = Updater.boot()
   updater.confirm()
   updater.merge_batch(1)
-  BlockDevice.damage(index_at)
+  BlockDevice.damage(index_offset)
   expect Updater.boot() fails Problem.damaged
   expect Updater.open() fails Problem.damaged
 }
@@ -129,9 +129,9 @@ test "so is damage to any byte of it, even one that leaves a safe index" {
   updater.merge_batch(1)
   (update, _) = diff(image_of(old_system), image_of(new_system))
   for offset in 0..Plan(update.changes, old_system.size).index_bytes.size {
-    BlockDevice.damage(index_at + offset)
+    BlockDevice.damage(index_offset + offset)
     expect Updater.boot() fails Problem.damaged
-    BlockDevice.damage(index_at + offset)  // This flips the bit back.
+    BlockDevice.damage(index_offset + offset)  // This flips the bit back.
   }
 
   expect shows(Updater.boot(), new_system)
@@ -143,7 +143,7 @@ UnreadableOverlay is BlockDevice {
   forward block_count, write, flush
 
   fn read(self, first: Int, edit out: [u8]) {
-    if stored_at <= first * 4096 <= index_at { fail DiskError {} }
+    if stored_offset <= first * 4096 <= index_offset { fail DiskError {} }
     BlockDevice.read(first, edit out)
   }
 }

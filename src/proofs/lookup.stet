@@ -31,8 +31,7 @@ spec fn shifted(shifts: [i32], run: Int, block: Int) -> Int {
 }
 
 spec fn has_source(shifts: [i32], run: Int, block: Int) -> Bool {
-  0 <= run < shifts.size
-    and (shifts[run] == zeros_shift or 0 <= block + shifts[run] < max_disk_blocks)
+  0 <= run < shifts.size and (shifts[run] == zeros_shift or 0 <= block + shifts[run] < block_limit)
 }
 
 spec fn place_by_table(groups: [Group], shifts: [i32], block: Int) -> Int {

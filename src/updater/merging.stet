@@ -107,8 +107,8 @@ fn Updater.move_batch(
   if chosen.needs_journal {
     batch.write_to_journal(journal_at, @buffer[..size])
     @record_progress(confirmed, Progress { ..progress, journaled: chosen.count })
-  } else if @state.is_base_untouched {
-    // The version that recorded this would believe it, and go back to a half-written image.
+  } else if @state.has_untouched_mark {
+    // The version that made the mark would believe it, and go back to a half-written image.
     @save(@state.entering(@state.phase))
   }
 

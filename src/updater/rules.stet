@@ -7,6 +7,7 @@ part of trialupdate
 // state, the others are out of date, and have to be opened again, except to read during a merge.
 pub unique type Updater {
   state: State,
+  // The block that has the state's first copy.
   state_at: Size,
   view: View,
   incoming: Incoming? = none,
@@ -172,11 +173,13 @@ pub unique type Updater {
   // An earlier one goes by its mark. So nothing saves that, and the base is never written while the
   // last saved state has it.
   claim every pub method {
-    before mirror.save(_, saved) { not saved.is_base_untouched }
+    before mirror.save(_, saved) { not saved.has_untouched_mark }
   }
   claim every pub method {
     before BlockDevice.write(first, _) {
-      if first < old @state.image_blocks and old @state.is_base_untouched { mirror.save returned _ }
+      if first < old @state.image_blocks and old @state.has_untouched_mark {
+        mirror.save returned _
+      }
     }
   }
 
