@@ -1,6 +1,7 @@
 import sha256
 import ./helpers { confirmed, disk_with, image_of, shows }
 import ./simdisk { SimDisk }
+import ./tests/disks { unreadable }
 
 test "formatting adopts the image that's on the disk" with BlockDevice = disk_with("abcd", 3) {
   updater = Updater.open()
@@ -48,19 +49,9 @@ test "so is one that has merged more than the update changes" {
   }
 }
 
-type UnreadableState {}
-
-UnreadableState is BlockDevice {
-  forward block_count, write, flush
-
-  fn read(self, first: Int, edit out: [u8]) {
-    if first >= BlockDevice.block_count() - state_blocks { fail DiskError {} }
-    BlockDevice.read(first, edit out)
-  }
-}
-
 test "a disk whose old state can't be read can be formatted"
     with BlockDevice = disk_with("abcd", 3) {
-  with BlockDevice = UnreadableState {} { _ = Updater.format(2) }
+  state_at = BlockDevice.block_count() - state_blocks
+  with BlockDevice = unreadable(state_at, count: state_blocks) { _ = Updater.format(2) }
   expect shows(Updater.boot(), "ab")
 }

@@ -1,4 +1,5 @@
 import ../simdisk { Cut, SimDisk }
+import ../tests/disks { unreadable }
 import ./state { Overlay, Progress }
 
 with BlockDevice = SimDisk.new(copies)
@@ -77,20 +78,8 @@ test "damage to either copy is mended, and doesn't bring back an old state" {
   expect reload() == numbered(2) and BlockDevice.contents == healthy
 }
 
-// A disk with one block that can't be read.
-type BadBlock { at: Int }
-
-BadBlock is BlockDevice {
-  forward block_count, write, flush
-
-  fn read(self, first: Int, edit out: [u8]) {
-    if first == @at { fail device.DiskError {} }
-    BlockDevice.read(first, edit out)
-  }
-}
-
 test "one unreadable copy is survived, but isn't taken for a blank disk" {
-  bad_block = BadBlock { at: each(0..copies) }
+  bad_block = unreadable(each(0..copies))
   with BlockDevice = bad_block { expect reload() fails device.DiskError {} }
   save(0, numbered(1))
   with BlockDevice = bad_block { expect reload() == numbered(1) }

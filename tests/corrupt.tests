@@ -1,9 +1,10 @@
 // Wears out a block after the update has been confirmed, and merges it all the same.
 import sha256
-import ../device { BlockDevice, DiskError, block_size }
+import ../device { BlockDevice, block_size }
 import ../helpers { confirmed, image_of, shows }
 import ../trialupdate { Updater }
 import ../update { Change, Update }
+import ./disks { StuckBlock }
 import ./laptop { fresh_disk, merge_all, new_system, old_system, overlay_at, state_at, updater_at }
 
 with BlockDevice = fresh_disk()
@@ -47,19 +48,6 @@ test "whichever block wears, and whenever, a merge is installed only if it left 
   merge_all(edit updater)
   is_exact = BlockDevice.contents.starts_with(image_of(promised))
   expect updater.status() == :idle(if is_exact { :installed } else { :corrupt })
-}
-
-// A disk with one block that keeps its old bytes, though writes to it succeed.
-type StuckBlock { at: Int }
-
-StuckBlock is BlockDevice {
-  forward block_count, read, flush
-
-  fn write(self, first: Int, bytes: [u8]) fails DiskError {
-    for offset, block in bytes.chunks(block_size).list() {
-      if first + offset != @at { BlockDevice.write(first + offset, block) }
-    }
-  }
 }
 
 test "nor is it installed if a write didn't take, even in the last batch" {

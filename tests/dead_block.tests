@@ -4,34 +4,15 @@ import ../helpers { image_of, shows, stage }
 import ../simdisk { Cut }
 import ../trialupdate { Problem, Status, Updater }
 import ../update { diff }
+import ./disks { BadBlocks, Remains, dead, unwritable }
 import ./laptop { Stage, fresh_disk, merge_all, new_system, old_system, state_at, updater_at }
 
 with BlockDevice = fresh_disk()
 
-pub data DeadBlock { at: Int, is_readable: Bool }
-
-fn DeadBlock.is_in(self, first: Int, size: Size) -> Bool {
-  first <= @at < first + size / block_size
-}
-
-pub DeadBlock is BlockDevice {
-  forward block_count, flush
-
-  fn read(self, first: Int, edit out: [u8]) fails DiskError {
-    if not @is_readable and @is_in(first, out.size) { fail DiskError {} }
-    BlockDevice.read(first, edit out)
-  }
-
-  fn write(self, first: Int, bytes: [u8]) fails DiskError {
-    if @is_in(first, bytes.size) { fail DiskError {} }
-    BlockDevice.write(first, bytes)
-  }
-}
-
-fn spoil_either_copy() -> DeadBlock {
+fn spoil_either_copy() -> BadBlocks {
   at = state_at + each(0, 1)
   BlockDevice.damage(at * block_size)
-  DeadBlock { at, is_readable: each(true, false) }
+  each(unwritable(at), dead(at))
 }
 
 test "a laptop with no update boots from the good copy, and refuses an update" {
@@ -85,7 +66,7 @@ test "every boot outside a trial succeeds and changes nothing, until the block c
 
 test "a staged update waits for a block that reads well and can't be written" {
   _ = updater_at(:staged)
-  with BlockDevice = DeadBlock { at: state_at + each(0, 1), is_readable: true } {
+  with BlockDevice = unwritable(state_at + each(0, 1)) {
     for _ in 0..5 {
       var booted = Updater.boot()
       opened = Updater.open()
@@ -99,26 +80,6 @@ test "a staged update waits for a block that reads well and can't be written" {
   expect updater.status() == :trial(2) and shows(updater, new_system)
 }
 
-// What a write that fails leaves in its block.
-type Remains = old_bytes | new_bytes | noise
-
-data Unwritable { at: Int, remains: Remains }
-
-Unwritable is BlockDevice {
-  forward block_count, read, flush
-
-  fn write(self, first: Int, bytes: [u8]) fails DiskError {
-    if first != @at { return BlockDevice.write(first, bytes) }
-    match @remains {
-      :old_bytes => {}
-      :new_bytes => BlockDevice.write(first, bytes)
-      :noise => BlockDevice.write(first, List.filled(bytes.size, u8(0xa5)))
-    }
-
-    fail DiskError {}
-  }
-}
-
 const cuts = [Cut.keep_all, Cut.lose_all] + List.filled_by(8, seed => Cut.mixed(u32(seed)))
 
 test "outside a trial, however a block's writes fail and wherever a boot is cut, the next succeeds" {
@@ -126,15 +87,15 @@ test "outside a trial, however a block's writes fail and wherever a boot is cut,
   (reached, status, picture, later_status) = each(boots)
   _ = updater_at(reached)
   if each(none, 0, 1) is some(worn) { BlockDevice.damage((state_at + worn) * block_size) }
-  unwritable = Unwritable { at: state_at + each(0, 1), remains: each(Remains.all) }
+  bad_block = unwritable(state_at + each(0, 1), leaves: each(Remains.all))
   BlockDevice.fail_after(each(0..10))
-  with BlockDevice = unwritable {
+  with BlockDevice = bad_block {
     _ = Updater.boot() catch DiskError(_) {}
   }
 
   BlockDevice.cut_power(each(cuts))
 
-  with BlockDevice = unwritable {
+  with BlockDevice = bad_block {
     for updater in [Updater.boot(), Updater.open()] {
       expect updater.status() == status and shows(updater, picture)
     }
@@ -146,7 +107,8 @@ test "outside a trial, however a block's writes fail and wherever a boot is cut,
 test "a block that dies under any batch of a merge, with its bytes intact, stops no boot" {
   var updater = updater_at(:confirmed)
   for _ in 0..each(0..3) { updater.merge_batch(3) }
-  with BlockDevice = DeadBlock { at: state_at + each(0, 1), is_readable: each(true, false) } {
+  at = state_at + each(0, 1)
+  with BlockDevice = each(unwritable(at), dead(at)) {
     expect updater.merge_batch(3) fails DiskError {}
     expect shows(updater, new_system) and shows(Updater.boot(), new_system)
   }
@@ -162,7 +124,7 @@ test "a boot that would have to end a trial or spend a try fails, and keeps the 
 
 test "after a rejection, a second block that can't be written stops one boot, and then updates" {
   _ = updater_at(:rejected)
-  with BlockDevice = DeadBlock { at: state_at + 1, is_readable: true } {
+  with BlockDevice = unwritable(state_at + 1) {
     expect Updater.boot() fails DiskError {}
     for _ in 0..2 {
       var updater = Updater.boot()
@@ -175,7 +137,7 @@ test "after a rejection, a second block that can't be written stops one boot, an
 
 test "after a rejection, a first block that can't be written stops every boot" {
   _ = updater_at(:rejected)
-  with BlockDevice = DeadBlock { at: state_at, is_readable: true } {
+  with BlockDevice = unwritable(state_at) {
     for _ in 0..3 { expect Updater.boot() fails DiskError {} }
   }
 }
@@ -186,7 +148,7 @@ test "if a dead block comes back with a later state, the old system isn't read f
   expect Updater.boot() fails DiskError {}
   BlockDevice.cut_power(:lose_all)
 
-  older = with BlockDevice = DeadBlock { at: state_at, is_readable: false } { Updater.boot() }
+  older = with BlockDevice = dead(state_at) { Updater.boot() }
   expect older.status() == :staged
 
   var newer = Updater.open()

@@ -1,6 +1,5 @@
 // A disk of 16 blocks, at any stage of one update.
 import ../helpers { disk_with, stage }
-import ../device { BlockDevice }
 import ../simdisk { SimDisk }
 import ../trialupdate { Updater }
 

@@ -2,9 +2,9 @@
 import random { Rng }
 import ../device { BlockDevice, DiskError, block_size }
 import ../simdisk { SimDisk }
-import ../trialupdate { Problem, Updater, state_blocks }
+import ../trialupdate { Updater, state_blocks }
 import ../update { Update, diff }
-import ./passing_faults { Glitch }
+import ./disks { Glitch }
 
 // Each run provides a disk of its own. This tells the helpers what kind it is.
 with BlockDevice = SimDisk.new(0)

@@ -3,7 +3,7 @@ import crc
 import ../device { BlockDevice, DiskError, block_size }
 import ../helpers { image_of, shows }
 import ../trialupdate { Updater }
-import ./dead_block { DeadBlock }
+import ./disks { unwritable }
 import ./formats { untouched_disk }
 import ./paused { new_system, old_system, paused_disk, state_at, update_to }
 
@@ -66,9 +66,7 @@ test "the old system is still read if the copy that it mended then dies" {
   at = state_at + each(0, 1)
   BlockDevice.damage(at * block_size)
   old_boot()
-  with BlockDevice = DeadBlock { at, is_readable: true } {
-    expect shows(Updater.open(), old_system)
-  }
+  with BlockDevice = unwritable(at) { expect shows(Updater.open(), old_system) }
 
   expect resume() == 8192
 }

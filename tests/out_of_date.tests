@@ -4,6 +4,7 @@ import ../helpers { image_of, shows, stage }
 import ../simdisk { Counts }
 import ../trialupdate { Problem, Updater }
 import ../update { diff }
+import ./disks { Meter }
 import ./laptop { Stage, fresh_disk, merge_all, new_system, old_system, state_at, updater_at }
 
 with BlockDevice = fresh_disk()
@@ -127,17 +128,6 @@ test "with both copies worn, one can't tell whether it's out of date, so it refu
   for at in state_at..state_at + 2 { BlockDevice.damage(at * block_size) }
   expect shows(updater, new_system) fails Problem.must_reopen
   expect updater.confirm() fails Problem.must_reopen
-}
-
-pub shared type Meter { pub blocks_read: Int = 0 }
-
-pub Meter is BlockDevice {
-  forward block_count, write, flush
-
-  fn read(edit self, first: Int, edit out: [u8]) fails DiskError {
-    @blocks_read += out.size / block_size
-    BlockDevice.read(first, edit out)
-  }
 }
 
 test "a read takes one block more in a trial or a merge, and none more otherwise" {

@@ -4,41 +4,12 @@ import ../device { BlockDevice, DiskError }
 import ../helpers { disk_with, image_of, shows, stage }
 import ../simdisk { SimDisk }
 import ../trialupdate { Problem, Updater }
+import ./disks { Glitch }
 
 // Each run provides a disk of its own. This tells the helpers what kind it is.
 with BlockDevice = SimDisk.new(0)
 
 const old_system = "abcdefgh"
-const noise = u8(0xa5)
-
-// It fails one call, and leaves noise in all that the call covers.
-pub shared type Glitch { pub calls_before: Int }
-
-fn Glitch.strikes(edit self) -> Bool {
-  @calls_before -= 1
-  @calls_before == -1
-}
-
-pub Glitch is BlockDevice {
-  forward block_count
-
-  fn read(edit self, first: Int, edit out: [u8]) fails DiskError {
-    if not @strikes() { return BlockDevice.read(first, edit out) }
-    out.fill(noise)
-    fail DiskError {}
-  }
-
-  fn write(edit self, first: Int, bytes: [u8]) fails DiskError {
-    if not @strikes() { return BlockDevice.write(first, bytes) }
-    BlockDevice.write(first, List.filled(bytes.size, noise))
-    fail DiskError {}
-  }
-
-  fn flush(edit self) fails DiskError {
-    if @strikes() { fail DiskError {} }
-    BlockDevice.flush()
-  }
-}
 
 fn take_step(edit updater: Updater, new_system: Str) {
   match updater.status() {
@@ -79,7 +50,7 @@ test "one failed call never shows a wrong image, or costs a good update" {
       expect BlockDevice.contents.starts_with(image_of(new_system))
     }
 
-    if glitch.calls_before >= 0 { return }
+    if not glitch.has_struck() { return }
     calls += 1
   }
 }

@@ -2,8 +2,8 @@
 import ../device { BlockDevice, DiskError, block_size }
 import ../helpers { confirmed, disk_with, image_of, shows, stage }
 import ../trialupdate { Problem, Updater }
+import ./disks { Meter }
 import ./laptop { fresh_disk, merge_all, new_system, old_system, overlay_at, updater_at }
-import ./out_of_date { Meter }
 
 with BlockDevice = fresh_disk()
 

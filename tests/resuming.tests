@@ -3,7 +3,7 @@ import ../device { BlockDevice, DiskError, block_size }
 import ../helpers { image_of, shows, stage }
 import ../trialupdate { Problem, Shortage, Updater }
 import ../update { Change, Update }
-import ./dead_block { DeadBlock }
+import ./disks { dead, unwritable }
 import ./paused {
   fresh_disk, kept_of, new_system, old_system, paused_disk, payload, state_at, update_to,
 }
@@ -115,7 +115,7 @@ test "nor is one that was overwritten before it was kept" with BlockDevice = fre
 
 test "one that can't be read is a disk error, and is still kept once the fault has passed" {
   var updater = Updater.boot()
-  with BlockDevice = DeadBlock { at: old_system.size + each(0, 1), is_readable: false } {
+  with BlockDevice = dead(old_system.size + each(0, 1)) {
     expect updater.resume(offered) fails DiskError {}
   }
 
@@ -174,7 +174,7 @@ test "resuming doesn't mend a worn copy of the state, and the next write does" {
 test "with a dead state block, it waits until the block can be written" {
   at = state_at + each(0, 1)
   BlockDevice.damage(at * block_size)
-  with BlockDevice = DeadBlock { at, is_readable: each(true, false) } {
+  with BlockDevice = each(unwritable(at), dead(at)) {
     var updater = Updater.boot()
     expect shows(updater, old_system) and updater.kept() == kept_of(new_system, 2)
     expect updater.resume(offered) fails Problem.must_reopen

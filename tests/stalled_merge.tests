@@ -2,14 +2,14 @@
 import ../device { BlockDevice, DiskError }
 import ../helpers { confirmed, shows }
 import ../trialupdate { Problem }
-import ./dead_block { DeadBlock }
+import ./disks { unreadable, unwritable }
 import ./laptop { fresh_disk, old_system }
 
 with BlockDevice = fresh_disk()
 
 test "a base block that can't be read holds up the last batch, which can't be taken back" {
   var updater = confirmed(old_system, "Xbcdefgh")
-  with BlockDevice = DeadBlock { at: 5, is_readable: false } {
+  with BlockDevice = unreadable(5) {
     expect updater.merge_batch() fails DiskError {}
     expect updater.status() == :merging(1)
     expect updater.discard() fails DiskError {}
@@ -23,7 +23,7 @@ test "a base block that can't be read holds up the last batch, which can't be ta
 test "a journal that can't be written stops large batches, and small ones get by without it" {
   var updater = confirmed(old_system, "Xabcdefg")
   journal_at = old_system.size + 2  // The overlay has X and the index.
-  with BlockDevice = DeadBlock { at: journal_at, is_readable: true } {
+  with BlockDevice = unwritable(journal_at) {
     expect updater.merge_batch() fails DiskError {}
     expect shows(updater, "Xabcdefg")
     for blocks_left in reverse 1..=8 {

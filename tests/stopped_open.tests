@@ -7,22 +7,10 @@ import ../simdisk { Cut, SimDisk }
 import ../src/mirror
 import ../trialupdate { Problem, Updater }
 import ../update { diff }
+import ./disks { FailedRead }
 import ./laptop { fresh_disk, merge_all, new_system, old_system, state_at, updater_at }
 
 with BlockDevice = fresh_disk()
-
-// It fails the next read of this block.
-pub shared type FailedRead { pub at: Int? }
-
-pub FailedRead is BlockDevice {
-  forward block_count, write, flush
-
-  fn read(edit self, first: Int, edit out: [u8]) fails DiskError {
-    if @at != first { return BlockDevice.read(first, edit out) }
-    @at = none
-    fail DiskError {}
-  }
-}
 
 // Lets this many of the work's writes and flushes succeed, and leaves the cache as it is.
 fn stop_after(calls: Size, work: fn() fails DiskError | Problem) {

@@ -4,9 +4,8 @@ import ../device { BlockDevice, DiskError, block_size }
 import ../helpers { confirmed, disk_with, image_of, shows }
 import ../simdisk { Cut }
 import ../trialupdate { Problem, Updater, state_blocks }
-import ./dead_block { DeadBlock }
+import ./disks { Meter, dead, unwritable }
 import ./laptop { fresh_disk, merge_all, new_system, old_system, overlay_at, state_at, updater_at }
-import ./out_of_date { Meter }
 
 with BlockDevice = fresh_disk()
 
@@ -185,9 +184,7 @@ test "after a first batch that failed, it can be discarded only if the old image
 
 test "nor does the Updater whose batch failed go back to a half-written image" {
   var updater = confirmed(old_system, "abXYef.h")
-  with BlockDevice = DeadBlock { at: 6, is_readable: true } {
-    expect updater.merge_batch() fails DiskError {}
-  }
+  with BlockDevice = unwritable(6) { expect updater.merge_batch() fails DiskError {} }
 
   expect updater.status() == :merging(3)
   expect_too_late(edit updater)
@@ -195,7 +192,7 @@ test "nor does the Updater whose batch failed go back to a half-written image" {
 
 test "if the base then can't be read, that's a disk error, and it can be tried again" {
   var updater = confirmed(old_system, "abXYef.h")
-  with BlockDevice = DeadBlock { at: 2, is_readable: false } {
+  with BlockDevice = dead(2) {
     expect updater.merge_batch() fails DiskError {}
     expect updater.discard() fails DiskError {}
   }

@@ -5,16 +5,18 @@ import ../simdisk { SimDisk }
 import ../src/plan { Plan }
 import ../trialupdate { Problem, Updater }
 import ../update { diff }
+import ./disks { unreadable }
 
 const old_system = "abcdef"
 const new_system = "baX.cY"
 
 // The overlay has X and Y, a block that breaks the swap, and then the index.
+const overlay_blocks = 4
 const stored_offset = 6 * 4096
 const index_offset = 9 * 4096
 
 fn staged_disk() -> SimDisk {
-  var disk = disk_with(old_system, 4)
+  var disk = disk_with(old_system, overlay_blocks)
   with BlockDevice = edit disk {
     var updater = Updater.open()
     stage(edit updater, old_system, new_system)
@@ -137,19 +139,8 @@ test "so is damage to any byte of it, even one that leaves a safe index" {
   expect shows(Updater.boot(), new_system)
 }
 
-type UnreadableOverlay {}
-
-UnreadableOverlay is BlockDevice {
-  forward block_count, write, flush
-
-  fn read(self, first: Int, edit out: [u8]) {
-    if stored_offset <= first * 4096 <= index_offset { fail DiskError {} }
-    BlockDevice.read(first, edit out)
-  }
-}
-
 test "an overlay that can't be read runs out of tries" {
-  with BlockDevice = UnreadableOverlay {} {
+  with BlockDevice = unreadable(old_system.size, count: overlay_blocks) {
     for _ in 0..3 { expect Updater.boot() fails DiskError {} }
     expect shows(Updater.boot(), old_system)
   }

@@ -4,7 +4,7 @@ import ../device { BlockDevice, DiskError, block_size }
 import ../helpers { image_of, shows }
 import ../simdisk { Cut }
 import ../trialupdate { Problem, Updater }
-import ./dead_block { DeadBlock }
+import ./disks { dead, unwritable }
 import ./laptop { Stage, fresh_disk, index_at, new_system, old_system, state_at, updater_at }
 
 with BlockDevice = fresh_disk()
@@ -52,9 +52,7 @@ test "so it does if a copy of the state can't be mended, since a save could tear
   at = state_at + each(0, 1)
   for worn in [index_at, at] { BlockDevice.damage(worn * block_size) }
   disk = copy BlockDevice.contents
-  with BlockDevice = DeadBlock { at, is_readable: true } {
-    expect Updater.boot() fails Problem.damaged
-  }
+  with BlockDevice = unwritable(at) { expect Updater.boot() fails Problem.damaged }
 
   expect BlockDevice.contents == disk
   expect_drops_update()
@@ -62,9 +60,7 @@ test "so it does if a copy of the state can't be mended, since a save could tear
 
 test "an index that only can't be read is a disk error, and the update is kept" {
   _ = updater_at(:confirmed)
-  with BlockDevice = DeadBlock { at: index_at, is_readable: false } {
-    expect Updater.boot() fails DiskError {}
-  }
+  with BlockDevice = dead(index_at) { expect Updater.boot() fails DiskError {} }
 
   expect Updater.boot().status() == :merging(8)
 }
