@@ -47,3 +47,7 @@ pub fn confirmed(from: [u8], to: [u8]) -> Updater {
   updater.confirm()
   updater
 }
+
+pub fn merge_all(edit updater: Updater, max_blocks: Int = 3) {
+  while updater.status() is :merging(_) { updater.merge_batch(max_blocks) }
+}

@@ -1,11 +1,11 @@
 // Wears out a block after the update has been confirmed, and merges it all the same.
 import sha256
 import ../device { BlockDevice, block_size }
-import ../helpers { confirmed, image_of, shows }
+import ../helpers { confirmed, image_of, merge_all, shows }
 import ../trialupdate { Updater }
 import ../update { Change, Update }
 import ./disks { StuckBlock }
-import ./laptop { fresh_disk, merge_all, new_system, old_system, overlay_at, state_at, updater_at }
+import ./laptop { fresh_disk, new_system, old_system, overlay_at, state_at, updater_at }
 
 with BlockDevice = fresh_disk()
 

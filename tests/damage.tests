@@ -1,7 +1,7 @@
 // Damages an update, or the base that it reads, at each stage before it's confirmed.
 import sha256
 import ../device { BlockDevice, DiskError, block_size }
-import ../helpers { disk_with, image_of, shows, stage }
+import ../helpers { disk_with, image_of, merge_all, shows, stage }
 import ../trialupdate { Problem, Updater }
 
 // The image and the overlay are each checked in three pieces. The update replaces the first 130
@@ -112,7 +112,7 @@ test "damage to a base block that the new image doesn't read is mended by the up
   BlockDevice.damage(each(10, 139) * block_size)
   var updater = Updater.boot()
   updater.confirm()
-  while updater.status() is :merging(_) { updater.merge_batch() }
+  merge_all(edit updater, max_blocks: 256)
   expect BlockDevice.contents.starts_with(image_of(new_system))
   expect updater.digest() == sha256.sha256(image_of(new_system))
 }

@@ -1,11 +1,11 @@
 // One of the state's two blocks goes bad, and can't be written again.
 import ../device { BlockDevice, DiskError, block_size }
-import ../helpers { image_of, shows, stage }
-import ../simdisk { Cut }
+import ../helpers { image_of, merge_all, shows, stage }
 import ../trialupdate { Problem, Status, Updater }
 import ../update { diff }
 import ./disks { BadBlocks, Remains, dead, unwritable }
-import ./laptop { Stage, fresh_disk, merge_all, new_system, old_system, state_at, updater_at }
+import ./laptop { Stage, fresh_disk, new_system, old_system, state_at, updater_at }
+import ./stops { cuts }
 
 with BlockDevice = fresh_disk()
 
@@ -80,8 +80,6 @@ test "a staged update waits for a block that reads well and can't be written" {
   expect updater.status() == :trial(2) and shows(updater, new_system)
 }
 
-const cuts = [Cut.keep_all, Cut.lose_all] + List.filled_by(8, seed => Cut.mixed(u32(seed)))
-
 test "outside a trial, however a block's writes fail and wherever a boot is cut, the next succeeds" {
   set_time_limit(120s)
   (reached, status, picture, later_status) = each(boots)
@@ -93,7 +91,7 @@ test "outside a trial, however a block's writes fail and wherever a boot is cut,
     _ = Updater.boot() catch DiskError(_) {}
   }
 
-  BlockDevice.cut_power(each(cuts))
+  BlockDevice.cut_power(each(cuts(mixed: 8)))
 
   with BlockDevice = bad_block {
     for updater in [Updater.boot(), Updater.open()] {

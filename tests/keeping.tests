@@ -1,18 +1,13 @@
 // When a download is kept, and when it's forgotten.
 import ../device { BlockDevice, DiskError, block_size }
-import ../helpers { image_of, shows, stage }
+import ../helpers { image_of, merge_all, shows, stage }
 import ../trialupdate { Problem, Updater }
-import ./laptop { merge_all }
 import ./paused {
   fresh_disk, kept_of, new_system, old_system, paused_disk, payload, state_at, update_to,
 }
+import ./stops { boot_after_cut, cuts }
 
 with BlockDevice = paused_disk()
-
-fn boot_after_cut() -> Updater {
-  BlockDevice.cut_power(:lose_all)
-  Updater.boot()
-}
 
 test "a paused download is kept through boots, which run the old system and write nothing" {
   writes = BlockDevice.counts.writes
@@ -69,7 +64,7 @@ test "it's forgotten before another first writes, wherever the power is cut" {
   var updater = Updater.open()
   BlockDevice.fail_after(each(0..if other == "QRSTefgh" { 14 } else { 12 }))
   expect stage(edit updater, old_system, other) fails DiskError {}
-  BlockDevice.cut_power(each(:keep_all, :lose_all, :mixed(1), :mixed(2), :mixed(3)))
+  BlockDevice.cut_power(each(cuts(mixed: 4)))
 
   is_intact = BlockDevice.contents.starts_with(image_of(old_system + "WX"))
   expect is_intact or Updater.boot().kept() is none

@@ -1,5 +1,5 @@
 // A disk of 16 blocks, at any stage of one update.
-import ../helpers { disk_with, stage }
+import ../helpers { disk_with, merge_all, stage }
 import ../simdisk { SimDisk }
 import ../trialupdate { Updater }
 
@@ -29,7 +29,3 @@ pub fn updater_at(wanted: Stage) -> Updater {
 }
 
 pub fn fresh_disk() -> SimDisk { disk_with(old_system, state_at - old_system.size) }
-
-pub fn merge_all(edit updater: Updater) {
-  while updater.status() is :merging(_) { updater.merge_batch(3) }
-}

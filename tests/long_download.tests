@@ -5,6 +5,7 @@ import ../simdisk { SimDisk }
 import ../trialupdate { Updater, state_blocks }
 import ../update { Update, diff }
 import ./disks { Glitch }
+import ./stops { at_every_stop, is_cut_short }
 
 // Each run provides a disk of its own. This tells the helpers what kind it is.
 with BlockDevice = SimDisk.new(0)
@@ -57,14 +58,13 @@ fn Job.is_on_trial(self, updater: Updater) -> Bool {
 test "a cut at any write or flush costs at most 1 MiB" {
   set_time_limit(300s)
   job = Job(2048, 1024)
-  var calls: Size = 0
-  loop {
+  at_every_stop(stop => {
     with BlockDevice = copy job.disk {
-      var updater = Updater.open(), tally = Tally {}, was_cut = false
+      var updater = Updater.open(), tally = Tally {}
       updater.begin(job.offered)
-      BlockDevice.fail_after(calls)
-      job.send_rest(edit updater, edit tally, 65_536) catch DiskError(_) { was_cut = true }
-      BlockDevice.cut_power(:mixed(u32(calls)))
+      was_cut = is_cut_short(stop, :mixed(u32(stop)), () => {
+        job.send_rest(edit updater, edit tally, 65_536)
+      })
 
       updater = Updater.boot()
       if was_cut and updater.status() == :idle(:no_update) {
@@ -74,11 +74,9 @@ test "a cut at any write or flush costs at most 1 MiB" {
       }
 
       expect job.is_on_trial(updater)
-      if not was_cut { return }
+      was_cut
     }
-
-    calls += 1
-  }
+  })
 }
 
 fn saves() -> Int {

@@ -2,6 +2,7 @@ import sha256
 import ../device { BlockDevice }
 import ../helpers { confirmed, disk_with, image_of, shows, stage }
 import ../trialupdate { Problem, Updater }
+import ./stops { cuts }
 
 const old_system = "abcdefgh"
 
@@ -114,7 +115,7 @@ test "a batch in the journal is finished whole, even if the next call asks for l
   // After a flush, the journal and the two copies of the state are each written and flushed.
   BlockDevice.fail_after(7)
   expect updater.merge_batch(5) fails device.DiskError {}
-  BlockDevice.cut_power(:mixed(each(u32(0), 1, 2)))
+  BlockDevice.cut_power(each(cuts(mixed: 3)))
 
   updater = Updater.boot()
   expect updater.status() == :merging(8) and shows(updater, "Xabcdefg")

@@ -6,6 +6,7 @@ import ../trialupdate { Updater }
 import ./disks { unwritable }
 import ./formats { untouched_disk }
 import ./paused { new_system, old_system, paused_disk, state_at, update_to }
+import ./stops { cuts }
 
 with BlockDevice = paused_disk()
 
@@ -48,7 +49,7 @@ test "so a cut in a later save loses nothing that was kept" {
   updater.receive(image_of("Y"))
   BlockDevice.fail_after(each(0..5))
   expect updater.pause() fails DiskError {}
-  BlockDevice.cut_power(:mixed(u32(each(0..12))))
+  BlockDevice.cut_power(each(cuts(mixed: 12)))
   old_boot()
   expect resume() is 8192 | 12_288
 }

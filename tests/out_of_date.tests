@@ -1,11 +1,12 @@
 // Two Updaters are open on one disk, and the newer changes the saved state.
-import ../device { BlockDevice, DiskError, block_size }
-import ../helpers { image_of, shows, stage }
+import ../device { BlockDevice, block_size }
+import ../helpers { image_of, merge_all, shows, stage }
 import ../simdisk { Counts }
 import ../trialupdate { Problem, Updater }
 import ../update { diff }
 import ./disks { Meter }
-import ./laptop { Stage, fresh_disk, merge_all, new_system, old_system, state_at, updater_at }
+import ./laptop { Stage, fresh_disk, new_system, old_system, state_at, updater_at }
+import ./stops { at_every_stop, is_stopped }
 
 with BlockDevice = fresh_disk()
 
@@ -106,21 +107,25 @@ test "one is still out of date once the state has come back to what it was" {
 
 // The newer one writes to the base before it saves, so the state alone doesn't show that it has.
 test "one whose save failed reads on, however far another then gets" {
-  var older = updater_at(:confirmed)
+  set_time_limit(120s)
   max_blocks = each(1, 3, 8)
-  BlockDevice.fail_after(each(0..34))
-  {
-    while older.status() is :merging(_) { older.merge_batch(max_blocks) }
-  } catch DiskError(_) {}
+  at_every_stop(older_stop => {
+    var was_older_stopped = false
+    at_every_stop(newer_stop => {
+      with BlockDevice = fresh_disk() {
+        var older = updater_at(:confirmed)
+        was_older_stopped = is_stopped(older_stop, () => merge_all(edit older, max_blocks))
 
-  BlockDevice.recover()
+        var newer = Updater.open()
+        expect shows(older, new_system)
+        was_newer_stopped = is_stopped(newer_stop, () => merge_all(edit newer))
+        expect shows(older, new_system)
+        was_newer_stopped
+      }
+    })
 
-  var newer = Updater.open()
-  expect shows(older, new_system)
-  BlockDevice.fail_after(each(0..15))
-  merge_all(edit newer) catch DiskError(_) {}
-  BlockDevice.recover()
-  expect shows(older, new_system)
+    was_older_stopped
+  })
 }
 
 test "with both copies worn, one can't tell whether it's out of date, so it refuses" {

@@ -5,6 +5,7 @@ import ../helpers { disk_with, image_of, shows, stage }
 import ../simdisk { SimDisk }
 import ../trialupdate { Problem, Updater }
 import ./disks { Glitch }
+import ./stops { at_every_stop }
 
 // Each run provides a disk of its own. This tells the helpers what kind it is.
 with BlockDevice = SimDisk.new(0)
@@ -25,9 +26,8 @@ test "one failed call never shows a wrong image, or costs a good update" {
   set_time_limit(120s)
   new_system = each("Xabcdefg", "defghabc", "caX.cYef")
   reboots = each(false, true)
-  var calls = 0
-  loop {
-    var glitch = Glitch { calls_before: calls }
+  at_every_stop(stop => {
+    var glitch = Glitch { calls_before: stop }
     with BlockDevice = disk_with(old_system, 7) {
       var updater = Updater.open()
       while updater.status() != :idle(:installed) {
@@ -36,7 +36,7 @@ test "one failed call never shows a wrong image, or costs a good update" {
           with BlockDevice = edit glitch { take_step(edit updater, new_system) }
         } catch problem {
           expect problem is DiskError(_) | Problem(:must_reopen)
-          if reboots { BlockDevice.cut_power(:mixed(u32(calls))) }
+          if reboots { BlockDevice.cut_power(:mixed(u32(stop))) }
           if reboots or was_staged or problem is Problem(_) { updater = Updater.boot() }
         }
 
@@ -50,7 +50,6 @@ test "one failed call never shows a wrong image, or costs a good update" {
       expect BlockDevice.contents.starts_with(image_of(new_system))
     }
 
-    if not glitch.has_struck() { return }
-    calls += 1
-  }
+    glitch.has_struck()
+  })
 }

@@ -1,9 +1,10 @@
 // One Updater reads, and is never reopened, while another merges.
-import ../device { BlockDevice, DiskError, block_size }
-import ../helpers { confirmed, disk_with, image_of, shows, stage }
+import ../device { BlockDevice, block_size }
+import ../helpers { confirmed, disk_with, image_of, merge_all, shows, stage }
 import ../trialupdate { Problem, Updater }
 import ./disks { Meter }
-import ./laptop { fresh_disk, merge_all, new_system, old_system, overlay_at, updater_at }
+import ./laptop { fresh_disk, new_system, old_system, overlay_at, updater_at }
+import ./stops { at_every_stop, is_stopped }
 
 with BlockDevice = fresh_disk()
 
@@ -15,19 +16,11 @@ test "for any update and journal, reads go on wherever a merge is stopped, and t
   promised = each(new_systems)
   spare_blocks = each(3, 8)
   max_blocks = each(1, 3, 8)
-  var calls: Size = 0
-  loop {
+  at_every_stop(stop => {
     with BlockDevice = disk_with(old_system, spare_blocks) {
       first = confirmed(old_system, promised)
-      var merger = Updater.open(), was_stopped = false
-      BlockDevice.fail_after(calls)
-      {
-        while merger.status() is :merging(_) { merger.merge_batch(max_blocks) }
-      } catch DiskError(_) {
-        was_stopped = true
-      }
-
-      BlockDevice.recover()
+      var merger = Updater.open()
+      was_stopped = is_stopped(stop, () => merge_all(edit merger, max_blocks))
       expect shows(first, promised) and shows(merger, promised)
       later = Updater.open()
       var finisher = Updater.open()
@@ -36,11 +29,9 @@ test "for any update and journal, reads go on wherever a merge is stopped, and t
         expect shows(first, promised) and shows(merger, promised) and shows(later, promised)
       }
 
-      if not was_stopped { return }
+      was_stopped
     }
-
-    calls += 1
-  }
+  })
 }
 
 test "such a read takes only its own blocks and one of the state" {

@@ -7,15 +7,11 @@ import ./disks { dead, unwritable }
 import ./paused {
   fresh_disk, kept_of, new_system, old_system, paused_disk, payload, state_at, update_to,
 }
+import ./stops { boot_after_cut, cuts }
 
 with BlockDevice = paused_disk()
 
 const offered = update_to(new_system)
-
-fn boot_after_cut() -> Updater {
-  BlockDevice.cut_power(:lose_all)
-  Updater.boot()
-}
 
 fn resume_after_cut(wanted: Update) -> Size {
   var updater = boot_after_cut()
@@ -193,7 +189,7 @@ test "a cut anywhere in a later call loses nothing that was kept" {
     if each(true, false) { updater.pause() } else { updater.finish() }
   } catch DiskError(_) {}
 
-  BlockDevice.cut_power(each(:keep_all, :lose_all, :mixed(1), :mixed(2), :mixed(3)))
+  BlockDevice.cut_power(each(cuts(mixed: 4)))
   updater = Updater.boot()
   if updater.status() is :idle(_) {
     expect updater.resume(offered) is 8192 | 16_384

@@ -2,13 +2,14 @@
 // Updater that was already open goes on, and then the power is cut.
 import random { Rng }
 import ../device { BlockDevice, DiskError, block_size }
-import ../helpers { image_of, shows, stage }
+import ../helpers { image_of, merge_all, shows, stage }
 import ../simdisk { Cut, SimDisk }
 import ../src/mirror
 import ../trialupdate { Problem, Updater }
 import ../update { diff }
 import ./disks { FailedRead }
-import ./laptop { fresh_disk, merge_all, new_system, old_system, state_at, updater_at }
+import ./laptop { fresh_disk, new_system, old_system, state_at, updater_at }
+import ./stops { cuts }
 
 with BlockDevice = fresh_disk()
 
@@ -32,15 +33,13 @@ fn expect_installs() {
   expect updater.status() == :idle(:installed) and shows(updater, new_system)
 }
 
-const cuts = List.filled_by(12, seed => Cut.mixed(u32(seed)))
-
 test "a later state that the cut brings back doesn't count a torn block as merged" {
   set_time_limit(120s)
   var a = updater_at(:half_merged), b = Updater.open()
   stop_after(each(2..7), () => b.merge_batch(1))
   stop_open(each(1..4), failed_read: state_at)
   stop_after(each(0..3), () => a.merge_batch(1))
-  BlockDevice.cut_power(each(cuts))
+  BlockDevice.cut_power(each(cuts(mixed: 12)))
   expect_installs()
 }
 
@@ -54,7 +53,7 @@ test "the cut doesn't tear both copies" {
     with BlockDevice = FailedRead { at: unread } { a.merge_batch(3) }
   })
 
-  BlockDevice.cut_power(each(cuts))
+  BlockDevice.cut_power(each(cuts(mixed: 12)))
   expect_installs()
 }
 
@@ -70,7 +69,7 @@ test "nor does it bring back a staged update whose overlay a download has torn" 
     a.receive(payload)
   })
 
-  BlockDevice.cut_power(each(cuts))
+  BlockDevice.cut_power(each(cuts(mixed: 12)))
   expect Updater.boot().status() is :idle(:no_update) | :trial(2)
 }
 

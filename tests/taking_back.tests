@@ -1,15 +1,13 @@
 // Discards an update that has been confirmed.
 import sha256
 import ../device { BlockDevice, DiskError, block_size }
-import ../helpers { confirmed, disk_with, image_of, shows }
-import ../simdisk { Cut }
+import ../helpers { confirmed, disk_with, image_of, merge_all, shows }
 import ../trialupdate { Problem, Updater, state_blocks }
 import ./disks { Meter, dead, unwritable }
-import ./laptop { fresh_disk, merge_all, new_system, old_system, overlay_at, state_at, updater_at }
+import ./laptop { fresh_disk, new_system, old_system, overlay_at, state_at, updater_at }
+import ./stops { at_every_stop, cuts, is_stopped }
 
 with BlockDevice = fresh_disk()
-
-const cuts = [Cut.keep_all, Cut.lose_all] + List.filled_by(6, seed => Cut.mixed(u32(seed)))
 
 fn expect_boots_old_system() {
   updater = Updater.boot()
@@ -76,7 +74,7 @@ test "a cut while it's discarded boots one whole image" {
   var updater = updater_at(:confirmed)
   BlockDevice.fail_after(each(0..5))  // A flush, and then a save.
   expect updater.discard() fails DiskError {}
-  BlockDevice.cut_power(each(cuts))
+  BlockDevice.cut_power(each(cuts(mixed: 6)))
 
   updater = Updater.boot()
   if updater.status() == :merging(8) {
@@ -152,34 +150,29 @@ test "after a first batch that failed, it can be discarded only if the old image
   promised = each(new_system, "abXYef.h", "bcdefghX")
   spare_blocks = each(3, 8)
   max_blocks = each(1, 3, 8)
-  cut = each(cuts)
-  var calls: Size = 0
-  loop {
-    for reboots in [false, true] {
-      with BlockDevice = disk_with(old_system, spare_blocks) {
-        var updater = confirmed(old_system, promised)
-        BlockDevice.fail_after(calls)
-        var has_failed = false
-        updater.merge_batch(max_blocks) catch DiskError(_) { has_failed = true }
-        if not has_failed { return }
-        if reboots { BlockDevice.cut_power(cut) } else { BlockDevice.recover() }
-        updater = if reboots { Updater.boot() } else { Updater.open() }
+  cut = each(cuts(mixed: 6))
+  reboots = each(false, true)
+  at_every_stop(stop => {
+    with BlockDevice = disk_with(old_system, spare_blocks) {
+      var updater = confirmed(old_system, promised)
+      if not is_stopped(stop, () => updater.merge_batch(max_blocks)) { return false }
+      if reboots { BlockDevice.cut_power(cut) }
+      updater = if reboots { Updater.boot() } else { Updater.open() }
 
-        if BlockDevice.contents.starts_with(image_of(old_system)) {
-          updater.discard()
-          expect updater.status() == :rejected and shows(updater, promised)
-          BlockDevice.cut_power(cut)
-          expect_boots_old_system()
-        } else {
-          expect_too_late(edit updater)
-          merge_all(edit updater)
-          expect updater.status() == :idle(:installed) and shows(updater, promised)
-        }
+      if BlockDevice.contents.starts_with(image_of(old_system)) {
+        updater.discard()
+        expect updater.status() == :rejected and shows(updater, promised)
+        BlockDevice.cut_power(cut)
+        expect_boots_old_system()
+      } else {
+        expect_too_late(edit updater)
+        merge_all(edit updater)
+        expect updater.status() == :idle(:installed) and shows(updater, promised)
       }
     }
 
-    calls += 1
-  }
+    true
+  })
 }
 
 test "nor does the Updater whose batch failed go back to a half-written image" {

@@ -5,22 +5,23 @@ import ../simdisk { Cut }
 import ../trialupdate { Status, Updater }
 import ../update { diff }
 import ./laptop { Stage, fresh_disk, new_system, old_system, state_at, updater_at }
+import ./stops { at_every_stop, cuts, is_cut_short }
 
 with BlockDevice = fresh_disk()
-
-// Each seed keeps, loses, tears or scrambles each block that wasn't flushed.
-const cuts = List.filled_by(20, seed => Cut.mixed(u32(seed)))
 
 test "a cut anywhere in a confirmation boots the new image" {
   var updater = updater_at(:on_trial)
   BlockDevice.damage((state_at + each(0, 1)) * block_size)
   BlockDevice.fail_after(each(0..11))
   updater.confirm() catch DiskError(_) {}
-  BlockDevice.cut_power(each(cuts))
+  BlockDevice.cut_power(each(cuts(mixed: 20)))
 
   updater = Updater.boot()
   expect updater.status() is :trial(1) | :merging(8) and shows(updater, new_system)
 }
+
+const offered = diff(image_of(old_system), image_of(new_system)).0
+const payload = image_of("X")
 
 type Call = format | boot | open | receive | pause | finish | confirm | discard | merge(Int)
 
@@ -45,64 +46,56 @@ const calls: List<(Stage, Call)> = [
   (:half_merged, :merge(5)),
 ]
 
-// Makes the call on a fresh disk, with a cut after this many writes and flushes. Returns the status
-// that the next boot gives, and whether the call was cut short.
-fn boot_after_cut(
-  reached: Stage,
-  call: Call,
-  worn: Size?,
-  cut_at: Size,
-  cut: Cut,
-) -> (Status, Bool) {
-  with BlockDevice = fresh_disk() {
-    var updater = updater_at(reached), was_cut = false
-    (update, payload) = diff(image_of(old_system), image_of(new_system))
-    if call is :receive | :pause | :finish { updater.begin(update) }
-    if call is :pause | :finish { updater.receive(payload) }
+// Returns the Updater that's ready to make this call on a fresh disk.
+fn prepare(reached: Stage, call: Call) -> Updater {
+  var updater = updater_at(reached)
+  if call is :receive | :pause | :finish { updater.begin(offered) }
+  if call is :pause | :finish { updater.receive(payload) }
+  updater
+}
 
-    if worn is some(block) { BlockDevice.damage(block * block_size) }
-    BlockDevice.fail_after(cut_at)
-    {
-      match call {
-        :format => updater = Updater.format(old_system.size)
-        :boot => updater = Updater.boot()
-        :open => updater = Updater.open()
-        :receive => updater.receive(payload)
-        :pause => updater.pause()
-        :finish => updater.finish()
-        :confirm => updater.confirm()
-        :discard => updater.discard()
-        :merge(max_blocks) => updater.merge_batch(max_blocks)
-      }
-    } catch DiskError(_) {
-      was_cut = true
-    }
-
-    BlockDevice.cut_power(cut)
-    updater = Updater.boot()
-    is_old = updater.status() is :idle(outcome) and outcome != :installed
-    expect shows(updater, if is_old { old_system } else { new_system })
-    (updater.status(), was_cut)
+fn make(call: Call, edit updater: Updater) {
+  match call {
+    :format => updater = Updater.format(old_system.size)
+    :boot => updater = Updater.boot()
+    :open => updater = Updater.open()
+    :receive => updater.receive(payload)
+    :pause => updater.pause()
+    :finish => updater.finish()
+    :confirm => updater.confirm()
+    :discard => updater.discard()
+    :merge(max_blocks) => updater.merge_batch(max_blocks)
   }
 }
 
 // Returns what a boot gives after a cut at each write and flush in turn, leaving out repeats.
-fn boots_after_cuts(reached: Stage, call: Call, worn: Size?, cut: Cut) -> List<Status> {
-  var statuses = List<Status>(), cut_at: Size = 0
-  loop {
-    (status, was_cut) = boot_after_cut(reached, call, worn, cut_at, cut)
-    statuses.push_unique(status)
-    if not was_cut { return statuses }
-    cut_at += 1
-  }
+fn statuses_after_cuts(reached: Stage, call: Call, worn: Size?, cut: Cut) -> List<Status> {
+  var statuses = List<Status>()
+  at_every_stop(stop => {
+    with BlockDevice = fresh_disk() {
+      var updater = prepare(reached, call)
+      if worn is some(block) { BlockDevice.damage(block * block_size) }
+      was_cut = is_cut_short(stop, cut, () => make(call, edit updater))
+
+      updater = Updater.boot()
+      is_old = updater.status() is :idle(outcome) and outcome != :installed
+      expect shows(updater, if is_old { old_system } else { new_system })
+      statuses.push_unique(updater.status())
+      was_cut
+    }
+  })
+
+  statuses
 }
 
 test "a worn copy makes no difference to what boots, after a cut anywhere in any call" {
   set_time_limit(120s)
   (reached, call) = each(calls)
-  sound = boots_after_cuts(reached, call, none, :lose_all)
+  sound = statuses_after_cuts(reached, call, none, :lose_all)
   worn = state_at + each(0, 1)
-  for cut in cuts { expect boots_after_cuts(reached, call, worn, cut) == sound }
+  for cut in cuts(mixed: 20) {
+    expect statuses_after_cuts(reached, call, worn, cut) == sound
+  }
 }
 
 test "nor does one that another Updater began to mend, and left in the disk's cache" {
@@ -119,6 +112,6 @@ test "nor does one that another Updater began to mend, and left in the disk's ca
     expect updater.discard() fails DiskError {}
   }
 
-  BlockDevice.cut_power(each(cuts))
+  BlockDevice.cut_power(each(cuts(mixed: 20)))
   expect Updater.boot().status() is :trial(1) | :merging(8) | :idle(:discarded)
 }

@@ -2,14 +2,12 @@
 import sha256
 import ../device { BlockDevice, DiskError, block_size }
 import ../helpers { image_of, shows }
-import ../simdisk { Cut }
 import ../trialupdate { Problem, Updater }
 import ./disks { dead, unwritable }
 import ./laptop { Stage, fresh_disk, index_at, new_system, old_system, state_at, updater_at }
+import ./stops { cuts }
 
 with BlockDevice = fresh_disk()
-
-const cuts = [Cut.keep_all, Cut.lose_all] + List.filled_by(8, seed => Cut.mixed(u32(seed)))
 
 fn expect_drops_update() {
   for updater in [Updater.boot(), Updater.open()] {
@@ -33,7 +31,7 @@ test "so does the next, if that boot is cut" {
   BlockDevice.damage(index_at * block_size)
   BlockDevice.fail_after(each(0..5))  // A flush, and then a save.
   expect Updater.boot() fails DiskError {}
-  BlockDevice.cut_power(each(cuts))
+  BlockDevice.cut_power(each(cuts(mixed: 8)))
   expect_drops_update()
 }
 
