@@ -1,5 +1,6 @@
 import ../simdisk { Cut, SimDisk }
 import ../tests/disks { unreadable }
+import ../tests/steps { anywhere_in }
 import ./state { Overlay, Progress }
 
 with BlockDevice = SimDisk.new(copies)
@@ -45,14 +46,14 @@ test "loading two good copies writes nothing" {
 test "a cut during a save leaves the old state or the new, and so does a second cut" {
   save(0, numbered(1))
   seed = each(0..12)
-  BlockDevice.fail_after(each(0..4))
+  BlockDevice.fail_after(anywhere_in([:save]))
   expect save(0, numbered(2)) fails device.DiskError {}
   BlockDevice.cut_power(:mixed(u32(seed)))
 
   survivor = reload()
   expect survivor == numbered(1) or survivor == numbered(2)
 
-  BlockDevice.fail_after(each(0..4))
+  BlockDevice.fail_after(anywhere_in([:save]))
   expect save(0, numbered(3)) fails device.DiskError {}
   BlockDevice.cut_power(:mixed(u32(seed + 100)))
   expect [survivor, numbered(3)].has(reload())
@@ -60,7 +61,7 @@ test "a cut during a save leaves the old state or the new, and so does a second 
 
 test "a state that was loaded after a crash survives a later power cut" {
   save(0, numbered(1))
-  BlockDevice.fail_after(each(0..4))
+  BlockDevice.fail_after(anywhere_in([:save]))
   expect save(0, numbered(2)) fails device.DiskError {}
   BlockDevice.recover()
 

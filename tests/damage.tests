@@ -3,6 +3,7 @@ import sha256
 import ../device { BlockDevice, DiskError, block_size }
 import ../helpers { disk_with, image_of, merge_all, shows, stage }
 import ../trialupdate { Problem, Updater }
+import ./steps { Step, anywhere_in, during, stops_during }
 
 // The image and the overlay are each checked in three pieces. The update replaces the first 130
 // blocks, copies the next 10 from the start of the base, and leaves the last 10 alone.
@@ -53,13 +54,13 @@ test "a boot that fails before it has discarded a damaged overlay doesn't let it
   stage_update()
   damage_overlay(each(0, stored_blocks * block_size))
 
-  // A flush, a rewrite and two saves: one spends a try, and the other discards the update.
-  calls = each(0..13)
-  BlockDevice.fail_after(calls)
+  // The usual save spends a try, and another discards the update.
+  stop = anywhere_in(steps.staged_boot + [Step.save])
+  BlockDevice.fail_after(stop)
   expect Updater.boot() fails DiskError {}
   BlockDevice.recover()
 
-  if 5 <= calls <= 8 {
+  if stops_during(:save, steps.staged_boot).has(stop) {
     expect Updater.open() fails Problem.damaged
   } else {
     expect shows(Updater.open(), old_system)
@@ -101,7 +102,7 @@ test "and it stops the confirmation, with nothing written" {
 test "and it can't be opened after a boot that failed" {
   stage_update()
   BlockDevice.damage(each(needed_base_blocks) * block_size)
-  BlockDevice.fail_after(each(5..9))
+  BlockDevice.fail_after(during(:save, steps.staged_boot))
   expect Updater.boot() fails DiskError {}
   BlockDevice.recover()
   expect Updater.open() fails Problem.damaged

@@ -5,6 +5,7 @@ import ../trialupdate { Problem, Status, Updater }
 import ../update { diff }
 import ./disks { BadBlocks, Remains, dead, unwritable }
 import ./laptop { Stage, fresh_disk, new_system, old_system, state_at, updater_at }
+import ./steps { anywhere_in_or_after, halfway_through_save }
 import ./stops { cuts }
 
 with BlockDevice = fresh_disk()
@@ -86,7 +87,7 @@ test "outside a trial, however a block's writes fail and wherever a boot is cut,
   _ = updater_at(reached)
   if each(none, 0, 1) is some(worn) { BlockDevice.damage((state_at + worn) * block_size) }
   bad_block = unwritable(state_at + each(0, 1), leaves: each(Remains.all))
-  BlockDevice.fail_after(each(0..10))
+  BlockDevice.fail_after(anywhere_in_or_after(steps.staged_boot))
   with BlockDevice = bad_block {
     _ = Updater.boot() catch DiskError(_) {}
   }
@@ -142,7 +143,7 @@ test "after a rejection, a first block that can't be written stops every boot" {
 
 test "if a dead block comes back with a later state, the old system isn't read from a merged base" {
   _ = updater_at(:staged)
-  BlockDevice.fail_after(7)  // This stops the boot once the first copy says that it's on trial.
+  BlockDevice.fail_after(halfway_through_save(steps.staged_boot))
   expect Updater.boot() fails DiskError {}
   BlockDevice.cut_power(:lose_all)
 

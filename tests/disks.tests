@@ -1,5 +1,6 @@
 // Disks that wrap another, to give it faults that SimDisk doesn't have, or to measure its use.
 import ../device { BlockDevice, DiskError, block_size }
+import ../trialupdate { state_blocks }
 
 // What a write that fails leaves in its blocks.
 pub type Remains = old_bytes | new_bytes | noise
@@ -107,13 +108,25 @@ pub Glitch is BlockDevice {
   }
 }
 
-pub shared type Meter { pub blocks_read: Int = 0 }
+// It has a letter for each write and flush, as steps.tests has.
+pub shared type Meter { pub blocks_read: Int = 0, pub writes_and_flushes: Text = "" }
 
 pub Meter is BlockDevice {
-  forward block_count, write, flush
+  forward block_count
 
   fn read(edit self, first: Int, edit out: [u8]) fails DiskError {
     @blocks_read += out.size / block_size
     BlockDevice.read(first, edit out)
+  }
+
+  fn write(edit self, first: Int, bytes: [u8]) fails DiskError {
+    is_state = first >= BlockDevice.block_count() - state_blocks
+    @writes_and_flushes.push(if is_state { 'S' } else { 'W' })
+    BlockDevice.write(first, bytes)
+  }
+
+  fn flush(edit self) fails DiskError {
+    @writes_and_flushes.push('F')
+    BlockDevice.flush()
   }
 }

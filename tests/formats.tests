@@ -8,6 +8,7 @@ import ../helpers { confirmed, disk_with, image_of, shows, stage }
 import ../simdisk { SimDisk }
 import ../trialupdate { Problem, Updater }
 import ../update { Update, diff }
+import ./steps { anywhere_in_or_after }
 
 const old_system = "abcdefgh"
 const new_system = "Xabcd.hg"
@@ -156,7 +157,7 @@ pub fn untouched_disk() -> SimDisk { sample_disk(old_system, "....", untouched_s
 test "its record that the base is untouched is gone before the base is written" {
   with BlockDevice = untouched_disk() {
     var updater = Updater.boot()
-    BlockDevice.fail_after(each(0..17))
+    BlockDevice.fail_after(anywhere_in_or_after(steps.journaled_batch))
     updater.merge_batch(each(1, 4)) catch DiskError(_) {}
     BlockDevice.cut_power(each(:keep_all, :lose_all))
     is_recorded =

@@ -3,15 +3,10 @@ import ../device { BlockDevice, DiskError }
 import ../helpers { confirmed, disk_with, image_of, shows, stage }
 import ../trialupdate { Problem, Updater }
 import ../update { diff }
+import ./steps { anywhere_in, at_start_of, during }
 
 const old_system = "abcdef"
 const new_system = "Xabcde"
-
-// A save writes and flushes each of the two copies.
-const calls_in_a_save = 4
-
-// `discard` and `confirm` flush once before they save.
-const calls_in_a_decision = 1 + calls_in_a_save
 
 with BlockDevice = disk_with(old_system, 8)
 
@@ -34,7 +29,7 @@ fn expect_only_reads(edit updater: Updater, picture: Str) {
 test "a staged update whose discarding failed can only be read" {
   var updater = Updater.open()
   stage(edit updater, old_system, new_system)
-  BlockDevice.fail_after(each(0..calls_in_a_decision))
+  BlockDevice.fail_after(anywhere_in(steps.discard))
   expect updater.discard() fails DiskError {}
   expect_only_reads(edit updater, old_system)
 }
@@ -43,10 +38,11 @@ test "so can a trial whose confirmation or discarding failed" {
   var updater = Updater.open()
   stage(edit updater, old_system, new_system)
   updater = Updater.boot()
-  BlockDevice.fail_after(each(0..calls_in_a_decision))
   if each(true, false) {
+    BlockDevice.fail_after(anywhere_in(steps.confirm))
     expect updater.confirm() fails DiskError {}
   } else {
+    BlockDevice.fail_after(anywhere_in(steps.discard))
     expect updater.discard() fails DiskError {}
   }
 
@@ -56,22 +52,20 @@ test "so can a trial whose confirmation or discarding failed" {
 test "so can a confirmed update whose discarding failed, even with its first batch in the journal" {
   var updater = confirmed(old_system, new_system)
   if each(false, true) {
-    BlockDevice.fail_after(3 + calls_in_a_save)
+    BlockDevice.fail_after(at_start_of(:base, steps.journaled_batch))
     expect updater.merge_batch(3) fails DiskError {}
     BlockDevice.cut_power(:lose_all)
     updater = Updater.boot()
   }
 
-  BlockDevice.fail_after(each(0..calls_in_a_decision))
+  BlockDevice.fail_after(anywhere_in(steps.discard))
   expect updater.discard() fails DiskError {}
   expect_only_reads(edit updater, new_system)
 }
 
 test "so can a merge that failed to record its journal, its batch or its end" {
   var updater = confirmed(old_system, new_system)
-
-  // After a flush, the journal is written and flushed before one save, and the base before another.
-  BlockDevice.fail_after(each(3, 5 + calls_in_a_save) + each(0..calls_in_a_save))
+  BlockDevice.fail_after(during(:save, steps.journaled_batch))
   expect updater.merge_batch(each(3, 6)) fails DiskError {}
   expect_only_reads(edit updater, new_system)
 }
@@ -87,10 +81,11 @@ test "so can a download that failed to be kept or forgotten" {
     updater.begin(update)
   }
 
-  BlockDevice.fail_after(1 + each(0..calls_in_a_save))  // Each flushes before it saves.
   if is_kept {
+    BlockDevice.fail_after(during(:save, steps.forget_download))
     expect updater.receive(payload) fails DiskError {}
   } else {
+    BlockDevice.fail_after(during(:save, steps.pause))
     expect updater.pause() fails DiskError {}
   }
 

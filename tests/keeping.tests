@@ -5,6 +5,7 @@ import ../trialupdate { Problem, Updater }
 import ./paused {
   fresh_disk, kept_of, new_system, old_system, paused_disk, payload, state_at, update_to,
 }
+import ./steps { anywhere_in }
 import ./stops { boot_after_cut, cuts }
 
 with BlockDevice = paused_disk()
@@ -60,9 +61,14 @@ test "a download isn't forgotten because another was refused, begun or paused wi
 
 // The last two have no payload, so it's `finish` that first writes.
 test "it's forgotten before another first writes, wherever the power is cut" {
-  other = each("QRSTefgh", ".bcdefgh", "bacdefgh")
+  (other, staging) = each(
+    ("QRSTefgh", steps.first_receive + steps.finish),
+    (".bcdefgh", steps.finish),
+    ("bacdefgh", steps.finish_with_a_swap),
+  )
+
   var updater = Updater.open()
-  BlockDevice.fail_after(each(0..if other == "QRSTefgh" { 14 } else { 12 }))
+  BlockDevice.fail_after(anywhere_in(steps.forget_download + staging))
   expect stage(edit updater, old_system, other) fails DiskError {}
   BlockDevice.cut_power(each(cuts(mixed: 4)))
 

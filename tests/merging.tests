@@ -2,6 +2,7 @@ import sha256
 import ../device { BlockDevice }
 import ../helpers { confirmed, disk_with, image_of, shows, stage }
 import ../trialupdate { Problem, Updater }
+import ./steps { at_start_of }
 import ./stops { cuts }
 
 const old_system = "abcdefgh"
@@ -111,9 +112,7 @@ test "a small journal stays clear of the state after a larger batch that didn't 
 
 test "a batch in the journal is finished whole, even if the next call asks for less" {
   var updater = confirmed(old_system, "Xabcdefg")
-
-  // After a flush, the journal and the two copies of the state are each written and flushed.
-  BlockDevice.fail_after(7)
+  BlockDevice.fail_after(at_start_of(:base, steps.journaled_batch))
   expect updater.merge_batch(5) fails device.DiskError {}
   BlockDevice.cut_power(each(cuts(mixed: 3)))
 

@@ -7,6 +7,7 @@ import ../helpers { disk_with, image_of, shows }
 import ../simdisk { SimDisk }
 import ../trialupdate { Problem, Status, Updater }
 import ../update { Change, Content, Update }
+import ./steps { calls_in }
 
 // Each run provides a disk of its own. This tells the helpers what kind it is.
 with BlockDevice = SimDisk.new(0)
@@ -127,7 +128,10 @@ fn perform(edit updater: Updater, action: Action, base: [u8]) {
 fn reopen(edit rng: Rng) -> Updater {
   loop {
     if rng.chance(0.8) { BlockDevice.cut_power(:mixed(u32.wrap(rng.next()))) }
-    if rng.chance(0.3) { BlockDevice.fail_after(rng.below(3)) }
+    if rng.chance(0.3) {
+      BlockDevice.fail_after(rng.below(calls_in(steps.open_that_mends)))
+    }
+
     updater = Updater.open() catch DiskError(_) {
       BlockDevice.recover()
       continue
@@ -157,7 +161,9 @@ fn take_step(edit updater: Updater, model: Model, edit rng: Rng) -> Model {
     return model
   }
 
-  if rng.chance(0.4) { BlockDevice.fail_after(rng.below(12)) }
+  if rng.chance(0.4) {
+    BlockDevice.fail_after(rng.below(calls_in(steps.journaled_batch)))
+  }
 
   var is_done = true
   perform(edit updater, action, model.base) catch problem {

@@ -6,6 +6,7 @@ import ../trialupdate { Updater }
 import ./disks { unwritable }
 import ./formats { untouched_disk }
 import ./paused { new_system, old_system, paused_disk, state_at, update_to }
+import ./steps { anywhere_in, halfway_through_save }
 import ./stops { cuts }
 
 with BlockDevice = paused_disk()
@@ -47,7 +48,7 @@ test "so a cut in a later save loses nothing that was kept" {
   var updater = Updater.open()
   _ = updater.resume(update_to(new_system))
   updater.receive(image_of("Y"))
-  BlockDevice.fail_after(each(0..5))
+  BlockDevice.fail_after(anywhere_in(steps.pause))
   expect updater.pause() fails DiskError {}
   BlockDevice.cut_power(each(cuts(mixed: 12)))
   old_boot()
@@ -56,7 +57,7 @@ test "so a cut in a later save loses nothing that was kept" {
 
 test "but one that was forgotten doesn't come back from the second copy" {
   var updater = Updater.open()
-  BlockDevice.fail_after(3)  // The first copy is written and flushed.
+  BlockDevice.fail_after(halfway_through_save(steps.discard))
   expect updater.discard() fails DiskError {}
   BlockDevice.cut_power(:lose_all)
   if each(true, false) { old_boot() }

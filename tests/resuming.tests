@@ -7,6 +7,7 @@ import ./disks { dead, unwritable }
 import ./paused {
   fresh_disk, kept_of, new_system, old_system, paused_disk, payload, state_at, update_to,
 }
+import ./steps { Step, anywhere_in_or_after }
 import ./stops { boot_after_cut, cuts }
 
 with BlockDevice = paused_disk()
@@ -183,7 +184,7 @@ test "a cut anywhere in a later call loses nothing that was kept" {
   var updater = Updater.boot()
   _ = updater.resume(offered)
   if each(true, false) { BlockDevice.damage((state_at + each(0, 1)) * block_size) }
-  BlockDevice.fail_after(each(0..13))
+  BlockDevice.fail_after(anywhere_in_or_after([Step.mend] + steps.first_receive + steps.finish))
   {
     updater.receive(payload[8192..])
     if each(true, false) { updater.pause() } else { updater.finish() }

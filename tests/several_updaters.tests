@@ -9,6 +9,7 @@ import ../src/state { State }
 import ../trialupdate { Problem, Updater }
 import ../update { diff }
 import ./laptop { fresh_disk, new_system, old_system, overlay_at, state_at }
+import ./steps { calls_in }
 
 // Each run provides a disk of its own. This tells the helpers what kind it is.
 with BlockDevice = SimDisk.new(0)
@@ -68,7 +69,10 @@ fn Program.act(edit self, edit rng: Rng) {
 fn Program.take_turn(edit self, edit rng: Rng) -> Bool {
   disk = copy BlockDevice.contents
   state = saved_state()
-  if rng.chance(0.25) { BlockDevice.fail_after(rng.below(13)) }
+  if rng.chance(0.25) {
+    BlockDevice.fail_after(rng.below(calls_in(steps.journaled_batch)))
+  }
+
   @act(edit rng) catch problem {
     match problem {
       DiskError(_) => @has_seen_a_fault = true

@@ -2,6 +2,7 @@ import ../device { BlockDevice, DiskError }
 import ../helpers { disk_with, image_of, shows, stage }
 import ../trialupdate { Problem, Shortage, Updater }
 import ../update { Change, Update, diff }
+import ./steps { anywhere_before, during }
 
 with BlockDevice = disk_with("abcdef", 4)
 
@@ -93,7 +94,7 @@ test "there's one update at a time" {
 
 test "a disk error in the payload drops the update, and it can be begun again" {
   var updater = Updater.open()
-  BlockDevice.fail_after(each(0..5))
+  BlockDevice.fail_after(anywhere_before(:save, steps.first_receive + steps.finish))
   expect stage(edit updater, "abcdef", "Xbcdef") fails DiskError {}
   BlockDevice.recover()
   stage(edit updater, "abcdef", "Xbcdef")
@@ -102,7 +103,7 @@ test "a disk error in the payload drops the update, and it can be begun again" {
 
 test "after a disk error in the state, reads go on, but nothing more is written" {
   var updater = Updater.open()
-  BlockDevice.fail_after(each(5..9))
+  BlockDevice.fail_after(during(:save, steps.first_receive + steps.finish))
   expect stage(edit updater, "abcdef", "Xbcdef") fails DiskError {}
   BlockDevice.recover()
   expect shows(updater, "abcdef")

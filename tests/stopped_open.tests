@@ -9,19 +9,20 @@ import ../trialupdate { Problem, Updater }
 import ../update { diff }
 import ./disks { FailedRead }
 import ./laptop { fresh_disk, new_system, old_system, state_at, updater_at }
+import ./steps { Step, anywhere_before, anywhere_in, calls_in, during }
 import ./stops { cuts }
 
 with BlockDevice = fresh_disk()
 
 // Lets this many of the work's writes and flushes succeed, and leaves the cache as it is.
-fn stop_after(calls: Size, work: fn() fails DiskError | Problem) {
-  BlockDevice.fail_after(calls)
+fn stop_after(stop: Size, work: fn() fails DiskError | Problem) {
+  BlockDevice.fail_after(stop)
   work() catch problem { expect problem is DiskError(_) | Problem(:must_reopen) }
   BlockDevice.recover()
 }
 
-fn stop_open(calls: Size, failed_read: Int? = none) {
-  stop_after(calls, () => {
+fn stop_open(stop: Size, failed_read: Int? = none) {
+  stop_after(stop, () => {
     with BlockDevice = FailedRead { at: failed_read } { _ = Updater.open() }
   })
 }
@@ -36,9 +37,9 @@ fn expect_installs() {
 test "a later state that the cut brings back doesn't count a torn block as merged" {
   set_time_limit(120s)
   var a = updater_at(:half_merged), b = Updater.open()
-  stop_after(each(2..7), () => b.merge_batch(1))
-  stop_open(each(1..4), failed_read: state_at)
-  stop_after(each(0..3), () => a.merge_batch(1))
+  stop_after(anywhere_in(steps.direct_batch), () => b.merge_batch(1))
+  stop_open(during(:mend, steps.open_that_mends), failed_read: state_at)
+  stop_after(anywhere_before(:save, steps.direct_batch), () => a.merge_batch(1))
   BlockDevice.cut_power(each(cuts(mixed: 12)))
   expect_installs()
 }
@@ -48,8 +49,8 @@ test "the cut doesn't tear both copies" {
   var a = updater_at(:half_merged)
   (worn, unread) = each((state_at, state_at + 1), (state_at + 1, state_at))
   BlockDevice.damage(worn * block_size)
-  stop_open(each(1..4))
-  stop_after(each(0..4), () => {
+  stop_open(during(:mend, steps.open_that_mends))
+  stop_after(anywhere_before(:base, [Step.mend] + steps.direct_batch), () => {
     with BlockDevice = FailedRead { at: unread } { a.merge_batch(3) }
   })
 
@@ -60,11 +61,12 @@ test "the cut doesn't tear both copies" {
 test "nor does it bring back a staged update whose overlay a download has torn" {
   set_time_limit(120s)
   var a = Updater.open(), b = Updater.open()
-  stop_after(each(3..10), () => stage(edit b, old_system, new_system))
-  stop_open(each(1..4), failed_read: state_at)
+  staging = steps.first_receive + steps.finish_with_a_swap
+  stop_after(anywhere_in(staging), () => stage(edit b, old_system, new_system))
+  stop_open(during(:mend, steps.open_that_mends), failed_read: state_at)
 
   (update, payload) = diff(image_of(old_system), image_of(new_system))
-  stop_after(2, () => {
+  stop_after(calls_in(steps.first_receive), () => {
     a.begin(update)
     a.receive(payload)
   })
@@ -81,7 +83,8 @@ fn take_turn(edit updater: Updater, edit rng: Rng) {
   }
 
   if rng.chance(0.9) {
-    BlockDevice.fail_after(rng.below(if rng.chance(0.6) { 4 } else { 12 }))
+    longest = if rng.chance(0.6) { steps.open_that_mends } else { steps.journaled_batch }
+    BlockDevice.fail_after(rng.below(calls_in(longest)))
   }
 
   with BlockDevice = FailedRead { at: state_at + rng.below(3) } {

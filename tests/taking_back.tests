@@ -5,6 +5,7 @@ import ../helpers { confirmed, disk_with, image_of, merge_all, shows }
 import ../trialupdate { Problem, Updater, state_blocks }
 import ./disks { Meter, dead, unwritable }
 import ./laptop { fresh_disk, new_system, old_system, overlay_at, state_at, updater_at }
+import ./steps { anywhere_in }
 import ./stops { at_every_stop, cuts, is_stopped }
 
 with BlockDevice = fresh_disk()
@@ -72,7 +73,7 @@ test "an Updater can't merge what another has discarded" {
 
 test "a cut while it's discarded boots one whole image" {
   var updater = updater_at(:confirmed)
-  BlockDevice.fail_after(each(0..5))  // A flush, and then a save.
+  BlockDevice.fail_after(anywhere_in(steps.discard))
   expect updater.discard() fails DiskError {}
   BlockDevice.cut_power(each(cuts(mixed: 6)))
 

@@ -5,6 +5,7 @@ import ../simdisk { Cut }
 import ../trialupdate { Status, Updater }
 import ../update { diff }
 import ./laptop { Stage, fresh_disk, new_system, old_system, state_at, updater_at }
+import ./steps { Step, anywhere_in, anywhere_in_or_after, during }
 import ./stops { at_every_stop, cuts, is_cut_short }
 
 with BlockDevice = fresh_disk()
@@ -12,7 +13,7 @@ with BlockDevice = fresh_disk()
 test "a cut anywhere in a confirmation boots the new image" {
   var updater = updater_at(:on_trial)
   BlockDevice.damage((state_at + each(0, 1)) * block_size)
-  BlockDevice.fail_after(each(0..11))
+  BlockDevice.fail_after(anywhere_in_or_after([Step.mend] + steps.confirm))
   updater.confirm() catch DiskError(_) {}
   BlockDevice.cut_power(each(cuts(mixed: 20)))
 
@@ -101,14 +102,15 @@ test "a worn copy makes no difference to what boots, after a cut anywhere in any
 test "nor does one that another Updater began to mend, and left in the disk's cache" {
   var updater = updater_at(:on_trial)
   BlockDevice.damage((state_at + each(0, 1)) * block_size)
-  BlockDevice.fail_after(each(2, 3))  // The flushes before the mend succeed.
+  BlockDevice.fail_after(during(:mend, steps.open_that_mends))
   expect Updater.open() fails DiskError {}
   BlockDevice.recover()
 
-  BlockDevice.fail_after(each(0..2))
   if each(true, false) {
+    BlockDevice.fail_after(anywhere_in(steps.confirm))
     expect updater.confirm() fails DiskError {}
   } else {
+    BlockDevice.fail_after(anywhere_in(steps.discard))
     expect updater.discard() fails DiskError {}
   }
 

@@ -5,6 +5,7 @@ import ../helpers { image_of, shows }
 import ../trialupdate { Problem, Updater }
 import ./disks { dead, unwritable }
 import ./laptop { Stage, fresh_disk, index_at, new_system, old_system, state_at, updater_at }
+import ./steps { anywhere_in, anywhere_in_or_after }
 import ./stops { cuts }
 
 with BlockDevice = fresh_disk()
@@ -29,7 +30,7 @@ test "before the first batch, a boot drops the update, and it can be sent again"
 test "so does the next, if that boot is cut" {
   _ = updater_at(:confirmed)
   BlockDevice.damage(index_at * block_size)
-  BlockDevice.fail_after(each(0..5))  // A flush, and then a save.
+  BlockDevice.fail_after(anywhere_in(steps.boot_that_saves))
   expect Updater.boot() fails DiskError {}
   BlockDevice.cut_power(each(cuts(mixed: 8)))
   expect_drops_update()
@@ -66,7 +67,7 @@ test "an index that only can't be read is a disk error, and the update is kept" 
 test "whichever block wears, and wherever a first batch was cut, a whole old system means a boot" {
   set_time_limit(120s)
   var updater = updater_at(:confirmed)
-  BlockDevice.fail_after(each(0..11))
+  BlockDevice.fail_after(anywhere_in_or_after(steps.journaled_batch))
   updater.merge_batch(each(1, 3)) catch DiskError(_) {}
   BlockDevice.cut_power(each(:keep_all, :lose_all))
   _ = Updater.open()  // This mends the state, so that one copy can wear.
