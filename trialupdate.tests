@@ -39,7 +39,7 @@ test "a state that needs more room than the disk has is refused" {
   }
 }
 
-test "so is one that has merged more than the update changes" {
+test "a state that has merged more than the update changes is refused" {
   with BlockDevice = disk_with("abcd", 3) {
     var updater = confirmed("abcd", "Xbcd")
     :merging(confirmed_overlay, _) = updater.state.phase else panic("it isn't merging")

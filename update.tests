@@ -19,7 +19,7 @@ fn apply(update: Update, payload: [u8], old_image: [u8]) -> List<u8> {
   image
 }
 
-test "it finds replaced, zeroed and copied blocks" {
+test "diff finds replaced, zeroed and copied blocks" {
   (update, payload) = diff(image_of("abcdefgh"), image_of("aXYbc..h"))
   expect update.changes == [
     Change { first: 1, count: 2, content: :replaced },

@@ -31,7 +31,7 @@ test "an unsafe order is refused" {
   expect not is_accepted(encode(runs, [1, 2, 3, 4, 5]))
 }
 
-test "so is an order that rewrites an unchanged block, which a power cut could then tear" {
+test "an order that rewrites an unchanged block is refused, since a power cut could tear it" {
   expect not is_accepted(encode(runs, [0, 1, 2, 3, 4]))
 }
 

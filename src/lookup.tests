@@ -13,7 +13,7 @@ fn expand(runs: [Run]) -> List<Source> {
 // Long enough to span several groups.
 type Length = Int where 1 <= it <= 100
 
-test "it agrees with a list of every block's source" (drawn: List<(Length, u16?)>) {
+test "the table agrees with a list of every block's source" (drawn: List<(Length, u16?)>) {
   runs = drawn.map(((count, first)) => {
     Run { count, source: if first is some(block) { :disk(block) } else { :zeros } }
   })

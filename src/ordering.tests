@@ -34,7 +34,7 @@ test "every arrangement of five blocks is ordered safely, with one break for eac
   }
 }
 
-test "so are longer ones" (picks: List<u8>) {
+test "longer arrangements of blocks are ordered safely" (picks: List<u8>) {
   expect_sound(picks.map(pick => u32(Int(pick) % (picks.size + 1))))
 }
 

@@ -1,4 +1,4 @@
-test "it gives what a map does, across pages" (blocks: List<u16>) {
+test "positions give what a map does, across pages" (blocks: List<u16>) {
   var positions = Positions.new(), model = Map<Int, u32>()
   for at, block in blocks {
     positions.put(block % 1024, at)

@@ -50,7 +50,7 @@ test "whichever block wears, and whenever, a merge is installed only if it left 
   expect updater.status() == :idle(if is_exact { :installed } else { :corrupt })
 }
 
-test "nor is it installed if a write didn't take, even in the last batch" {
+test "a merge isn't installed if a write didn't take, even in the last batch" {
   var updater = updater_at(:confirmed)
   with BlockDevice = StuckBlock { at: each(0..old_system.size) } { merge_all(edit updater) }
   expect updater.status() == :idle(:corrupt)

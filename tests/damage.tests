@@ -35,14 +35,14 @@ test "a large overlay that's intact is booted and confirmed" {
   updater.confirm()
 }
 
-test "damage to any piece of it stops the trial boot" {
+test "damage to any piece of a large overlay stops the trial boot" {
   stage_update()
   damage_overlay(each(overlay_offsets))
   updater = Updater.boot()
   expect updater.status() == :idle(:damaged) and shows(updater, old_system)
 }
 
-test "damage to any piece of it stops the confirmation" {
+test "damage to any piece of a large overlay stops the confirmation" {
   stage_update()
   var updater = Updater.boot()
   damage_overlay(each(overlay_offsets))
@@ -89,7 +89,7 @@ test "damage to a base block that the new image reads stops the trial boot" {
   expect Updater.boot().status() == :idle(:damaged)
 }
 
-test "and it stops the confirmation, with nothing written" {
+test "damage to a base block that the new image reads stops the confirmation, with no write" {
   stage_update()
   var updater = Updater.boot()
   BlockDevice.damage(each(needed_base_blocks) * block_size)
@@ -99,7 +99,7 @@ test "and it stops the confirmation, with nothing written" {
   expect Updater.boot().status() == :idle(:damaged)
 }
 
-test "and it can't be opened after a boot that failed" {
+test "an update that reads a damaged base block can't be opened after a boot that failed" {
   stage_update()
   BlockDevice.damage(each(needed_base_blocks) * block_size)
   BlockDevice.fail_after(during(:save, steps.staged_boot))

@@ -16,7 +16,7 @@ fn spoil_either_copy() -> BadBlocks {
   each(unwritable(at), dead(at))
 }
 
-test "a laptop with no update boots from the good copy, and refuses an update" {
+test "with a dead state block, an idle laptop boots from the good copy, and refuses an update" {
   with BlockDevice = spoil_either_copy() {
     var updater = if each(true, false) { Updater.boot() } else { Updater.open() }
     expect updater.status() == :idle(:no_update) and shows(updater, old_system)
@@ -40,7 +40,7 @@ const boots: List<(Stage, Status, Text, Status)> = [
   (:merged, :idle(:installed), new_system, :idle(:installed)),
 ]
 
-test "every boot outside a trial succeeds and changes nothing, until the block can be written" {
+test "with a dead state block, every boot outside a trial succeeds and changes nothing" {
   (reached, status, picture, later_status) = each(boots)
   _ = updater_at(reached)
   dead_block = spoil_either_copy()
@@ -113,7 +113,7 @@ test "a block that dies under any batch of a merge, with its bytes intact, stops
   }
 }
 
-test "a boot that would have to end a trial or spend a try fails, and keeps the good copy" {
+test "with a dead state block, a boot in a trial fails, and keeps the good copy" {
   _ = updater_at(each(:on_trial, :rejected))
   dead_block = spoil_either_copy()
   disk = copy BlockDevice.contents

@@ -102,7 +102,7 @@ test "an update from an earlier version can be read" {
   expect bytes.try_decode<Update>(from_hex(sample_update)) == update
 }
 
-test "one that an earlier version staged is booted and merged" {
+test "an update that an earlier version staged is booted and merged" {
   with BlockDevice = sample_disk(old_system, "....", staged_state) {
     var updater = Updater.boot()
     expect updater.status() == :trial(2)
@@ -112,7 +112,7 @@ test "one that an earlier version staged is booted and merged" {
 }
 
 // A trial that fails goes back to the earlier version, which has to read what this one has saved.
-test "a state is saved as an earlier version did, apart from its checksum and its last 8 bytes" {
+test "a staged state is saved as an earlier version did, apart from its checksum and serial" {
   with BlockDevice = disk_with(old_system, 7) {
     var updater = Updater.open()
     stage(edit updater, old_system, new_system)
@@ -122,7 +122,7 @@ test "a state is saved as an earlier version did, apart from its checksum and it
   }
 }
 
-test "so is a confirmed one" {
+test "a confirmed state is saved as an earlier version did, apart from its checksum and serial" {
   with BlockDevice = disk_with(old_system, 7) {
     _ = confirmed(old_system, new_system)
     saved = BlockDevice.contents.last_items(block_size)
@@ -141,7 +141,7 @@ test "an earlier version's confirmation can be taken back" {
   }
 }
 
-test "but not if an earlier version was cut short in its first batch" {
+test "a confirmation can't be taken back if an earlier version's first batch was cut short" {
   state = each(confirmed_state, untouched_state)
   with BlockDevice = sample_disk(each("abcd?fgh", "abcddfgh"), "....", state, serial: 3) {
     var updater = Updater.boot()
@@ -154,7 +154,7 @@ test "but not if an earlier version was cut short in its first batch" {
 pub fn untouched_disk() -> SimDisk { sample_disk(old_system, "....", untouched_state, serial: 3) }
 
 // The version that saved it would go back to the base without a check.
-test "its record that the base is untouched is gone before the base is written" {
+test "an earlier version's mark that the base is untouched is gone before the base is written" {
   with BlockDevice = untouched_disk() {
     var updater = Updater.boot()
     BlockDevice.fail_after(anywhere_in_or_after(steps.journaled_batch))

@@ -34,7 +34,7 @@ test "a staged update whose discarding failed can only be read" {
   expect_only_reads(edit updater, old_system)
 }
 
-test "so can a trial whose confirmation or discarding failed" {
+test "a trial whose confirmation or discarding failed can only be read" {
   var updater = Updater.open()
   stage(edit updater, old_system, new_system)
   updater = Updater.boot()
@@ -49,7 +49,7 @@ test "so can a trial whose confirmation or discarding failed" {
   expect_only_reads(edit updater, new_system)
 }
 
-test "so can a confirmed update whose discarding failed, even with its first batch in the journal" {
+test "a confirmed update whose discarding failed can only be read, even with a batch journaled" {
   var updater = confirmed(old_system, new_system)
   if each(false, true) {
     BlockDevice.fail_after(at_start_of(:base, steps.journaled_batch))
@@ -63,14 +63,14 @@ test "so can a confirmed update whose discarding failed, even with its first bat
   expect_only_reads(edit updater, new_system)
 }
 
-test "so can a merge that failed to record its journal, its batch or its end" {
+test "a merge that failed to record its journal, its batch or its end can only be read" {
   var updater = confirmed(old_system, new_system)
   BlockDevice.fail_after(during(:save, steps.journaled_batch))
   expect updater.merge_batch(each(3, 6)) fails DiskError {}
   expect_only_reads(edit updater, new_system)
 }
 
-test "so can a download that failed to be kept or forgotten" {
+test "an Updater that failed to keep or forget a download can only read" {
   var updater = Updater.open()
   (update, payload) = diff(image_of(old_system), image_of(new_system))
   updater.begin(update)

@@ -27,7 +27,7 @@ fn reads_in_a_boot() -> List<Int> {
   BlockDevice.read.calls[earlier..].map(call => call.args.first)
 }
 
-test "they read no more than if nothing were kept" {
+test "a boot reads no more with a kept download than without one" {
   with_download = reads_in_a_boot()
   _ = Updater.format(old_system.size)
   expect with_download == [state_at, state_at + 1] and with_download == reads_in_a_boot()
@@ -60,7 +60,7 @@ test "a download isn't forgotten because another was refused, begun or paused wi
 }
 
 // The last two have no payload, so it's `finish` that first writes.
-test "it's forgotten before another first writes, wherever the power is cut" {
+test "a kept download is forgotten before another first writes, wherever the power is cut" {
   (other, staging) = each(
     ("QRSTefgh", steps.first_receive + steps.finish),
     (".bcdefgh", steps.finish),
@@ -76,7 +76,7 @@ test "it's forgotten before another first writes, wherever the power is cut" {
   expect is_intact or Updater.boot().kept() is none
 }
 
-test "beginning the same update again starts afresh too" {
+test "beginning an update starts afresh, even if a download of it is kept" {
   var updater = Updater.open()
   updater.begin(update_to(new_system))
   expect updater.status() == :receiving(payload.size)
@@ -86,12 +86,12 @@ test "beginning the same update again starts afresh too" {
   expect boot_after_cut().kept() == kept_of(new_system, 1)
 }
 
-test "formatting forgets it" {
+test "formatting forgets a kept download" {
   expect Updater.format(old_system.size).kept() is none
   expect boot_after_cut().kept() is none
 }
 
-test "so does discarding it, even once another has been begun" {
+test "discarding forgets a kept download, even once another has been begun" {
   var updater = Updater.open()
   if each(false, true) { updater.begin(update_to("Qbcdefgh")) }
   updater.discard()
@@ -100,7 +100,7 @@ test "so does discarding it, even once another has been begun" {
   expect boot_after_cut().kept() is none
 }
 
-test "neither keeping nor forgetting changes the outcome of the update before" {
+test "keeping or forgetting a download doesn't change the outcome of the update before" {
   var updater = Updater.open()
   stage(edit updater, old_system, old_system)
   if each(true, false) {

@@ -55,7 +55,7 @@ fn Job.is_on_trial(self, updater: Updater) -> Bool {
   updater.status() == :trial(2) and image == @payload + @old_image[@payload.size..]
 }
 
-test "a cut at any write or flush costs at most 1 MiB" {
+test "a cut at any write or flush of a download costs at most 1 MiB" {
   set_time_limit(300s)
   job = Job(2048, 1024)
   at_every_stop(stop => {
@@ -95,7 +95,7 @@ test "the state is saved at most once for each MiB, and to finish, whatever the 
   }
 }
 
-test "it's flushed once at the start, and otherwise only to save" {
+test "a download is flushed once at the start, and otherwise only to save" {
   job = Job(600, 600)
   with BlockDevice = copy job.disk {
     var updater = Updater.open()
@@ -141,7 +141,7 @@ fn Job.have_a_lesson(self, edit tally: Tally, edit rng: Rng) -> Bool {
   false
 }
 
-test "so does each of many cuts and disk errors, and none loses what was kept" {
+test "each of many cuts and disk errors costs a download at most 1 MiB, and nothing that's kept" {
   set_time_limit(120s)
   job = Job(800, 800)
   for seed in 0..30 {

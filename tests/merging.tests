@@ -95,7 +95,7 @@ test "a shift is merged in whole batches through the journal" {
   expect merge_while_reading(edit updater, new_system, 4) == 2
 }
 
-test "with no room for a journal, it's merged a block at a time" {
+test "with no room for a journal, a shift is merged a block at a time" {
   with BlockDevice = disk_with(old_system, 2) {
     var updater = confirmed(old_system, "Xabcdefg")
     expect merge_while_reading(edit updater, "Xabcdefg", 4) == 8

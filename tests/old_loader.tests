@@ -37,14 +37,14 @@ fn resume() -> Size {
   updater.resume(update_to(new_system))
 }
 
-test "a download outlives that version's mending of either copy, and is then in both again" {
+test "a download outlives an old loader's mending of either copy, and is then in both again" {
   healthy = copy BlockDevice.contents
   BlockDevice.damage((state_at + each(0, 1)) * block_size)
   old_boot()
   expect resume() == 8192 and BlockDevice.contents == healthy
 }
 
-test "so a cut in a later save loses nothing that was kept" {
+test "a cut in a pause loses nothing that was kept, even if an old loader boots next" {
   var updater = Updater.open()
   _ = updater.resume(update_to(new_system))
   updater.receive(image_of("Y"))
@@ -55,7 +55,7 @@ test "so a cut in a later save loses nothing that was kept" {
   expect resume() is 8192 | 12_288
 }
 
-test "but one that was forgotten doesn't come back from the second copy" {
+test "a download that was forgotten doesn't come back from the second copy of the state" {
   var updater = Updater.open()
   BlockDevice.fail_after(halfway_through_save(steps.discard))
   expect updater.discard() fails DiskError {}
@@ -64,7 +64,7 @@ test "but one that was forgotten doesn't come back from the second copy" {
   expect Updater.open().kept() is none
 }
 
-test "the old system is still read if the copy that it mended then dies" {
+test "the old system is still read if the copy that an old loader mended then dies" {
   at = state_at + each(0, 1)
   BlockDevice.damage(at * block_size)
   old_boot()
@@ -73,7 +73,7 @@ test "the old system is still read if the copy that it mended then dies" {
   expect resume() == 8192
 }
 
-test "the record that a merge hasn't touched the base outlives its mending too" {
+test "the mark that the base is untouched outlives an old loader's mending of either copy" {
   with BlockDevice = untouched_disk() {
     healthy = copy BlockDevice.contents
     BlockDevice.damage((BlockDevice.block_count() - each(1, 2)) * block_size)

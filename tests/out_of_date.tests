@@ -14,7 +14,7 @@ fn shows_or_refuses(updater: Updater, picture: Str) -> Bool {
   shows(updater, picture) catch Problem(:must_reopen) { true }
 }
 
-test "one that's still on trial can't misread or discard a half-merged image" {
+test "an Updater that's still on trial can't misread or discard a half-merged image" {
   var older = updater_at(:on_trial), newer = Updater.open()
   newer.confirm()
   newer.merge_batch(3)
@@ -31,7 +31,7 @@ test "one that's still on trial can't misread or discard a half-merged image" {
   expect booted.status() == :idle(:installed)
 }
 
-test "one can't merge again what another has merged" {
+test "an Updater can't merge again what another has merged" {
   var older = updater_at(:confirmed), newer = Updater.open()
   merge_all(edit newer)
   expect older.merge_batch() fails Problem.must_reopen
@@ -40,7 +40,7 @@ test "one can't merge again what another has merged" {
   expect booted.status() == :idle(:installed) and shows(booted, new_system)
 }
 
-test "one that's merging reads on after each of another's batches, and can't write" {
+test "an Updater that's merging reads on after each of another's batches, and can't write" {
   var a = updater_at(:confirmed), b = Updater.open()
   while a.status() is :merging(_) {
     a.merge_batch(3)
@@ -90,7 +90,7 @@ test "discarding a download leaves alone an update that another Updater has stag
   expect booted.status() == :trial(2) and shows(booted, new_system)
 }
 
-test "opening and reading a second changes nothing for the first" {
+test "opening and reading a second Updater changes nothing for the first" {
   var older = updater_at(:on_trial)
   expect shows(Updater.open(), new_system) and shows(older, new_system)
   older.confirm()
@@ -98,7 +98,7 @@ test "opening and reading a second changes nothing for the first" {
   expect older.status() == :idle(:installed)
 }
 
-test "one is still out of date once the state has come back to what it was" {
+test "an Updater is still out of date once the state has come back to what it was" {
   var older = updater_at(:staged), newer = Updater.open()
   if each(true, false) { newer.discard() } else { newer = Updater.format(old_system.size) }
   stage(edit newer, old_system, new_system)
@@ -106,7 +106,7 @@ test "one is still out of date once the state has come back to what it was" {
 }
 
 // The newer one writes to the base before it saves, so the state alone doesn't show that it has.
-test "one whose save failed reads on, however far another then gets" {
+test "an Updater whose batch failed reads on, however far another then gets" {
   set_time_limit(120s)
   max_blocks = each(1, 3, 8)
   at_every_stop(older_stop => {
@@ -128,7 +128,7 @@ test "one whose save failed reads on, however far another then gets" {
   })
 }
 
-test "with both copies worn, one can't tell whether it's out of date, so it refuses" {
+test "with both copies worn, an Updater can't tell whether it's out of date, so it refuses" {
   var updater = updater_at(:on_trial)
   for at in state_at..state_at + 2 { BlockDevice.damage(at * block_size) }
   expect shows(updater, new_system) fails Problem.must_reopen

@@ -34,7 +34,7 @@ test "for any update and journal, reads go on wherever a merge is stopped, and t
   })
 }
 
-test "such a read takes only its own blocks and one of the state" {
+test "a read during another's merge takes only its own blocks and one of the state" {
   var merger = updater_at(:confirmed), two_blocks = [u8(0); 2 * block_size]
   reader = Updater.open()
   while merger.status() is :merging(_) {
@@ -45,7 +45,7 @@ test "such a read takes only its own blocks and one of the state" {
   }
 }
 
-test "they go on through the next download, but not once the base is another image" {
+test "a merge's reader goes on through the next download, but not once the base changes again" {
   var merger = updater_at(:confirmed)
   reader = Updater.open()
   merge_all(edit merger)
@@ -60,7 +60,7 @@ test "they go on through the next download, but not once the base is another ima
   }
 }
 
-test "nor once the update has been dropped" {
+test "a merge's reader is refused once the update has been discarded" {
   var other = updater_at(:confirmed)
   reader = Updater.open()
   other.discard()
@@ -69,7 +69,7 @@ test "nor once the update has been dropped" {
   expect shows(reader, new_system) fails Problem.must_reopen
 }
 
-test "a last batch that finds the image corrupt doesn't stop them" {
+test "a last batch that finds the image corrupt doesn't stop another Updater's reads" {
   var merger = updater_at(:confirmed), last_block = [u8(0); block_size]
   reader = Updater.open()
   BlockDevice.damage(overlay_at * block_size)

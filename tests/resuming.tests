@@ -19,7 +19,7 @@ fn resume_after_cut(wanted: Update) -> Size {
   updater.resume(wanted)
 }
 
-test "it goes on from the last whole block, with the tries that it's given now" {
+test "a download resumes from the last whole block, with the tries that it's given now" {
   var updater = Updater.boot()
   expect updater.resume(offered) == 8192 and updater.status() == :receiving(8192)
   updater.receive(payload[8192..8292])
@@ -34,7 +34,7 @@ test "it goes on from the last whole block, with the tries that it's given now" 
   expect updater.status() == :trial(4) and shows(updater, new_system) and updater.kept() is none
 }
 
-test "it can be paused and resumed at every block, even the last" {
+test "a download can be paused and resumed at every block, even the last" {
   var updater = Updater.boot()
   for blocks in 2..4 {
     expect updater.resume(offered) == blocks * block_size
@@ -48,12 +48,12 @@ test "it can be paused and resumed at every block, even the last" {
   expect shows(boot_after_cut(), new_system)
 }
 
-test "with nothing kept, it starts afresh" with BlockDevice = fresh_disk() {
+test "with nothing kept, resuming starts afresh" with BlockDevice = fresh_disk() {
   var updater = Updater.open()
   expect updater.resume(offered) == 0 and updater.status() == :receiving(payload.size)
 }
 
-test "the same changes in another order are another update" {
+test "a download isn't resumed for the same changes in another order" {
   changes: List<Change> = [2, 0].map(first => Change { first, count: 2, content: :replaced })
   reordered = Update { ..offered, changes }
   expect resume_after_cut(reordered) == 0 and resume_after_cut(offered) == 8192
@@ -64,7 +64,7 @@ test "the same changes in another order are another update" {
   expect resume_after_cut(offered) == 0
 }
 
-test "so is one with another new digest, or other changes that give the same index" {
+test "a download isn't resumed for another new digest, or other changes with the same index" {
   changes: List<Change> = [0, 2].map(first => Change { first, count: 2, content: :replaced })
   expect resume_after_cut(each(update_to("WXYQefgh"), Update { ..offered, changes })) == 0
 }
@@ -100,7 +100,8 @@ test "a kept block that has worn isn't skipped" {
   expect updater.status() == :trial(2) and shows(updater, new_system)
 }
 
-test "nor is one that was overwritten before it was kept" with BlockDevice = fresh_disk() {
+test "a block that was overwritten before it was kept isn't skipped"
+    with BlockDevice = fresh_disk() {
   var first = Updater.open(), second = Updater.open()
   first.begin(offered)
   second.begin(offered)
@@ -110,7 +111,7 @@ test "nor is one that was overwritten before it was kept" with BlockDevice = fre
   expect resume_after_cut(offered) == 0
 }
 
-test "one that can't be read is a disk error, and is still kept once the fault has passed" {
+test "a kept block that can't be read is a disk error, and is resumed once the fault has passed" {
   var updater = Updater.boot()
   with BlockDevice = dead(old_system.size + each(0, 1)) {
     expect updater.resume(offered) fails DiskError {}
@@ -168,7 +169,7 @@ test "resuming doesn't mend a worn copy of the state, and the next write does" {
   expect BlockDevice.contents.ends_with(healthy)
 }
 
-test "with a dead state block, it waits until the block can be written" {
+test "with a dead state block, a kept download waits until the block can be written" {
   at = state_at + each(0, 1)
   BlockDevice.damage(at * block_size)
   with BlockDevice = each(unwritable(at), dead(at)) {
@@ -180,7 +181,7 @@ test "with a dead state block, it waits until the block can be written" {
   expect resume_after_cut(offered) == 8192
 }
 
-test "a cut anywhere in a later call loses nothing that was kept" {
+test "a cut anywhere in a resumed download loses nothing that was kept" {
   var updater = Updater.boot()
   _ = updater.resume(offered)
   if each(true, false) { BlockDevice.damage((state_at + each(0, 1)) * block_size) }

@@ -118,7 +118,7 @@ fn live_through(seed: Int) {
   }
 }
 
-test "one that's out of date never changes the disk or gives wrong bytes" (seed: Int) {
+test "an Updater that's out of date never changes the disk or gives wrong bytes" (seed: Int) {
   set_time_limit(120s)
   with BlockDevice = fresh_disk() { live_through(seed) }
 }

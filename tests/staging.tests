@@ -75,7 +75,7 @@ test "a wrong payload is never staged" {
   expect updater.status() == :idle(:no_update) and Updater.open().status() == :idle(:no_update)
 }
 
-test "nor is an update to a base that has been damaged" {
+test "an update to a base that has been damaged is never staged" {
   var updater = Updater.open()
   BlockDevice.damage(5 * 4096)
   expect stage(edit updater, "abcdef", "Xbcdef") fails Problem.wrong_digest

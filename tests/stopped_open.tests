@@ -34,7 +34,7 @@ fn expect_installs() {
   expect updater.status() == :idle(:installed) and shows(updater, new_system)
 }
 
-test "a later state that the cut brings back doesn't count a torn block as merged" {
+test "after a stopped mend, a cut doesn't bring back a state that counts a torn block as merged" {
   set_time_limit(120s)
   var a = updater_at(:half_merged), b = Updater.open()
   stop_after(anywhere_in(steps.direct_batch), () => b.merge_batch(1))
@@ -44,7 +44,7 @@ test "a later state that the cut brings back doesn't count a torn block as merge
   expect_installs()
 }
 
-test "the cut doesn't tear both copies" {
+test "after a stopped mend, a cut in a batch doesn't tear both copies of the state" {
   set_time_limit(120s)
   var a = updater_at(:half_merged)
   (worn, unread) = each((state_at, state_at + 1), (state_at + 1, state_at))
@@ -58,7 +58,7 @@ test "the cut doesn't tear both copies" {
   expect_installs()
 }
 
-test "nor does it bring back a staged update whose overlay a download has torn" {
+test "after a stopped mend, a cut doesn't bring back a staged update that a download has torn" {
   set_time_limit(120s)
   var a = Updater.open(), b = Updater.open()
   staging = steps.first_receive + steps.finish_with_a_swap

@@ -34,7 +34,7 @@ test "a confirmed update that's discarded is read until the next boot, and can't
   expect_boots_old_system()
 }
 
-test "it can be discarded many boots later, and then sent again" {
+test "a confirmed update can be discarded many boots later, and then sent again" {
   var updater = updater_at(:confirmed)
   for _ in 0..5 {
     updater = Updater.boot()
@@ -52,7 +52,7 @@ test "it can be discarded many boots later, and then sent again" {
   expect updater.status() == :idle(:installed) and shows(updater, new_system)
 }
 
-test "it's too late once a batch has been merged" {
+test "a confirmed update can't be discarded once a batch has been merged" {
   var updater = updater_at(:half_merged)
   expect updater.status() == :merging(5)
   expect_too_late(edit updater)
@@ -71,7 +71,7 @@ test "an Updater can't merge what another has discarded" {
   expect_boots_old_system()
 }
 
-test "a cut while it's discarded boots one whole image" {
+test "a cut while a confirmed update is discarded boots one whole image" {
   var updater = updater_at(:confirmed)
   BlockDevice.fail_after(anywhere_in(steps.discard))
   expect updater.discard() fails DiskError {}
@@ -96,7 +96,7 @@ test "an update that changes no block can be discarded until its one batch" {
   expect_too_late(edit updater)
 }
 
-test "so can one whose overlay has worn" {
+test "a confirmed update whose overlay has worn can be discarded" {
   _ = updater_at(:confirmed)
   BlockDevice.damage(overlay_at * block_size)
   var updater = Updater.boot()
@@ -106,7 +106,7 @@ test "so can one whose overlay has worn" {
   expect_boots_old_system()
 }
 
-test "it's too late once a block that only the old image uses has worn" {
+test "a confirmed update can't be discarded once a block that only the old image uses has worn" {
   has_worn_before = each(true, false)
   if has_worn_before { BlockDevice.damage(5 * block_size) }
   var updater = updater_at(:confirmed)
@@ -119,7 +119,7 @@ test "it's too late once a block that only the old image uses has worn" {
   expect updater.status() == :idle(:installed) and shows(updater, new_system)
 }
 
-test "or once a version that didn't record the start of its merge has written a block" {
+test "a confirmed update can't be discarded once a merge has written a block without a record" {
   _ = updater_at(:confirmed)
   BlockDevice.write(4, image_of("d"))
   BlockDevice.cut_power(:keep_all)
@@ -139,14 +139,14 @@ test "before it's confirmed, an update is discarded without a look at the base" 
   expect BlockDevice.read.calls[earlier..].all(call => call.args.first >= state_at)
 }
 
-test "afterward it takes one pass over the base" {
+test "discarding a confirmed update takes one pass over the base" {
   var updater = updater_at(:confirmed), meter = Meter {}
   with BlockDevice = edit meter { updater.discard() }
   expect meter.blocks_read == state_blocks + old_system.size
 }
 
 // The status shows every block waiting until the batch is recorded, which is after it's written.
-test "after a first batch that failed, it can be discarded only if the old image is still whole" {
+test "after a failed first batch, an update can be discarded only if the old image is whole" {
   set_time_limit(120s)
   promised = each(new_system, "abXYef.h", "bcdefghX")
   spare_blocks = each(3, 8)
@@ -176,7 +176,7 @@ test "after a first batch that failed, it can be discarded only if the old image
   })
 }
 
-test "nor does the Updater whose batch failed go back to a half-written image" {
+test "an Updater whose own batch failed doesn't go back to a half-written image" {
   var updater = confirmed(old_system, "abXYef.h")
   with BlockDevice = unwritable(6) { expect updater.merge_batch() fails DiskError {} }
 
@@ -184,7 +184,7 @@ test "nor does the Updater whose batch failed go back to a half-written image" {
   expect_too_late(edit updater)
 }
 
-test "if the base then can't be read, that's a disk error, and it can be tried again" {
+test "a discard that can't read the base is a disk error, and can be tried again" {
   var updater = confirmed(old_system, "abXYef.h")
   with BlockDevice = dead(2) {
     expect updater.merge_batch() fails DiskError {}

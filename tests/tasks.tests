@@ -40,7 +40,7 @@ test "two readers see only the new image while two tasks merge it" {
   })
 }
 
-test "and so they do if each task has an Updater of its own, which only those that merge reopen" {
+test "tasks with their own Updaters see only the new image, and only those that merge reopen" {
   simulate(only: [], () => {
     with BlockDevice = disk_with("abcdefgh", 6) {
       _ = confirmed("abcdefgh", "Xabcd.hg")

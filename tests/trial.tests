@@ -125,7 +125,7 @@ test "a damaged index is reported, and the half-merged base isn't shown in its p
   expect Updater.open() fails Problem.damaged
 }
 
-test "so is damage to any byte of it, even one that leaves a safe index" {
+test "damage to any byte of a merge's index is reported, even if it leaves a safe index" {
   var updater = Updater.boot()
   updater.confirm()
   updater.merge_batch(1)

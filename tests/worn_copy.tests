@@ -10,7 +10,7 @@ import ./stops { at_every_stop, cuts, is_cut_short }
 
 with BlockDevice = fresh_disk()
 
-test "a cut anywhere in a confirmation boots the new image" {
+test "with a worn copy of the state, a cut anywhere in a confirmation boots the new image" {
   var updater = updater_at(:on_trial)
   BlockDevice.damage((state_at + each(0, 1)) * block_size)
   BlockDevice.fail_after(anywhere_in_or_after([Step.mend] + steps.confirm))
@@ -99,7 +99,7 @@ test "a worn copy makes no difference to what boots, after a cut anywhere in any
   }
 }
 
-test "nor does one that another Updater began to mend, and left in the disk's cache" {
+test "a mend that another Updater left in the disk's cache doesn't let a cut lose the state" {
   var updater = updater_at(:on_trial)
   BlockDevice.damage((state_at + each(0, 1)) * block_size)
   BlockDevice.fail_after(during(:mend, steps.open_that_mends))

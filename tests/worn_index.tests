@@ -17,7 +17,7 @@ fn expect_drops_update() {
   }
 }
 
-test "before the first batch, a boot drops the update, and it can be sent again" {
+test "with a worn index and no batch merged, a boot drops the update, which can be sent again" {
   _ = updater_at(:confirmed)
   BlockDevice.damage(index_at * block_size)
   expect Updater.open() fails Problem.damaged
@@ -27,7 +27,7 @@ test "before the first batch, a boot drops the update, and it can be sent again"
   expect updater.status() == :trial(2) and shows(updater, new_system)
 }
 
-test "so does the next, if that boot is cut" {
+test "if a boot is cut while it drops an update with a worn index, the next drops it" {
   _ = updater_at(:confirmed)
   BlockDevice.damage(index_at * block_size)
   BlockDevice.fail_after(anywhere_in(steps.boot_that_saves))
@@ -36,7 +36,7 @@ test "so does the next, if that boot is cut" {
   expect_drops_update()
 }
 
-test "after a batch, or if the old image has worn too, a boot fails and changes nothing" {
+test "with a worn index, a boot fails and changes nothing after a batch, or if the base is worn" {
   reached = each(Stage.half_merged, :confirmed)
   _ = updater_at(reached)
   if reached == :confirmed { BlockDevice.damage(5 * block_size) }
@@ -46,7 +46,7 @@ test "after a batch, or if the old image has worn too, a boot fails and changes 
   expect BlockDevice.contents == disk
 }
 
-test "so it does if a copy of the state can't be mended, since a save could tear the other" {
+test "with a worn index, a boot fails and changes nothing if a copy of the state can't be mended" {
   _ = updater_at(:confirmed)
   at = state_at + each(0, 1)
   for worn in [index_at, at] { BlockDevice.damage(worn * block_size) }
