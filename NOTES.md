@@ -20,32 +20,33 @@
 13. I'm never taken back from a confirmed update to an old system that isn't whole.
 
 ## Other rules
-- The image is read-only, and people's files belong on another partition.
-- An image's size is fixed when the disk is formatted, so a shorter one has to be padded with zeros.
-- The caller says whether an update is genuine. The package checks digests, and not signatures.
-- The planner saves as few blocks as it can, and ignores what that costs in the index. So a small move across a large image can be refused though it could fit.
-- A power cut during a trial counts as a failed boot, since a try is spent before the boot starts.
-- An update is damaged if a base block that it reads is. So until it's confirmed, each `boot`, `open` and `confirm` that would run it checks the whole new image.
-- Whole blocks from the start of the payload are kept, for one download at a time. A power cut or a disk error, even in `finish`, loses nothing that was already kept. `receive` saves at most twice for each MiB, besides once at the start.
-- Once a download has been paused, cut short or discarded, the status gives the outcome of the update before.
-- Only the same update is resumed, with the same two digests and the same changes in the same order. If any kept byte has worn or been overwritten, `resume` starts afresh.
-- `resume` fails with a `DiskError` if a kept block can't be read, and changes nothing, since the fault may pass. If it doesn't, the caller has to use `begin` or `discard`.
+### Downloads
+- There's one update at a time. Another is refused until the first has been merged or discarded.
+- A copy always gets the old image's bytes, even if the update changes its source too. The planner saves as few blocks in the overlay as it can, whatever that costs in the index.
+- One download is kept at a time, as whole blocks from the start of its payload. A power cut or a disk error, even in `finish`, loses nothing that was already kept, apart from rule 11's exceptions. A boot loader from before downloads were kept leaves it there, even if it mends a copy of the state.
+- `receive` flushes before its first write. After that, it flushes and saves at most once for each MiB, and once more if there's an earlier download to forget.
+- Only the same update is resumed, with the same two digests and the same changes in the same order. Otherwise `resume` starts afresh.
 - `resume` gives `begin`'s refusals first, and only then looks at whether its `Updater` is out of date. `pause` looks even if it has nothing new to keep.
 - A kept download is forgotten before one that started afresh first writes, when an update is staged or `finish` fails with `wrong_digest`, and by `format` and `discard`. So pausing a fresh download that has no whole block leaves the earlier one kept, and discarding it doesn't.
-- The version from before downloads were kept boots a disk that has one, and the download survives that boot, even if it mends a copy of the state.
-- There's one update at a time. Another is refused until the first has been merged or discarded.
-- An update that's discarded while it's running is read until the next boot, and can't be confirmed.
-- A confirmed update can be discarded until its first batch has been merged, after any number of boots. It's then rejected, just like one on trial, so `open` fails with `damaged` if it has worn.
-- A confirmation is only taken back if the whole old image still has its digest, whichever version confirmed it or began the merge. So wear, or a first batch that failed after it had overwritten some of that image, makes `discard` fail with `wrong_phase`, and the merge has to be finished. The boot after a `discard` doesn't check the old image again.
-- Two `Updater`s can each begin or resume a download. The first to keep, forget or finish one makes the other out of date. If their blocks have overwritten each other, `finish` fails with `wrong_digest`, and `resume` starts afresh. Since `receive` doesn't flush for each piece, a power cut can also bring back the other's failed `finish` with a torn overlay, which the boot drops as `damaged`.
-- A state block that accepts writes but never reads back doesn't stop updates. That disk breaks the promises in device.stet, so rule 8 doesn't cover it, and a torn save can lose its one real copy.
-- A boot that can't write both state blocks leaves a staged update staged, even if the fault would have passed at once. A block that dies later in that boot, once the first copy says that the update is on trial, stops boots as it does in any trial. So does a second block on which an earlier version's boot has already failed, since that left the first copy saying so.
-- `open` goes on from one copy of the state when it can't read the other, and writes that over the unread one, since a laptop with a dead block still has to run.
-- An `Updater` whose status is `merging` reads on until the next update is booted, unless its own is discarded. One that's still on trial has to be reopened once another has confirmed the update.
-- If both copies of the state wear out, an `Updater` can't tell whether it's out of date, so it acts as if it were.
-- A copy always gets the old image's bytes, even if the update changes its source too.
-- `open` fails with `damaged` if an unconfirmed update that the last boot chose has been damaged. The next boot discards it.
-- The index has one copy. If it's damaged after `confirm`, `open` fails with `damaged`. So does `boot`, and the disk has to be imaged again, unless no batch has been merged and the whole old image still has its digest. The boot then drops the update, as `idle(damaged)`, which needs both state blocks to be writable. An index that merely can't be read is a `DiskError`, and the update is kept.
-- An update that wears out after it's confirmed is still booted and merged, unless it's discarded in time. The status says `corrupt` until the next update is staged. A version of this package from before that outcome can't read it, but can read any other state that this one saves.
-- A base that can't be read when the merge ends isn't corrupt, since the fault may pass. The last batch fails with a `DiskError`, and the merge doesn't end until it can be read.
+- Once a download has been paused, cut short or discarded, the status gives the outcome of the update before.
+
+### Trials and merges
+- An update is damaged if its overlay is, or a base block that it reads. Until it's confirmed, `open` and `confirm` then fail with `damaged`, and the next boot drops it as `idle(damaged)`.
+- An update that's discarded while it's running, whether or not it was confirmed, is `rejected`. It's read until the next boot, and can't be confirmed. That boot doesn't check the old image again.
+- Wear, or a first batch that failed after it had written to the base, makes it too late to take back a confirmation, though the status shows every block waiting. That's so whichever version confirmed the update or began the merge.
+- If a confirmed update's index is damaged, `open` fails with `damaged`. `boot` drops the update as `idle(damaged)` if the confirmation could be taken back and both state blocks can be written. An index that merely can't be read is a `DiskError`, and the update is kept.
+- A boot outside a trial reads only the state and, during a merge, the index, unless that's damaged. A read takes one block of the state besides its own in a trial, in a merge or through a read-only `Updater`, and none otherwise.
 - A batch that a power cut left in the journal is finished whole by the next `merge_batch`, even if `max_blocks` is now smaller.
+- The status says `corrupt` until the next update is staged. Earlier versions can read any other state that this one saves.
+
+### Several Updaters
+- Any change to the saved state puts the others out of date, even keeping or forgetting a download. Their calls that would write then fail with `must_reopen`, as does `resume`. If both copies of the state wear out, an `Updater` acts as if it were out of date.
+- `begin`, `status`, `kept` and `digest` don't use the disk, and go by what their `Updater` last knew.
+- An `Updater` whose status is `merging` reads on until the next update is booted, unless its own is discarded. One that's still on trial has to be reopened once another has confirmed the update.
+- Two can each begin or resume a download. If their blocks have overwritten each other, `finish` fails with `wrong_digest`. Since `receive` doesn't flush for each piece, a power cut can also bring back the other's failed `finish` with a torn overlay, which the boot drops as `damaged`.
+
+### Faults in the state's blocks
+- A copy of the state that's worn or can't be read is mended from the other, by `boot` and `open`, and before any write. `boot` and `open` go on from that one copy even if the mend fails, since a laptop with a dead block still has to run. A block that accepts writes but never reads back isn't treated as dead, so updates go on, and rule 8 doesn't cover it.
+- Once a write to the state has failed, that `Updater` goes on reading, and refuses every change with `must_reopen`. So does one whose `confirm` or `discard` failed at its first flush.
+- A boot writes both state blocks again before it starts a trial. If either fails, even for a moment, the update stays staged with no try spent.
+- A boot fails with a `DiskError` if it can't save the state of an update that's on trial or rejected. An update counts as on trial once the first copy says so, even if that boot, or an earlier version's, then failed on the second.
