@@ -320,12 +320,8 @@ pub proof fn step_is_safe(
 
   targets_are_unread(shown.index, shown.progress, chosen.count, at)
   safe_writes(shown.index, state, targets)
-  safe_writes(shown.index, state.entering(state.phase), targets)
   safe_writes(shown.index, in_journal, targets)
   if chosen.needs_journal { journal_step(shown, in_journal, targets, contents, at) }
-  if merged + chosen.count == shown.index.order.size {
-    merge_step(shown, ended, targets, contents, at)
-  }
 }
 
 proof fn neighbors_are_a_part(targets: [u32], contents: [u8], start: Int, end: Int) {

@@ -1,6 +1,7 @@
 // How a call writes to the disk safely, and when its Updater turns read-only.
 //
-// A call that writes takes three steps, and a refusal comes before the second:
+// A call that writes takes three steps. It checks its phase after the first, so that a call which
+// is refused for that makes no flush.
 //
 // 1. `prepare_to_write` makes sure that both copies on the disk have this Updater's state.
 // 2. `mirror.settle` flushes, so that a power cut can't bring back another state.
